@@ -1,0 +1,37 @@
+# Notes
+
+## Open questions
+The brief leaves these open. Each has the answer that the app gives today.
+
+- **When has someone written "too many"?** When they have as many of the last ten posts as the thread's share. They wait even if their next post would push one of their own out of the ten, so that the strip alone shows who has filled their share.
+- **A day from when, and what does it buy?** It's 24 hours from their latest post in that thread, and it buys one post. If their share is still full after that, they wait again.
+- **Should two people alone in a thread be slowed?** They are. At the usual share of three, both wait after six posts, until others join, a day passes or a moderator raises the share to six.
+- **May a moderator exempt themselves?** Yes, and every member can see that they did.
+
+## Rules that must always hold
+
+Who may do what:
+- A **visitor** can join and sign in, and sees nothing of the forum.
+- A **member** reads every thread, starts threads, replies, and withdraws their own posts.
+- A **moderator** also sets a thread's share, exempts people in it, renames it, removes posts, and invites and disables members. Only moderators and admins see email addresses.
+- An **admin** is a moderator who also gives out roles.
+
+Slow mode:
+1. Nobody posts while their share of a thread's last ten posts is full, unless they're exempt there or a day has passed since they last posted there. That holds however many windows they post from, and for moderators too.
+2. Nobody else is ever made to wait.
+3. Someone who waits is told exactly what frees them: that many posts by others will, and one fewer won't. That time will, and no earlier one.
+4. Deleting a post never buys a turn. A post keeps its place, its author and its time for good.
+5. Only a moderator changes a thread's share, its exemptions or its title, and each change is on a record that every member can read and nobody can alter.
+
+Posts and privacy:
+
+6. Nobody posts in another's name, at another time than now, or anywhere but at the end of a thread.
+7. Only its author withdraws a post, and only a moderator removes one. Nobody is shown its words again.
+8. A post is never rewritten, since that would be a way to answer while waiting.
+9. Nobody can find out what another person has read.
+
+## Other rules that a user would notice
+- A new thread's share is three of ten, and a moderator can choose from one to ten. A change applies at once, to the posts that are already there.
+- A thread's opening post counts like any other. In a thread of under ten posts, the share is still a number of posts, and not a fraction of those so far.
+- An exempt person's posts take up places in the ten, and so free others. They count against that person again if the exemption ends.
+- Waiting in one thread has no effect on any other.
