@@ -1,9 +1,49 @@
 // Who may see and do what. Queries and mutations get their rows from these functions, and don't
-// test the user themselves.
+// test the user themselves. Every member may read every thread, so for that it's enough to have a
+// User.
+import calls
 import server/backend { User }
+import ../share/pace { Turn, Wait }
 import ./state { State, Thread }
 
-// Every member may read every thread, so being signed in is all that it takes.
 pub fn threads(db: State, _user: User) -> List<(Text, Thread)> {
   db.threads.all_by(it => it.last_post_at).reversed().to_list()
 }
+
+pub fn thread(db: State, _user: User, id: Str) -> Thread {
+  db.threads.get(id) else fail calls.not_found("There's no such thread.")
+}
+
+// Returns none if the member may post. The screens ask this too, so they show the wait that's
+// enforced.
+pub fn wait_in(saved: Thread, recent: [Turn], member_id: Str, now: Moment) -> Wait? {
+  if saved.exempt_ids.has(member_id) { return none }
+  pace.wait_for(recent, member_id, saved.share, now)
+}
+
+// Refuses someone who has to wait, and tells them what would free them.
+pub fn check_turn(db: State, thread_id: Str, saved: Thread, member_id: Str, now: Moment) {
+  // The rules would all hold if every reply were refused, so this says just when one isn't.
+  claim succeeds
+    == (saved.exempt_ids.has(member_id)
+      or pace.wait_for(db.last_ten(thread_id), member_id, saved.share, now) is none)
+
+  wait = wait_in(saved, db.last_ten(thread_id), member_id, now) else return
+  posts = wait.posts_needed.with_noun("more post", "more posts")
+  fail calls.invalid(
+    "That wasn't posted, since your share of this thread is full. You can post after {posts} from others, or in {time_left(wait.until - now)}."
+  )
+}
+
+// The server doesn't know the member's time zone, so a refusal gives a length of time. That's
+// rounded up, so that it's always enough.
+fn time_left(left: Duration) -> Text {
+  total = left.ms().ceil_div(60_000)
+  hours = (total / 60).with_noun("hour", "hours")
+  minutes = (total % 60).with_noun("minute", "minutes")
+  if total < 60 { minutes } else if total % 60 == 0 { hours } else { "{hours} and {minutes}" }
+}
+
+expect time_left(1ms) == "1 minute"
+expect time_left(61m + 1s) == "1 hour and 2 minutes"
+expect time_left(24h - 1s) == "24 hours"

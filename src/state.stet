@@ -1,9 +1,12 @@
-// What the server saves, and the rules that it follows. Rows are held in memory, and each change is
-// synced to a log on disk before the reply is sent.
+// What the server saves. Rows are held in memory, and each change is synced to a log on disk before
+// the reply is sent. rules.stet has what every change has to follow.
+part rules
+
 import unicode
 import server/members
 import server/saved_state
 import server/store
+import ../share/pace { Share, Turn }
 import ./roles { Role }
 
 // A form shows the message that follows each `where`.
@@ -14,7 +17,16 @@ pub type Title = Text
   where not unicode.trim(it).is_empty() and it.char_count() <= 120,
     "Enter a title of up to 120 characters."
 
-pub data Thread { title: Title, last_post_at: Moment }
+pub type Body = Text
+  where not unicode.trim(it).is_empty() and it.char_count() <= 5_000,
+    "Write something, in up to 5,000 characters."
+
+pub data Thread {
+  title: Title,
+  share: Share = pace.usual_share,
+  exempt_ids: List<Text> = [],
+  last_post_at: Moment,
+}
 
 pub data ThreadIndexes { last_post_at: store.Index<Moment> }
 
@@ -22,10 +34,19 @@ pub ThreadIndexes is store.Indexes<Text, Thread> {
   fn add_keys(edit self, _id: Text, thread: Thread) { @last_post_at.add(thread.last_post_at) }
 }
 
+// An author withdraws a post, and a moderator removes one. Either way, only its words go.
+pub type Content = written(Body) | withdrawn | removed
+
+pub data Post { author_id: Text, at: Moment, content: Content }
+
+// A thread's id, and the post's number in it, counting from 1.
+pub type PostKey = (Text, Int)
+
 pub type State {
   // By user id. Show these to others, and not email addresses.
   pub names: store.Table<Text, UserName> = store.Table(),
   pub threads: store.Table<Text, Thread, store.InMemory, ThreadIndexes> = store.Table(),  // by id
+  pub posts: store.Table<PostKey, Post> = store.Table(),
 }
 
 pub State is store.Tables
@@ -37,27 +58,28 @@ pub const store_options: saved_state.Options = saved_state.Options {
   members: members.Options {
     token_transport: :cookie,
     names: :confirmed_emails,
-    // So that an admin who leaves can be removed by another. Any admin can then demote or disable
-    // the rest, so say that in your README.
+    // This lets an admin who leaves be removed by another.
     top_role: Role.admin.rank(),
   },
 }
 
-pub State is saved_state.Stored {
-  keeps_members = true
-  keeps_jobs = true
-  staff_role = Role.moderator.rank()  // The lowest rank for an export that takes `Staff`.
+pub fn State.post_count(self, thread_id: Str) -> Int { @posts.count_under(thread_id) }
 
-  // This runs after every change, whichever mutation, job or sign-up made it. If a rule is broken,
-  // nothing is saved. To add a rule, copy one of these, and test it in state.tests.
-  fn rules(before: State, after: State, edit tx: saved_state.Tx) {
-    // A new table won't compile until it's listed here. Give it a rule, or write `name: _`.
-    State { names, threads: _ } = after
-
-    only_own_name = names.all_changes(before.names, (member_id, _, _) => member_id == tx.user_id)
-    tx.guard_rule(
-      "only moderators can set someone else's name",
-      only_own_name or tx.role >= Role.moderator.rank(),
-    )
+// Returns who wrote a thread's last ten posts and when, oldest first.
+pub fn State.last_ten(self, thread_id: Str) -> List<Turn> {
+  // The rules and the mutations both call this, so only these claims would notice if it skipped a
+  // post, such as a withdrawn one.
+  spec total = @posts.count_under(thread_id)
+  claim result.size == min(total, 10)
+  claim every i in 0..result.size {
+    @posts.row((thread_id, total - result.size + 1 + i)) is some(post)
+      and result[i] == Turn { author_id: post.author_id, at: post.at }
   }
+
+  count = @post_count(thread_id)
+  size = min(count, pace.window)
+  List.filled_by(size, i => {
+    saved = @posts.get((thread_id, count - size + 1 + i)) else panic("no number is skipped")
+    Turn { author_id: saved.author_id, at: saved.at }
+  })
 }

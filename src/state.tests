@@ -1,17 +1,72 @@
 // These tests break each rule in `State.rules` on purpose. The mutations never do, so nothing else
-// would notice if a rule were weakened or removed. The same works for a rule that you add.
+// would notice if a rule were weakened or removed.
 
-// Returns whether the rules let `user_id` make this edit.
-fn is_allowed(user_id: Str, role: Int = 0, make_edit: fn(edit State)) -> Bool {
-  before = State {}
-  var after = copy before, tx = saved_state.fake_tx(user_id, Moment.epoch(), role)
+const start = Moment.epoch()
+
+fn post_by(author_id: Str, at: Moment = start, content: Content = :written("Hello")) -> Post {
+  Post { author_id, at, content }
+}
+
+// Ann has filled her share of the thread "t". So has Eve, who is exempt.
+fn sample_state() -> State {
+  var sample = State {}
+  sample.threads.insert("t", Thread {
+    title: "Bikes",
+    share: 1,
+    exempt_ids: ["eve"],
+    last_post_at: start,
+  })
+
+  sample.posts.insert(("t", 1), post_by("ann"))
+  sample.posts.insert(("t", 2), post_by("eve", content: :withdrawn))
+  sample
+}
+
+// Returns whether the rules let `user_id` make this edit to the sample.
+fn is_allowed(
+  user_id: Str,
+  role: Role = :member,
+  now: Moment = start,
+  make_edit: fn(edit State),
+) -> Bool {
+  before = sample_state()
+  var after = copy before, tx = saved_state.fake_tx(user_id, now, role.rank())
   make_edit(edit after)
   saved_state.run_rules(before, after, edit tx)
-  tx.broken_rule is none  // It's an Error, whose text() is the rule's message, or else its name.
+  tx.broken_rule is none
 }
 
 test "only moderators can set someone else's name" {
-  expect is_allowed("ann", current => current.names.put("ann", "Ann"))
-  expect not is_allowed("bo", current => current.names.put("ann", "Ann"))
-  expect is_allowed("bo", Role.moderator.rank(), current => current.names.put("ann", "Ann"))
+  expect is_allowed("ann", db => db.names.put("ann", "Ann"))
+  expect not is_allowed("bo", db => db.names.put("ann", "Ann"))
+  expect is_allowed("bo", role: :moderator, db => db.names.put("ann", "Ann"))
+}
+
+test "a post goes at the end, with its true author and time" {
+  expect is_allowed("bo", db => db.posts.put(("t", 3), post_by("bo")))
+  expect not is_allowed("bo", db => db.posts.put(("t", each(0, 4)), post_by("bo")))
+  expect not is_allowed("bo", db => db.posts.put(("t", 3), post_by("cy")))
+  expect not is_allowed("bo", db => db.posts.put(("t", 3), post_by("bo", start - 24h)))
+  expect not is_allowed("bo", db => db.posts.put(("nowhere", 1), post_by("bo")))
+  expect not is_allowed("bo", db => {
+    for number in 3..=4 { db.posts.put(("t", number), post_by("bo")) }
+  })
+}
+
+test "nobody posts while they have to wait" {
+  role = each(Role.member, Role.admin)
+  expect not is_allowed("ann", role: role, db => db.posts.put(("t", 3), post_by("ann")))
+  expect is_allowed("eve", db => db.posts.put(("t", 3), post_by("eve")))
+
+  tomorrow = start + 24h
+  expect is_allowed("ann", now: tomorrow, db => db.posts.put(("t", 3), post_by("ann", tomorrow)))
+}
+
+test "a post keeps its place, its author and its time" {
+  expect not is_allowed("ann", role: :admin, db => db.posts.remove(("t", 1)))
+  expect not is_allowed("ann", db => db.posts.put(("t", 1), post_by("", content: :withdrawn)))
+  expect not is_allowed(
+    "ann",
+    db => db.posts.put(("t", 1), post_by("ann", start - 24h, :withdrawn)),
+  )
 }

@@ -1,7 +1,8 @@
 // Starting threads, and listing them.
 import server/backend { Tx, User }
 import ./access
-import ./state { State, Thread, Title }
+import ./posts
+import ./state { Body, State, Thread, Title }
 
 pub data ListedThread { key id: Text, title: Text }
 
@@ -9,8 +10,9 @@ export query list(user: User, db: State) -> List<ListedThread> {
   access.threads(db, user).map(((id, thread)) => ListedThread { id, title: thread.title })
 }
 
-export mutation start(edit db: State, edit tx: Tx, title: Title) -> Text {
+// Returns the new thread's id.
+export mutation start(edit db: State, edit tx: Tx, title: Title, body: Body) -> Text {
   id = tx.new_id()
-  db.threads.insert(id, Thread { title, last_post_at: tx.now })
+  _ = posts.append(edit db, tx, id, Thread { title, last_post_at: tx.now }, body)
   id
 }

@@ -1,14 +1,26 @@
 import test_tabs { css }
-import server/scenarios { wait }
+import server/scenarios { TestClient, wait }
 import ./account { joined }
 import ./main { play }
+import ./posts { replying }
 
-test "threads are listed, the latest first" with scenarios, test_tabs {
+// Returns the id of a thread that the first of these people has started, and the rest replied to.
+pub fn thread_by(authors: [TestClient], title: Title = "Bike lanes") -> Text {
+  id = authors[0].send(Server.threads.start(title, "Post 1"))
+  for i in 1..authors.size { _ = authors[i].send(replying(id, "Post {i + 1}")) }
+  id
+}
+
+test "the thread with the latest post is listed first" with scenarios, test_tabs {
   play(() => {
-    ann = joined("ann")
-    _ = ann.send(Server.threads.start("Bike lanes"))
+    (ann, bo) = (joined("ann"), joined("bo"))
+    ids = ["Apples", "Bees", "Compost"].map(title => {
+      wait(1m)
+      thread_by([ann], title)
+    })
+
     wait(1m)
-    _ = ann.send(Server.threads.start("Compost"))
-    expect joined("bo").open_tab("/").texts(css(".threads h2")) == ["Compost", "Bike lanes"]
+    _ = bo.send(replying(ids[1]))
+    expect bo.open_tab("/").texts(css(".threads h2")) == ["Bees", "Compost", "Apples"]
   })
 }
