@@ -1,15 +1,14 @@
 // The first screen, which lists the threads.
 import ../../src/threads
-import ./layout { Layout }
+import ./layout { Shell }
 
-view ThreadsScreen() at "/" in Layout {
+view ThreadsScreen() at "/" in Shell {
   live listed = await Server.threads.list()
 
-  <header>
+  <main class="flow">
     <h1>"Threads"</h1>
-    <button on.click={Server.sign_out("/")}>"Sign out"</button>
-  </header>
-  <ul class="threads">
-    for thread in @listed { <li><h2>{thread.title}</h2></li> }
-  </ul>
+    <ul class="threads">
+      for thread in @listed { <li><h2>{thread.title}</h2></li> }
+    </ul>
+  </main>
 }
