@@ -10,6 +10,7 @@
 }
 
 h1 { font-size: clamp(1.5rem, 4vw, 2rem); overflow-wrap: anywhere }
+textarea { min-height: 7rem }
 .brand { font-family: var(--font-heading); font-size: 1.2rem }
 .account .wide-only { max-width: 12rem; overflow: hidden; text-overflow: ellipsis; white-space: nowrap }
 

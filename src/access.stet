@@ -4,7 +4,7 @@
 import calls
 import server/backend { User }
 import ../share/pace { Turn, Wait }
-import ./state { State, Thread }
+import ./state { Post, State, Thread }
 
 pub fn threads(db: State, _user: User) -> List<(Text, Thread)> {
   db.threads.all_by(it => it.last_post_at).reversed().to_list()
@@ -12,6 +12,10 @@ pub fn threads(db: State, _user: User) -> List<(Text, Thread)> {
 
 pub fn thread(db: State, _user: User, id: Str) -> Thread {
   db.threads.get(id) else fail calls.not_found("There's no such thread.")
+}
+
+pub fn post(db: State, _user: User, thread_id: Str, number: Int) -> Post {
+  db.posts.get((thread_id, number)) else fail calls.not_found("There's no such post.")
 }
 
 // Returns none if the member may post. The screens ask this too, so they show the wait that's

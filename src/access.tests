@@ -14,6 +14,8 @@ test "each route keeps users apart" with scenarios {
     :shared("/_calls/account/join"),
     :shared("/_calls/reset/*"),
     :shared("/_calls/threads/list"),
+    :shared("/_calls/threads/heading"),
+    :shared("/_calls/posts/page"),
     :shared("/_calls/posts/reply"),
   ])
 }

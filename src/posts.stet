@@ -1,7 +1,34 @@
 // A thread's posts.
 import server/backend { Tx, User }
+import ../share/paging { posts_per_page }
 import ./access
-import ./state { Body, Post, State, Thread }
+import ./account
+import ./state { Body, Content, Post, State, Thread }
+
+pub data ShownPost { key number: Int, author: Text, at: Moment, content: Content }
+pub data PostPage { number: Size, page_count: Size, posts: List<ShownPost> }
+
+// Gives the nearest page if there's none with that number.
+export query page(user: User, db: State, thread_id: Text, wanted: Int) -> PostPage {
+  _ = access.thread(db, user, thread_id)
+  post_count = db.post_count(thread_id)
+  page_count = paging.page_of(post_count)
+  number = wanted.clamp(1, page_count)
+  skipped = (number - 1) * posts_per_page
+  size = min(posts_per_page, post_count - skipped)
+  posts = List.filled_by(size, i => shown(db, user, thread_id, skipped + i + 1))
+  PostPage { number, page_count, posts }
+}
+
+fn shown(db: State, user: User, thread_id: Str, number: Int) -> ShownPost {
+  saved = access.post(db, user, thread_id, number)
+  ShownPost {
+    number,
+    author: account.name_of(db, saved.author_id),
+    at: saved.at,
+    content: saved.content,
+  }
+}
 
 // Returns the new post's number.
 export mutation reply(user: User, edit db: State, edit tx: Tx, thread_id: Text, body: Body) -> Int {

@@ -4,8 +4,10 @@ import calls { CallError }
 import site
 import ./layout { Layout }
 import ./account_screen
+import ./new_thread_screen
 import ./people_screen
 import ./reset_screens
+import ./thread_screen
 import ./threads_screen
 import ./welcome { Welcome }
 

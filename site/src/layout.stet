@@ -1,5 +1,6 @@
 // What the screens share.
 import avatar { Avatar }
+import drafts
 import icons { Icon }
 import router
 import widgets/menus
@@ -43,6 +44,7 @@ pub view Shell(children: view()) in Layout {
     </header>
     children()
   </div>
+  <drafts.UnsavedDrafts/>
 }
 
 view AccountMenu(name: Str) {

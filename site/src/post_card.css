@@ -1,0 +1,15 @@
+.post {
+  display: grid;
+  grid-template-columns: auto minmax(0, 1fr);
+  align-items: center;
+  gap: .25rem .75rem;
+  padding: 1rem .5rem;
+  border-bottom: 1px solid var(--border);
+  outline: none;
+}
+
+header { display: flex; flex-wrap: wrap; align-items: center; gap: 0 .5rem }
+.author, .words { overflow-wrap: anywhere }
+.when { color: var(--muted-foreground); font-size: .85rem; text-decoration: none }
+.words { grid-column: 2; display: grid; gap: .6rem; font-size: 1rem; line-height: 1.55; white-space: pre-wrap }
+.gone { color: var(--muted-foreground); font-style: italic }

@@ -1,0 +1,25 @@
+// One post in a thread.
+import avatar { Avatar }
+import widgets/relative_time { RelativeTime }
+import ../../src/posts { ShownPost }
+import ./links
+
+pub view PostCard(thread_id: Text, post: ShownPost) {
+  <article id="post-{post.number}" class="post" tabindex="-1">
+    <Avatar name={post.author}/>
+    <header>
+      <strong class="author">{post.author}</strong>
+      <a class="when" href={links.to_post(thread_id, post.number)}>
+        "#{post.number} · "
+        <RelativeTime at={post.at} is_past={true}/>
+      </a>
+    </header>
+    <div class="words">
+      match post.content {
+        :written(body) => <p>{body}</p>
+        :withdrawn => <p class="gone">"Withdrawn by its author. It still counts as a turn."</p>
+        :removed => <p class="gone">"Removed by a moderator. It still counts as a turn."</p>
+      }
+    </div>
+  </article>
+}

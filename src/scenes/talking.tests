@@ -1,0 +1,86 @@
+import test_tabs { BrowserTab, css }
+import server/scenarios { becomes_true, wait }
+import ../account { joined }
+import ../main { play }
+import ../threads { thread_by }
+
+with scenarios, test_tabs
+
+pub fn post_reply(tab: BrowserTab, text: Str) {
+  tab.type("Your reply", text)
+  tab.click("Post reply")
+}
+
+test "one member starts a thread, and sees another's reply arrive" {
+  play(() => {
+    ann = joined("ann").open_tab("/")
+    ann.click("Start a thread")
+    ann.type("Title", "Bike lanes")
+    ann.type("Opening post", "Do we need one?")
+    ann.click("Start thread")
+
+    bo = joined("bo").open_tab("/")
+    bo.click("Bike lanes")
+    post_reply(bo, "We need two.")
+    expect bo.value("Your reply") == ""
+    expect becomes_true(3s, () => ann.texts(css(".words")) == ["Do we need one?", "We need two."])
+    expect ann.texts(css(".author")) == ["ann", "bo"]
+    expect ann.has_text(css("hgroup"), "Started by ann") and ann.has_text(css("hgroup"), "2 posts")
+  })
+}
+
+test "a blank or overlong reply is explained, and what was typed stays" {
+  play(() => {
+    ann = joined("ann")
+    tab = ann.open_tab("/threads/{thread_by([ann])}")
+    text = each(" \u{2003}", "a".repeat(5_001))
+    tab.paste("Your reply", text)
+    tab.click("Post reply")
+    expect tab.is_visible("Write something, in up to 5,000 characters.")
+    expect tab.value("Your reply") == text
+  })
+}
+
+test "a reply is posted once, whatever the network does" {
+  play(() => {
+    ann = joined("ann")
+    tab = ann.open_tab("/threads/{thread_by([ann])}")
+    tab.set_network(each(:lost_request(1), :lost_reply(1), :repeat(5s)))
+    post_reply(tab, "Once")
+    wait(45s)
+    expect tab.texts(css(".words")) == ["Post 1", "Once"]
+  })
+}
+
+test "a draft is still there the next day" {
+  play(() => {
+    ann = joined("ann")
+    address = "/threads/{thread_by([ann, ann, ann])}"
+    tab = ann.open_tab(address)
+    tab.type("Your reply", "And another thing")
+    wait(5s)
+    tab.close()
+    wait(30h)
+    expect ann.open_tab(address).value("Your reply") == "And another thing"
+  })
+}
+
+test "a reply that begins a new page takes its author there" {
+  play(() => {
+    people = ["ann", "bo", "cy", "di"].map(name => joined(name))
+    id = thread_by(List.filled_by(25, i => copy people[i % 4]))
+    tab = joined("ed").open_tab("/threads/{id}")
+    post_reply(tab, "Post 26")
+    expect tab.texts(css(".words")) == ["Post 26"]
+    tab.click("Previous page")
+    expect tab.texts(css(".words")) == List.filled_by(25, i => "Post {i + 1}")
+    tab.visit("/threads/{id}?page=99")
+    expect tab.texts(css(".words")) == ["Post 26"]
+  })
+}
+
+test "a wrong address says that there's no such thread" {
+  play(() => {
+    expect joined("ann").open_tab("/threads/nowhere").is_visible("There's no such thread.")
+  })
+}
