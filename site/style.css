@@ -21,3 +21,21 @@ textarea { min-height: 7rem }
 .sign-in-again > .row { order: -1 }
 .sign-in-again::backdrop { background: var(--background) }
 fieldset[name=code] { display: contents }
+
+/* Each person in a strip has one of ten colors. Anyone else's avatar is gray. */
+:root { --voice: var(--accent); --voice-ink: var(--foreground) }
+[class*="voice-"] {
+  --voice: light-dark(oklch(.83 .11 var(--voice-hue)), oklch(.47 .1 var(--voice-hue)));
+  --voice-ink: light-dark(oklch(.28 .06 var(--voice-hue)), oklch(.97 .02 var(--voice-hue)));
+}
+.voice-0 { --voice-hue: 20 }
+.voice-1 { --voice-hue: 58 }
+.voice-2 { --voice-hue: 94 }
+.voice-3 { --voice-hue: 128 }
+.voice-4 { --voice-hue: 162 }
+.voice-5 { --voice-hue: 200 }
+.voice-6 { --voice-hue: 240 }
+.voice-7 { --voice-hue: 278 }
+.voice-8 { --voice-hue: 312 }
+.voice-9 { --voice-hue: 346 }
+.shell .avatar { background: var(--voice); color: var(--voice-ink) }

@@ -17,6 +17,7 @@ test "each route keeps users apart" with scenarios {
     :shared("/_calls/threads/heading"),
     :shared("/_calls/posts/page"),
     :shared("/_calls/posts/reply"),
+    :shared("/_calls/room/of"),
   ])
 }
 

@@ -5,7 +5,7 @@ import ./access
 import ./account
 import ./state { Body, Content, Post, State, Thread }
 
-pub data ShownPost { key number: Int, author: Text, at: Moment, content: Content }
+pub data ShownPost { key number: Int, author_id: Text, author: Text, at: Moment, content: Content }
 pub data PostPage { number: Size, page_count: Size, posts: List<ShownPost> }
 
 // Gives the nearest page if there's none with that number.
@@ -24,6 +24,7 @@ fn shown(db: State, user: User, thread_id: Str, number: Int) -> ShownPost {
   saved = access.post(db, user, thread_id, number)
   ShownPost {
     number,
+    author_id: saved.author_id,
     author: account.name_of(db, saved.author_id),
     at: saved.at,
     content: saved.content,

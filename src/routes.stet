@@ -6,6 +6,7 @@ import ./account_mail
 import ./people
 import ./posts
 import ./reset
+import ./room
 import ./state { database }
 import ./threads
 
@@ -22,6 +23,7 @@ pub fn add(edit router: backend.Router) {
   people.add_routes(edit router)
   posts.add_routes(edit router)
   reset.add_routes(edit router)
+  room.add_routes(edit router)
   threads.add_routes(edit router)
   backend.add_sign_out(edit router, database)
   router.background(() => account_mail.send_codes(database))

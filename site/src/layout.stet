@@ -4,6 +4,7 @@ import drafts
 import icons { Icon }
 import router
 import widgets/menus
+import widgets/tooltips
 import ../../src/account
 import ./sign_in { SignInAgain }
 
@@ -45,6 +46,7 @@ pub view Shell(children: view()) in Layout {
     children()
   </div>
   <drafts.UnsavedDrafts/>
+  <tooltips.Tooltips/>
 }
 
 view AccountMenu(name: Str) {

@@ -4,9 +4,10 @@ import widgets/relative_time { RelativeTime }
 import ../../src/posts { ShownPost }
 import ./links
 
-pub view PostCard(thread_id: Text, post: ShownPost) {
+// Only those who are in the strip have a color.
+pub view PostCard(thread_id: Text, post: ShownPost, color: Int?) {
   <article id="post-{post.number}" class="post" tabindex="-1">
-    <Avatar name={post.author}/>
+    <Avatar name={post.author} class={if color is some(number) { "voice-{number}" }}/>
     <header>
       <strong class="author">{post.author}</strong>
       <a class="when" href={links.to_post(thread_id, post.number)}>

@@ -1,5 +1,6 @@
 main {
   display: grid;
+  grid-template-columns: minmax(0, 1fr);
   align-content: start;
   gap: 1rem 2rem;
   width: 100%;
@@ -9,3 +10,14 @@ main {
 }
 
 .conversation { display: flex; flex-direction: column; gap: 1rem; min-width: 0 }
+aside { display: grid; grid-template-columns: minmax(0, 1fr); align-content: start; gap: 1rem }
+aside :global(h2) { font-size: 1.05rem }
+aside :global(.card) { padding: 1rem }
+
+/* The strip stays in view while the posts scroll under it. */
+.pinned { position: sticky; top: 0; z-index: 2; padding-block: .5rem .75rem; background: var(--background) }
+
+@media (width >= 60rem) {
+  main { grid-template-columns: minmax(0, 1fr) 20rem }
+  hgroup { grid-column: 1 / -1 }
+}

@@ -3,14 +3,20 @@ import router
 import extra/data_table/pagination { Pagination }
 import widgets/relative_time { RelativeTime }
 import ../../src/posts
+import ../../src/room
 import ../../src/threads
+import ./colors
 import ./layout { Shell }
 import ./post_card { PostCard }
 import ./reply_form { ReplyForm }
+import ./strip { Strip }
+import ./voices { Voices }
 
 view ThreadScreen(id: Text, page: Int = 1) at "/threads/{id}" in Shell {
   live heading = await Server.threads.heading(id)
   live shown = await Server.posts.page(id, page)
+  live room = await Server.room.of(id)
+  live color_of = colors.for_places(@room.places)
 
   <title>{@heading.title}</title>
   <main>
@@ -23,8 +29,11 @@ view ThreadScreen(id: Text, page: Int = 1) at "/threads/{id}" in Shell {
       </p>
     </hgroup>
     <div class="conversation">
+      <Strip thread_id={id} room={@room} class="pinned"/>
       <div class="posts">
-        for post in @shown.posts { <PostCard thread_id={id} post={post}/> }
+        for post in @shown.posts {
+          <PostCard thread_id={id} post={post} color={@color_of.get(post.author_id)}/>
+        }
       </div>
       if @shown.page_count > 1 {
         <Pagination
@@ -35,5 +44,8 @@ view ThreadScreen(id: Text, page: Int = 1) at "/threads/{id}" in Shell {
       }
       <ReplyForm thread_id={id}/>
     </div>
+    <aside>
+      <Voices room={@room}/>
+    </aside>
   </main>
 }

@@ -1,0 +1,44 @@
+// A thread's last ten posts, as a row of tiles in their authors' colors. The newest is at the end,
+// so each post slides the rest along by one.
+import ../../share/pace
+import ../../src/room { Place, Room }
+import ./colors
+import ./links
+
+pub view Strip(thread_id: Text, room: Room, ...section) {
+  live color_of = colors.for_places(room.places)
+
+  <section class="strip" aria-label="The last ten posts" ...>
+    <div class="caption">
+      <span>"The last ten posts"</span>
+      <span class="share">"Share: {room.share} of 10 each"</span>
+    </div>
+    <ol>
+      for i in 0..pace.window - room.places.size key i {
+        <li class="vacant" aria-hidden="true"></li>
+      }
+      for place in room.places {
+        <li class="voice-{@color_of[place.author_id]}">
+          <Tile thread_id={thread_id} place={place} is_mine={place.author_id == room.me.id}/>
+        </li>
+      }
+    </ol>
+  </section>
+}
+
+view Tile(thread_id: Text, place: Place, is_mine: Bool) {
+  live note = if place.is_taken_down { ", taken down but still counted" } else { "" }
+  live label = "Post {place.number} by {place.author}{@note}"
+
+  <a
+    class="tile"
+    class.taken-down={place.is_taken_down}
+    href={links.to_post(thread_id, place.number)}
+    aria-label={@label}
+    data-tip={@label}
+  >
+    <span class.name={not is_mine}>
+      if is_mine { "You" } else { {place.author.trim().cut(' ').0} }
+    </span>
+  </a>
+}

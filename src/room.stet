@@ -1,0 +1,63 @@
+// Who has been taking up the room in a thread, and where each of them stands.
+import server/backend { Now, User }
+import ../share/pace { Share, Turn, Wait }
+import ./access
+import ./account
+import ./state { State, Thread }
+
+// One of a thread's last ten posts.
+pub data Place { key number: Int, author_id: Text, author: Text, is_taken_down: Bool }
+
+pub type Standing = free | exempt | waiting(Wait)
+
+// A person, and how many of the last ten posts are theirs.
+pub data Voice { key id: Text, name: Text, posts: Int, standing: Standing }
+
+// The oldest place is first, and so is the loudest voice.
+pub data Room { share: Share, places: List<Place>, voices: List<Voice>, me: Voice }
+
+// A page runs a query that takes `now` every few seconds, so it sees a day's wait end by itself.
+export query of(user: User, db: State, now: Now, thread_id: Text) -> Room {
+  thread = access.thread(db, user, thread_id)
+  recent = db.last_ten(thread_id)
+  var voices = List<Voice>()
+  for id in Set.of(recent.map(turn => turn.author_id)) {
+    voices.push(voice(db, thread, recent, id, now))
+  }
+
+  Room {
+    share: thread.share,
+    places: places(db, user, thread_id),
+    voices: voices.sorted_by(it => -it.posts),
+    me: voice(db, thread, recent, user.id, now),
+  }
+}
+
+fn places(db: State, user: User, thread_id: Str) -> List<Place> {
+  count = db.post_count(thread_id)
+  size = min(count, pace.window)
+  List.filled_by(size, i => {
+    number = count - size + 1 + i
+    post = access.post(db, user, thread_id, number)
+    Place {
+      number,
+      author_id: post.author_id,
+      author: account.name_of(db, post.author_id),
+      is_taken_down: post.content is not :written(_),
+    }
+  })
+}
+
+fn voice(db: State, thread: Thread, recent: [Turn], id: Str, now: Moment) -> Voice {
+  Voice {
+    id,
+    name: account.name_of(db, id),
+    posts: pace.posts_by(recent, id),
+    standing: standing(thread, recent, id, now),
+  }
+}
+
+fn standing(thread: Thread, recent: [Turn], id: Str, now: Moment) -> Standing {
+  if access.wait_in(thread, recent, id, now) is some(wait) { return :waiting(wait) }
+  if thread.exempt_ids.has(id) { :exempt } else { :free }
+}
