@@ -13,8 +13,13 @@ pub type Standing = free | exempt | waiting(Wait)
 // A person, and how many of the last ten posts are theirs.
 pub data Voice { key id: Text, name: Text, posts: Int, standing: Standing }
 
-// The oldest place is first, and so is the loudest voice.
-pub data Room { share: Share, places: List<Place>, voices: List<Voice>, me: Voice }
+pub data Room {
+  share: Share,
+  places: List<Place>,  // The oldest is first.
+  voices: List<Voice>,  // The loudest is first.
+  me: Voice,
+  wait_after_reply: Int?,  // How many posts the user would wait for, if they replied now.
+}
 
 // A page runs a query that takes `now` every few seconds, so it sees a day's wait end by itself.
 export query of(user: User, db: State, now: Now, thread_id: Text) -> Room {
@@ -25,11 +30,13 @@ export query of(user: User, db: State, now: Now, thread_id: Text) -> Room {
     voices.push(voice(db, thread, recent, id, now))
   }
 
+  after_reply = pace.followed_by(recent, [Turn { author_id: user.id, at: now }])
   Room {
     share: thread.share,
     places: places(db, user, thread_id),
     voices: voices.sorted_by(it => -it.posts),
     me: voice(db, thread, recent, user.id, now),
+    wait_after_reply: access.wait_in(thread, after_reply, user.id, now)?.posts_needed,
   }
 }
 

@@ -4,9 +4,14 @@ import ../../share/pace
 import ../../src/room { Place, Room }
 import ./colors
 import ./links
+import ./standing { more_posts }
 
 pub view Strip(thread_id: Text, room: Room, ...section) {
   live color_of = colors.for_places(room.places)
+
+  // Someone who waits for three posts is waiting for the first three places to slide off.
+  live needed = if room.me.standing is :waiting(wait) { wait.posts_needed } else { 0 }
+  live vacancies = pace.window - room.places.size
 
   <section class="strip" aria-label="The last ten posts" ...>
     <div class="caption">
@@ -14,15 +19,18 @@ pub view Strip(thread_id: Text, room: Room, ...section) {
       <span class="share">"Share: {room.share} of 10 each"</span>
     </div>
     <ol>
-      for i in 0..pace.window - room.places.size key i {
-        <li class="vacant" aria-hidden="true"></li>
+      for i in 0..@vacancies key i {
+        <li class="vacant" class.must-pass={i < @needed} aria-hidden="true"></li>
       }
-      for place in room.places {
-        <li class="voice-{@color_of[place.author_id]}">
+      for i, place in room.places {
+        <li class="voice-{@color_of[place.author_id]}" class.must-pass={@vacancies + i < @needed}>
           <Tile thread_id={thread_id} place={place} is_mine={place.author_id == room.me.id}/>
         </li>
       }
     </ol>
+    if @needed > 0 {
+      <p>"You can post after {more_posts(@needed)}, when the underlined part has slid off."</p>
+    }
   </section>
 }
 

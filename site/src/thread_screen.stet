@@ -42,7 +42,7 @@ view ThreadScreen(id: Text, page: Int = 1) at "/threads/{id}" in Shell {
           on.change={router.push("/threads/{id}?page={value}")}
         />
       }
-      <ReplyForm thread_id={id}/>
+      <ReplyForm thread_id={id} room={@room}/>
     </div>
     <aside>
       <Voices room={@room}/>

@@ -1,0 +1,50 @@
+// Tells the member where they stand in a thread, and exactly what would free them if they wait.
+import icons { Icon }
+import locale
+import ../../share/pace { Wait }
+import ../../src/room { Room }
+
+pub fn more_posts(count: Int) -> Text { "{count.with_noun("more post", "more posts")} from others" }
+
+pub view YourStanding(room: Room) {
+  live so_far =
+    "You have {room.me.posts} of the last ten posts, and the share here is {room.share}."
+
+  <div class="standing" role="status">
+    match room.me.standing {
+      :exempt => <p>"You're here to answer questions, so you never wait in this thread."</p>
+      :free => <p>
+        {@so_far}
+        if room.wait_after_reply is some(count) {
+          <strong>" After this reply you'll wait for {more_posts(count)}, or a day."</strong>
+        }
+      </p>
+      :waiting(wait) => <div class="waiting">
+        <h2>"Time to let others speak"</h2>
+        <p>"{@so_far} You can post again as soon as either of these happens."</p>
+        <WaysOut wait={wait}/>
+      </div>
+    }
+  </div>
+}
+
+view WaysOut(wait: Wait) {
+  <ul class="ways">
+    <li>
+      <Icon name={icons.messages_square}/>
+      <strong>{more_posts(wait.posts_needed)}</strong>
+      <small>"Anyone else's posts in this thread count."</small>
+    </li>
+    <li>
+      <Icon name={icons.hourglass}/>
+      <strong>{locale.date_time(next_whole_minute(wait.until))}</strong>
+      <small>"A day after your last post, you get one more."</small>
+    </li>
+  </ul>
+}
+
+// The time is shown without its seconds, and mustn't be one at which they'd still be refused.
+fn next_whole_minute(at: Moment) -> Moment { Moment.epoch() + 1m * at.ms().ceil_div(60_000) }
+
+expect next_whole_minute(Moment.epoch() + 61s) == Moment.epoch() + 2m
+expect next_whole_minute(Moment.epoch() + 2m) == Moment.epoch() + 2m

@@ -1,0 +1,78 @@
+import test_tabs { css }
+import server/scenarios { becomes_true, wait }
+import ../account { joined }
+import ../main { play }
+import ../posts { replying }
+import ../threads { thread_by }
+import ./talking { post_reply }
+
+with scenarios, test_tabs
+
+test "a member is warned before their last turn, and then told what frees them" {
+  play(() => {
+    (ann, bo) = (joined("ann"), joined("bo"))
+    tab = ann.open_tab("/threads/{thread_by([ann, bo])}")
+    expect tab.texts(css(".standing"))
+      == ["You have 1 of the last ten posts, and the share here is 3."]
+    post_reply(tab, "Second")
+    expect tab.has_text(
+      css(".standing"),
+      "After this reply you'll wait for 7 more posts from others",
+    )
+
+    wait(90s)
+    post_reply(tab, "Third")
+    expect tab.has_text(css(".standing"), "You have 3 of the last ten posts")
+    expect tab.texts(css(".ways strong")) == ["7 more posts from others", "Mar 2, 2027, 9:02 AM"]
+    expect tab.is_disabled("Post reply")
+  })
+}
+
+test "the wait counts down as others speak, and a draft written meanwhile can then be posted" {
+  play(() => {
+    (ann, bo, cy, di) = (joined("ann"), joined("bo"), joined("cy"), joined("di"))
+    id = thread_by([bo, ann, bo, cy, ann, cy, bo, cy, ann, di])
+    tab = ann.open_tab("/threads/{id}")
+    tab.type("Your reply", "Worth the wait")
+    expect tab.has_text(css(".strip"), "You can post after 2 more posts from others")
+    expect tab.texts(css(".must-pass .tile")) == ["bo", "You"]
+
+    _ = di.send(replying(id))
+    expect becomes_true(3s, () => tab.is_visible("1 more post from others"))
+    expect tab.texts(css(".must-pass .tile")) == ["You"] and tab.is_disabled("Post reply")
+
+    _ = di.send(replying(id))
+    expect becomes_true(3s, () => tab.is_enabled("Post reply"))
+    expect tab.count(css(".must-pass")) == 0
+    wait(1s)
+    tab.click("Post reply")
+    expect tab.has_text(css("#post-13"), "Worth the wait")
+  })
+}
+
+test "an open page frees them by itself when the day is up" {
+  play(() => {
+    ann = joined("ann")
+    id = thread_by([ann, ann, ann])
+    wait(24h - 20s)
+    tab = ann.open_tab("/threads/{id}")
+    expect tab.count(css(".must-pass")) == 8
+    wait(15s)
+    expect tab.is_disabled("Post reply")
+    expect becomes_true(10s, () => tab.is_enabled("Post reply"))
+  })
+}
+
+test "of two windows that both offer the last turn, the slower is refused and keeps its words" {
+  play(() => {
+    ann = joined("ann")
+    address = "/threads/{thread_by([ann, ann])}"
+    (laptop, phone) = (ann.open_tab(address), ann.open_tab(address, browser: "phone"))
+    phone.set_network(:late_request(2s))
+    post_reply(phone, "From the phone")
+    post_reply(laptop, "From the laptop")
+    expect becomes_true(10s, () => phone.has_text(css("form"), "That wasn't posted"))
+    expect phone.value("Your reply") == "From the phone"
+    expect laptop.texts(css(".words")) == ["Post 1", "Post 2", "From the laptop"]
+  })
+}
