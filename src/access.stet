@@ -4,6 +4,7 @@
 import calls
 import server/backend { User }
 import ../share/pace { Turn, Wait }
+import ./roles { Role }
 import ./state { Post, State, Thread }
 
 pub fn threads(db: State, _user: User) -> List<(Text, Thread)> {
@@ -16,6 +17,31 @@ pub fn thread(db: State, _user: User, id: Str) -> Thread {
 
 pub fn post(db: State, _user: User, thread_id: Str, number: Int) -> Post {
   db.posts.get((thread_id, number)) else fail calls.not_found("There's no such post.")
+}
+
+pub type Takedown = withdraw | remove
+
+// Returns how the user may take this post down, if they may. The page offers just that.
+pub fn takedown_for(user: User, saved: Post) -> Takedown? {
+  if saved.author_id == user.id { return :withdraw }
+  if user.role >= Role.moderator.rank() { :remove } else { none }
+}
+
+pub fn post_to_take_down(
+  db: State,
+  user: User,
+  thread_id: Str,
+  number: Int,
+  how: Takedown,
+) -> Post {
+  saved = post(db, user, thread_id, number)
+  if takedown_for(user, saved) != how { fail calls.forbidden(takedown_refusal(how)) }
+  saved
+}
+
+table takedown_refusal(how: Takedown) -> Str {
+  :withdraw => "You can only withdraw your own posts."
+  :remove   => "Only a moderator can remove a post, and only someone else's."
 }
 
 // Returns none if the member may post. The screens ask this too, so they show the wait that's

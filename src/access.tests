@@ -4,6 +4,8 @@ import server/two_worlds
 import ./account { joined, signed_in }
 import ./main { play }
 import ./people { invited }
+import ./posts { replying }
+import ./threads { thread_by }
 
 // This fails if a user can see or change what's another's, or use what's only for moderators. It
 // finds each export by itself, so keep it when you replace the example. If the app is meant to
@@ -37,6 +39,22 @@ test "only moderators can tell what a member's email address is" with scenarios 
   })
 }
 
+test "nobody can tell what a withdrawn post said" with scenarios {
+  set_time_limit(5m)
+  two_worlds.run(play, worlds => {
+    (ann, bo, admin) = (joined("ann"), joined("bo"), signed_in("admin"))
+    id = thread_by([bo])
+    _ = worlds.secretly_either(
+      owner: ann,
+      outsiders: [bo, admin, anonymous()],
+      () => ann.post_call(replying(id, "I love it")),
+      () => ann.post_call(replying(id, "I hate it")),
+    )
+    _ = ann.send(Server.posts.page(id, 1))
+    ann.send(Server.posts.take_down(id, 2, :withdraw))
+  })
+}
+
 // List what a lower role may use after `except`, so that a route that's added later is refused too.
 const only_for_admins = """
   /_calls/people/* except /_calls/people/list /_calls/people/invite /_calls/people/withdraw
@@ -48,13 +66,14 @@ const only_for_admins = """
 fn set_up_users(name: Str) -> Customer {
   (user, signed_out, admin) = (joined(name), joined("old-{name}"), signed_in("admin"))
   expect signed_out.post("/_calls/sign_out", "").status() == 204
-  ((clerk, _), (leaver, leaver_id)) =
-    (invited("clerk-{name}", :moderator), invited("left-{name}", :moderator))
+  ((moderator, _), (leaver, leaver_id)) =
+    (invited("moderator-{name}", :moderator), invited("left-{name}", :moderator))
+  moderator.send(Server.posts.take_down(thread_by([user, user]), 2, :remove))
   Customer {
     people: [user],
-    staff: [copy admin, copy clerk],  // They may see every user's data.
+    staff: [copy admin, copy moderator],  // They may see every user's data.
     staff_only: ["/_calls/people/*"],
-    refused: [(signed_out, "/_calls/account/my_name"), (clerk, only_for_admins)],
+    refused: [(signed_out, "/_calls/account/my_name"), (moderator, only_for_admins)],
     leavers: [(leaver, admin.new_call(Server.people.set_disabled(leaver_id, true)))],
   }
 }

@@ -1,11 +1,19 @@
 // A thread's posts.
 import server/backend { Tx, User }
 import ../share/paging { posts_per_page }
-import ./access
+import ./access { Takedown }
 import ./account
 import ./state { Body, Content, Post, State, Thread }
 
-pub data ShownPost { key number: Int, author_id: Text, author: Text, at: Moment, content: Content }
+pub data ShownPost {
+  key number: Int,
+  author_id: Text,
+  author: Text,
+  at: Moment,
+  content: Content,
+  takedown: Takedown?,
+}
+
 pub data PostPage { number: Size, page_count: Size, posts: List<ShownPost> }
 
 // Gives the nearest page if there's none with that number.
@@ -28,6 +36,7 @@ fn shown(db: State, user: User, thread_id: Str, number: Int) -> ShownPost {
     author: account.name_of(db, saved.author_id),
     at: saved.at,
     content: saved.content,
+    takedown: if saved.content is :written(_) { access.takedown_for(user, saved) } else { none },
   }
 }
 
@@ -46,4 +55,13 @@ pub fn append(edit db: State, tx: Tx, thread_id: Str, thread: Thread, body: Body
   db.posts.insert((thread_id, number), post)
   db.threads.put(thread_id, Thread { ..thread, last_post_at: tx.now })
   number
+}
+
+// The row stays, so that the post still counts. Its words can't have changed since they were shown,
+// so its number is enough to say what the user decided on.
+export mutation take_down(user: User, edit db: State, thread_id: Text, number: Int, how: Takedown) {
+  var post = access.post_to_take_down(db, user, thread_id, number, how)
+  if post.content is not :written(_) { return }
+  post.content = if how is :withdraw { :withdrawn } else { :removed }
+  db.posts.put((thread_id, number), post)
 }

@@ -3,7 +3,9 @@ import tasks
 import server/scenarios { TestClient, anonymous, kill, start, wait }
 import ./account { joined, signed_in }
 import ./main { play }
+import ./people { invited }
 import ./threads { thread_by }
+import ./room
 
 with scenarios
 
@@ -99,5 +101,44 @@ test "a reply needs a member and a thread" {
     ann = joined("ann")
     expect anonymous().send(replying(thread_by([ann]))) fails e and e.kind is :signed_out
     expect ann.send(replying("nowhere")) fails e and e.message == "There's no such thread."
+  })
+}
+
+test "taking posts down changes nothing about anyone's wait" {
+  play(() => {
+    (ann, bo, (mo, _)) = (joined("ann"), joined("bo"), invited("mo", :moderator))
+    id = thread_by([ann, bo, ann, bo, ann, bo])
+    voices = ann.send(Server.room.of(id)).voices
+    wait(1h)
+    for number in [1, 5] { ann.send(Server.posts.take_down(id, number, :withdraw)) }
+    mo.send(Server.posts.take_down(id, 3, :remove))
+    expect ann.send(Server.room.of(id)).voices == voices
+    expect is_held(ann, id) and is_held(bo, id)
+  })
+}
+
+test "each person is offered just the way to take a post down that the server allows them" {
+  play(() => {
+    (ann, bo, (mo, _)) = (joined("ann"), joined("bo"), invited("mo", :moderator))
+    cases: List<(TestClient, Takedown?)> = [(copy ann, :withdraw), (bo, none), (mo, :remove)]
+    for (person, allowed) in cases {
+      for how in Takedown.all {
+        id = thread_by([ann])
+        expect person.send(Server.posts.page(id, 1)).posts[0].takedown == allowed
+        is_refused =
+          person.send(Server.posts.take_down(id, 1, how)) fails e and e.kind is :forbidden
+        expect is_refused == (allowed != how)
+      }
+    }
+  })
+}
+
+test "a removed post stays removed if its author withdraws it from an old screen" {
+  play(() => {
+    ann = joined("ann")
+    id = thread_by([ann])
+    signed_in("admin").send(Server.posts.take_down(id, 1, :remove))
+    ann.send(Server.posts.take_down(id, 1, :withdraw))
+    expect ann.send(Server.posts.page(id, 1)).posts[0].content is :removed
   })
 }

@@ -44,5 +44,20 @@ pub State is saved_state.Stored {
 
     kept_places = tx.keeps_rule("a post keeps its place, its author and its time", stays_counted)
     proved require kept_places
+
+    is_only_taken_down = posts.all_changes(before.posts, (_, old_post, new_post) => {
+      (some(was), some(post)) = (old_post, new_post) else return true
+      match post.content {
+        :written(_) => post == was
+        :withdrawn => was.author_id == tx.user_id
+        :removed => is_moderator
+      }
+    })
+
+    kept_words = tx.keeps_rule(
+      "a post is only withdrawn by its author or removed by a moderator, and never rewritten",
+      is_only_taken_down,
+    )
+    proved require kept_words
   }
 }

@@ -70,3 +70,15 @@ test "a post keeps its place, its author and its time" {
     db => db.posts.put(("t", 1), post_by("ann", start - 24h, :withdrawn)),
   )
 }
+
+test "a post is only withdrawn by its author or removed by a moderator, and never rewritten" {
+  (withdrawn, removed) = (post_by("ann", content: :withdrawn), post_by("ann", content: :removed))
+  expect is_allowed("ann", db => db.posts.put(("t", 1), withdrawn))
+  expect not is_allowed("bo", role: :admin, db => db.posts.put(("t", 1), withdrawn))
+  expect is_allowed("bo", role: :moderator, db => db.posts.put(("t", 1), removed))
+  expect not is_allowed(each("ann", "bo"), db => db.posts.put(("t", 1), removed))
+
+  rewritten = post_by("ann", content: :written("Goodbye"))
+  expect not is_allowed("ann", role: :admin, db => db.posts.put(("t", 1), rewritten))
+  expect not is_allowed("eve", db => db.posts.put(("t", 2), post_by("eve")))
+}

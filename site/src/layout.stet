@@ -3,6 +3,7 @@ import avatar { Avatar }
 import drafts
 import icons { Icon }
 import router
+import widgets/dialog
 import widgets/menus
 import widgets/tooltips
 import ../../src/account
@@ -46,6 +47,7 @@ pub view Shell(children: view()) in Layout {
     children()
   </div>
   <drafts.UnsavedDrafts/>
+  <dialog.ConfirmDialog/>
   <tooltips.Tooltips/>
 }
 

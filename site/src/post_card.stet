@@ -1,6 +1,8 @@
 // One post in a thread.
 import avatar { Avatar }
+import widgets/dialog
 import widgets/relative_time { RelativeTime }
+import ../../src/access { Takedown }
 import ../../src/posts { ShownPost }
 import ./links
 
@@ -14,6 +16,11 @@ pub view PostCard(thread_id: Text, post: ShownPost, color: Int?) {
         "#{post.number} · "
         <RelativeTime at={post.at} is_past={true}/>
       </a>
+      <div class="actions">
+        if post.takedown is some(how) {
+          <TakedownButton thread_id={thread_id} number={post.number} how={how}/>
+        }
+      </div>
     </header>
     <div class="words">
       match post.content {
@@ -23,4 +30,24 @@ pub view PostCard(thread_id: Text, post: ShownPost, color: Int?) {
       }
     </div>
   </article>
+}
+
+view TakedownButton(thread_id: Text, number: Int, how: Takedown) {
+  live verb = if how is :withdraw { "Withdraw" } else { "Remove" }
+
+  <button
+    class="ghost small"
+    aria-label="{@verb} post {number}"
+    on.click={
+      is_sure = await dialog.confirm(
+        "{@verb} post {number}?",
+        detail: "Its words can't be brought back, and it still counts as a turn.",
+        accept: @verb,
+        is_destructive: true,
+      )
+      if is_sure { await Server.posts.take_down(thread_id, number, how) }
+    }
+  >
+    {@verb}
+  </button>
 }

@@ -76,3 +76,18 @@ test "of two windows that both offer the last turn, the slower is refused and ke
     expect laptop.texts(css(".words")) == ["Post 1", "Post 2", "From the laptop"]
   })
 }
+
+test "a withdrawn post loses its words, but stays in the strip and buys no turn" {
+  play(() => {
+    ann = joined("ann")
+    tab = ann.open_tab("/threads/{thread_by([ann, ann, ann])}")
+    tab.click("Withdraw post 2")
+    tab.click("Cancel")
+    tab.click("Withdraw post 3")
+    tab.click(css("dialog button", text: "Withdraw"))
+    expect tab.texts(css(".words"))
+      == ["Post 1", "Post 2", "Withdrawn by its author. It still counts as a turn."]
+    expect tab.is_visible("Post 3 by ann, taken down but still counted")
+    expect tab.is_visible("8 more posts from others") and tab.is_disabled("Post reply")
+  })
+}
