@@ -2,17 +2,26 @@
 // test the user themselves. Every member may read every thread, so for that it's enough to have a
 // User.
 import calls
-import server/backend { User }
+import server/backend { Staff, User }
 import ../share/pace { Turn, Wait }
 import ./roles { Role }
-import ./state { Post, State, Thread }
+import ./state { InThread, LogEntry, Post, State, Thread }
 
 pub fn threads(db: State, _user: User) -> List<(Text, Thread)> {
   db.threads.all_by(it => it.last_post_at).reversed().to_list()
 }
 
-pub fn thread(db: State, _user: User, id: Str) -> Thread {
+pub fn thread(db: State, _user: User, id: Str) -> Thread { find_thread(db, id) }
+
+// Only a moderator or an admin is given a Staff.
+pub fn thread_to_moderate(db: State, _staff: Staff, id: Str) -> Thread { find_thread(db, id) }
+
+fn find_thread(db: State, id: Str) -> Thread {
   db.threads.get(id) else fail calls.not_found("There's no such thread.")
+}
+
+pub fn log(db: State, _user: User, thread_id: Str) -> List<(InThread, LogEntry)> {
+  db.log.all().under(thread_id).reversed().to_list()
 }
 
 pub fn post(db: State, _user: User, thread_id: Str, number: Int) -> Post {

@@ -20,6 +20,7 @@ test "each route keeps users apart" with scenarios {
     :shared("/_calls/posts/page"),
     :shared("/_calls/posts/reply"),
     :shared("/_calls/room/of"),
+    :shared("/_calls/moderation/log"),
   ])
 }
 
@@ -68,11 +69,13 @@ fn set_up_users(name: Str) -> Customer {
   expect signed_out.post("/_calls/sign_out", "").status() == 204
   ((moderator, _), (leaver, leaver_id)) =
     (invited("moderator-{name}", :moderator), invited("left-{name}", :moderator))
-  moderator.send(Server.posts.take_down(thread_by([user, user]), 2, :remove))
+  thread_id = thread_by([user, user, user])
+  user.send(Server.posts.take_down(thread_id, 2, :withdraw))
+  moderator.send(Server.posts.take_down(thread_id, 3, :remove))
   Customer {
     people: [user],
     staff: [copy admin, copy moderator],  // They may see every user's data.
-    staff_only: ["/_calls/people/*"],
+    staff_only: ["/_calls/people/*", "/_calls/moderation/* except /_calls/moderation/log"],
     refused: [(signed_out, "/_calls/account/my_name"), (moderator, only_for_admins)],
     leavers: [(leaver, admin.new_call(Server.people.set_disabled(leaver_id, true)))],
   }

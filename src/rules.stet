@@ -7,57 +7,104 @@ pub State is saved_state.Stored {
   keeps_jobs = true
   staff_role = Role.moderator.rank()  // The lowest rank for an export that takes `Staff`.
 
-  fn rules(before: State, after: State, edit tx: saved_state.Tx) {
-    // A new table won't compile until it's listed here.
-    State { names, threads, posts } = after
-    is_moderator = tx.role >= Role.moderator.rank()
+  fn rules(before: State, after: State, edit tx: Tx) {
+    // A new table won't compile until it's listed here, as a reminder to give it a rule.
+    State { names, threads: _, posts: _, log: _ } = after
 
     only_own_name = names.all_changes(before.names, (member_id, _, _) => member_id == tx.user_id)
-    tx.guard_rule("only moderators can set someone else's name", only_own_name or is_moderator)
+    tx.guard_rule("only moderators can set someone else's name", only_own_name or is_moderator(tx))
 
-    // Each new post is judged by the thread as it was, so this also stops one change from adding
-    // two.
-    is_appended = posts.all_changes(before.posts, ((thread_id, number), old_post, new_post) => {
-      (none, some(post)) = (old_post, new_post) else return true
-      number == before.post_count(thread_id) + 1
-        and post.author_id == tx.user_id
-        and post.at == tx.now
-    })
-
-    kept_order = tx.keeps_rule("a post goes at the end, with its true author and time", is_appended)
+    kept_order = tx.keeps_rule(
+      "a post goes at the end, with its true author and time",
+      posts_are_appended(before, after, tx),
+    )
     proved require kept_order
 
-    is_in_turn = posts.all_changes(before.posts, ((thread_id, _), old_post, _) => {
-      if old_post is not none { return true }
-      thread = threads.get(thread_id) else return false
-      thread.exempt_ids.has(tx.user_id)
-        or pace.wait_for(before.last_ten(thread_id), tx.user_id, thread.share, tx.now) is none
-    })
-
-    kept_pace = tx.keeps_rule("nobody posts while they have to wait", is_in_turn)
+    kept_pace =
+      tx.keeps_rule("nobody posts while they have to wait", posts_are_in_turn(before, after, tx))
     proved require kept_pace
 
-    stays_counted = posts.all_changes(before.posts, (_, old_post, new_post) => {
-      was = old_post else return true
-      new_post is some(post) and post.author_id == was.author_id and post.at == was.at
-    })
-
-    kept_places = tx.keeps_rule("a post keeps its place, its author and its time", stays_counted)
+    kept_places = tx.keeps_rule(
+      "a post keeps its place, its author and its time",
+      posts_stay_counted(before, after),
+    )
     proved require kept_places
-
-    is_only_taken_down = posts.all_changes(before.posts, (_, old_post, new_post) => {
-      (some(was), some(post)) = (old_post, new_post) else return true
-      match post.content {
-        :written(_) => post == was
-        :withdrawn => was.author_id == tx.user_id
-        :removed => is_moderator
-      }
-    })
 
     kept_words = tx.keeps_rule(
       "a post is only withdrawn by its author or removed by a moderator, and never rewritten",
-      is_only_taken_down,
+      posts_are_only_taken_down(before, after, tx),
     )
     proved require kept_words
+
+    kept_settings = tx.keeps_rule(
+      "only a moderator changes a thread, and the log says what they did",
+      threads_follow_the_log(before, after),
+    )
+    proved require kept_settings
+
+    kept_log = tx.keeps_rule(
+      "only a moderator adds to the log, and nobody alters it",
+      log_is_true(before, after, tx),
+    )
+    proved require kept_log
   }
+}
+
+fn is_moderator(tx: Tx) -> Bool { tx.role >= Role.moderator.rank() }
+
+// Each new post is judged by the thread as it was, so this also stops one change from adding two.
+fn posts_are_appended(before: State, after: State, tx: Tx) -> Bool {
+  after.posts.all_changes(before.posts, ((thread_id, number), old_post, new_post) => {
+    (none, some(post)) = (old_post, new_post) else return true
+    number == before.post_count(thread_id) + 1
+      and post.author_id == tx.user_id
+      and post.at == tx.now
+  })
+}
+
+fn posts_are_in_turn(before: State, after: State, tx: Tx) -> Bool {
+  after.posts.all_changes(before.posts, ((thread_id, _), old_post, _) => {
+    if old_post is not none { return true }
+    thread = after.threads.get(thread_id) else return false
+    thread.exempt_ids.has(tx.user_id)
+      or pace.wait_for(before.last_ten(thread_id), tx.user_id, thread.share, tx.now) is none
+  })
+}
+
+fn posts_stay_counted(before: State, after: State) -> Bool {
+  after.posts.all_changes(before.posts, (_, old_post, new_post) => {
+    was = old_post else return true
+    new_post is some(post) and post.author_id == was.author_id and post.at == was.at
+  })
+}
+
+fn posts_are_only_taken_down(before: State, after: State, tx: Tx) -> Bool {
+  after.posts.all_changes(before.posts, (_, old_post, new_post) => {
+    (some(was), some(post)) = (old_post, new_post) else return true
+    match post.content {
+      :written(_) => post == was
+      :withdrawn => was.author_id == tx.user_id
+      :removed => is_moderator(tx)
+    }
+  })
+}
+
+// A thread begins with the usual settings, and is never removed.
+fn threads_follow_the_log(before: State, after: State) -> Bool {
+  after.threads.all_changes(before.threads, (id, old_thread, new_thread) => {
+    thread = new_thread else return false
+    was = old_thread else return thread.share == pace.usual_share and thread.exempt_ids.is_empty()
+    if thread == (Thread { ..was, last_post_at: thread.last_post_at }) { return true }
+    key = (id, before.log.count_under(id) + 1)
+    not before.log.has(key)
+      and after.log.get(key) is some(entry)
+      and thread == was.after(entry.decision)
+  })
+}
+
+fn log_is_true(before: State, after: State, tx: Tx) -> Bool {
+  after.log.all_changes(before.log, (_, old_entry, new_entry) => {
+    (none, some(entry)) = (old_entry, new_entry) else return false
+    is_moderator(tx) and entry.moderator_id == tx.user_id and entry.at == tx.now
+  })
 }

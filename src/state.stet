@@ -4,7 +4,7 @@ part rules
 
 import unicode
 import server/members
-import server/saved_state
+import server/saved_state { Tx }
 import server/store
 import ../share/pace { Share, Turn }
 import ./roles { Role }
@@ -34,19 +34,37 @@ pub ThreadIndexes is store.Indexes<Text, Thread> {
   fn add_keys(edit self, _id: Text, thread: Thread) { @last_post_at.add(thread.last_post_at) }
 }
 
+// What a moderator can do to a thread. An exemption has the member's id.
+pub type Decision = set_share(Share) | exempt(Text) | end_exemption(Text) | rename(Title)
+
+pub data LogEntry { moderator_id: Text, at: Moment, decision: Decision }
+
+pub fn Thread.after(self, decision: Decision) -> Thread {
+  var thread = copy self
+  match decision {
+    :set_share(share) => thread.share = share
+    :exempt(id) => thread.exempt_ids.push(id)
+    :end_exemption(id) => thread.exempt_ids = @exempt_ids.filter(other => other != id)
+    :rename(title) => thread.title = title
+  }
+
+  thread
+}
+
 // An author withdraws a post, and a moderator removes one. Either way, only its words go.
 pub type Content = written(Body) | withdrawn | removed
 
 pub data Post { author_id: Text, at: Moment, content: Content }
 
-// A thread's id, and the post's number in it, counting from 1.
-pub type PostKey = (Text, Int)
+// A thread's id, and a row's number in that thread, counting from 1.
+pub type InThread = (Text, Int)
 
 pub type State {
   // By user id. Show these to others, and not email addresses.
   pub names: store.Table<Text, UserName> = store.Table(),
   pub threads: store.Table<Text, Thread, store.InMemory, ThreadIndexes> = store.Table(),  // by id
-  pub posts: store.Table<PostKey, Post> = store.Table(),
+  pub posts: store.Table<InThread, Post> = store.Table(),
+  pub log: store.Table<InThread, LogEntry> = store.Table(),
 }
 
 pub State is store.Tables

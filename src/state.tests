@@ -19,6 +19,7 @@ fn sample_state() -> State {
 
   sample.posts.insert(("t", 1), post_by("ann"))
   sample.posts.insert(("t", 2), post_by("eve", content: :withdrawn))
+  record(edit sample, "mo", :exempt("eve"), number: 1)
   sample
 }
 
@@ -81,4 +82,41 @@ test "a post is only withdrawn by its author or removed by a moderator, and neve
   rewritten = post_by("ann", content: :written("Goodbye"))
   expect not is_allowed("ann", role: :admin, db => db.posts.put(("t", 1), rewritten))
   expect not is_allowed("eve", db => db.posts.put(("t", 2), post_by("eve")))
+}
+
+fn apply(edit db: State, decision: Decision) {
+  db.threads.put("t", (db.threads.get("t") else never).after(decision))
+}
+
+fn record(edit db: State, moderator_id: Str, decision: Decision, number: Int = 2) {
+  db.log.put(("t", number), LogEntry { moderator_id, at: start, decision })
+}
+
+test "only a moderator changes a thread, and the log says what they did" {
+  decision: Decision = each(:set_share(9), :exempt("ann"), :end_exemption("eve"), :rename("Cars"))
+  (role, is_truthful) = (each(Role.member, Role.moderator), each(true, false))
+  was_allowed = is_allowed("mo", role: role, db => {
+    apply(edit db, decision)
+    record(edit db, "mo", if is_truthful { decision } else { :set_share(2) })
+  })
+
+  expect was_allowed == (role is :moderator and is_truthful)
+  expect not is_allowed("mo", role: role, db => apply(edit db, decision))
+}
+
+test "a thread begins with the usual settings, and is never removed" {
+  usual = Thread { title: "Bees", last_post_at: start }
+  expect is_allowed("bo", db => db.threads.put("new", usual))
+  expect not is_allowed(
+    "bo",
+    db => db.threads.put("new", usual.after(each(:set_share(9), :exempt("bo")))),
+  )
+  expect not is_allowed("mo", role: :admin, db => db.threads.remove("t"))
+}
+
+test "only a moderator adds to the log, and nobody alters it" {
+  expect not is_allowed("bo", db => record(edit db, "bo", :set_share(1)))
+  expect not is_allowed("mo", role: :admin, db => record(edit db, "bo", :set_share(1)))
+  expect not is_allowed("mo", role: :admin, db => record(edit db, "mo", :set_share(1), number: 1))
+  expect not is_allowed("mo", role: :admin, db => db.log.remove(("t", 1)))
 }

@@ -1,0 +1,84 @@
+// What moderators decide about a thread, and the record of it that every member can read.
+import calls { Edit }
+import server/backend { Staff, Tx, User }
+import ../share/pace { Share }
+import ./access
+import ./account
+import ./state { Decision, LogEntry, State, Thread, Title }
+
+export mutation set_share(
+  staff: Staff,
+  edit db: State,
+  edit tx: Tx,
+  thread_id: Text,
+  change: Edit<Share>,
+) -> Share {
+  thread = access.thread_to_moderate(db, staff, thread_id)
+  share = change.over(thread.share)
+  if share != thread.share { decide(edit db, tx, thread_id, thread, :set_share(share)) }
+  share
+}
+
+export mutation rename(
+  staff: Staff,
+  edit db: State,
+  edit tx: Tx,
+  thread_id: Text,
+  change: Edit<Title>,
+) -> Title {
+  thread = access.thread_to_moderate(db, staff, thread_id)
+  title = change.over(thread.title)
+  if title != thread.title { decide(edit db, tx, thread_id, thread, :rename(title)) }
+  title
+}
+
+export mutation exempt(
+  staff: Staff,
+  edit db: State,
+  edit tx: Tx,
+  thread_id: Text,
+  member_id: Text,
+) {
+  thread = access.thread_to_moderate(db, staff, thread_id)
+  if not db.names.has(member_id) { fail calls.not_found("There's no such member.") }
+  if thread.exempt_ids.has(member_id) { return }
+  decide(edit db, tx, thread_id, thread, :exempt(member_id))
+}
+
+export mutation end_exemption(
+  staff: Staff,
+  edit db: State,
+  edit tx: Tx,
+  thread_id: Text,
+  member_id: Text,
+) {
+  thread = access.thread_to_moderate(db, staff, thread_id)
+  if not thread.exempt_ids.has(member_id) { return }
+  decide(edit db, tx, thread_id, thread, :end_exemption(member_id))
+}
+
+fn decide(edit db: State, tx: Tx, thread_id: Str, thread: Thread, decision: Decision) {
+  db.threads.put(thread_id, thread.after(decision))
+  entry = LogEntry { moderator_id: tx.user_id, at: tx.now, decision }
+  db.log.insert((thread_id, db.log.count_under(thread_id) + 1), entry)
+}
+
+pub data ShownEntry { key number: Int, sentence: Text, at: Moment }
+
+// Gives the newest entry first.
+export query log(user: User, db: State, thread_id: Text) -> List<ShownEntry> {
+  access.log(db, user, thread_id).map((((_, number), entry)) => ShownEntry {
+    number,
+    sentence: "{account.name_of(db, entry.moderator_id)} {describe(db, entry.decision)}.",
+    at: entry.at,
+  })
+}
+
+fn describe(db: State, decision: Decision) -> Text {
+  match decision {
+    :set_share(share) => "set the share to {share} of 10"
+    :exempt(id) => "exempted {account.name_of(db, id)} to answer questions"
+    :end_exemption(id) => "ended the exemption for {account.name_of(db, id)}"
+    :rename(title) => "renamed the thread “{title}”"
+  }
+}
