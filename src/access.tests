@@ -69,9 +69,9 @@ fn set_up_users(name: Str) -> Customer {
   expect signed_out.post("/_calls/sign_out", "").status() == 204
   ((moderator, _), (leaver, leaver_id)) =
     (invited("moderator-{name}", :moderator), invited("left-{name}", :moderator))
-  thread_id = thread_by([user, user, user])
-  user.send(Server.posts.take_down(thread_id, 2, :withdraw))
-  moderator.send(Server.posts.take_down(thread_id, 3, :remove))
+  thread_id = thread_by([user, user])
+  user.send(Server.posts.take_down(thread_id, 1, :withdraw))
+  moderator.send(Server.posts.take_down(thread_id, 2, :remove))
   Customer {
     people: [user],
     staff: [copy admin, copy moderator],  // They may see every user's data.

@@ -23,6 +23,8 @@ export query heading(user: User, db: State, id: Text) -> Heading {
 // Returns the new thread's id.
 export mutation start(edit db: State, edit tx: Tx, title: Title, body: Body) -> Text {
   id = tx.new_id()
-  _ = posts.append(edit db, tx, id, Thread { title, last_post_at: tx.now }, body)
+  thread = Thread { title, last_post_at: tx.now }
+  db.threads.insert(id, thread)
+  _ = posts.append(edit db, tx, id, thread, body)
   id
 }
