@@ -75,7 +75,11 @@ fn set_up_users(name: Str) -> Customer {
   Customer {
     people: [user],
     staff: [copy admin, copy moderator],  // They may see every user's data.
-    staff_only: ["/_calls/people/*", "/_calls/moderation/* except /_calls/moderation/log"],
+    staff_only: [
+      "/_calls/people/*",
+      "/_calls/moderation/* except /_calls/moderation/log",
+      "/_calls/room/who_would_wait",
+    ],
     refused: [(signed_out, "/_calls/account/my_name"), (moderator, only_for_admins)],
     leavers: [(leaver, admin.new_call(Server.people.set_disabled(leaver_id, true)))],
   }

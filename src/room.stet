@@ -1,5 +1,5 @@
 // Who has been taking up the room in a thread, and where each of them stands.
-import server/backend { Now, User }
+import server/backend { Now, Staff, User }
 import ../share/pace { Share, Turn, Wait }
 import ./access
 import ./account
@@ -17,6 +17,7 @@ pub data Room {
   share: Share,
   places: List<Place>,  // The oldest is first.
   voices: List<Voice>,  // The loudest is first.
+  exempt: List<Voice>,
   me: Voice,
   wait_after_reply: Int?,  // How many posts the user would wait for, if they replied now.
 }
@@ -25,19 +26,28 @@ pub data Room {
 export query of(user: User, db: State, now: Now, thread_id: Text) -> Room {
   thread = access.thread(db, user, thread_id)
   recent = db.last_ten(thread_id)
-  var voices = List<Voice>()
-  for id in Set.of(recent.map(turn => turn.author_id)) {
-    voices.push(voice(db, thread, recent, id, now))
-  }
-
   after_reply = pace.followed_by(recent, [Turn { author_id: user.id, at: now }])
   Room {
     share: thread.share,
     places: places(db, user, thread_id),
-    voices: voices.sorted_by(it => -it.posts),
+    voices: voices(db, thread, recent, now),
+    exempt: thread.exempt_ids.map(id => voice(db, thread, recent, id, now)),
     me: voice(db, thread, recent, user.id, now),
     wait_after_reply: access.wait_in(thread, after_reply, user.id, now)?.posts_needed,
   }
+}
+
+// Gives the names of those who would be waiting if the thread had this share.
+export query who_would_wait(
+  staff: Staff,
+  db: State,
+  now: Now,
+  thread_id: Text,
+  share: Share,
+) -> List<Text> {
+  thread = Thread { ..access.thread_to_moderate(db, staff, thread_id), share }
+  everyone = voices(db, thread, db.last_ten(thread_id), now)
+  everyone.filter(it => it.standing is :waiting(_)).map(it => it.name)
 }
 
 fn places(db: State, user: User, thread_id: Str) -> List<Place> {
@@ -53,6 +63,15 @@ fn places(db: State, user: User, thread_id: Str) -> List<Place> {
       is_taken_down: post.content is not :written(_),
     }
   })
+}
+
+fn voices(db: State, thread: Thread, recent: [Turn], now: Moment) -> List<Voice> {
+  var found = List<Voice>()
+  for id in Set.of(recent.map(turn => turn.author_id)) {
+    found.push(voice(db, thread, recent, id, now))
+  }
+
+  found.sorted_by(it => -it.posts)
 }
 
 fn voice(db: State, thread: Thread, recent: [Turn], id: Str, now: Moment) -> Voice {

@@ -5,6 +5,7 @@ import icons { Icon }
 import router
 import widgets/dialog
 import widgets/menus
+import widgets/toasts
 import widgets/tooltips
 import ../../src/account
 import ./sign_in { SignInAgain }
@@ -48,6 +49,7 @@ pub view Shell(children: view()) in Layout {
   </div>
   <drafts.UnsavedDrafts/>
   <dialog.ConfirmDialog/>
+  <toasts.ToastList/>
   <tooltips.Tooltips/>
 }
 

@@ -9,6 +9,8 @@ main {
   padding: 1.75rem 1rem 3rem;
 }
 
+header { display: flex; flex-wrap: wrap; align-items: start; justify-content: space-between; gap: .75rem }
+hgroup { flex: 1 1 20rem; min-width: 0 }
 .conversation { display: flex; flex-direction: column; gap: 1rem; min-width: 0 }
 aside { display: grid; grid-template-columns: minmax(0, 1fr); align-content: start; gap: 1rem }
 aside :global(h2) { font-size: 1.05rem }
@@ -19,5 +21,5 @@ aside :global(.card) { padding: 1rem }
 
 @media (width >= 60rem) {
   main { grid-template-columns: minmax(0, 1fr) 20rem }
-  hgroup { grid-column: 1 / -1 }
+  header { grid-column: 1 / -1 }
 }

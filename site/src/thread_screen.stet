@@ -1,12 +1,17 @@
 // One thread, a page of posts at a time.
+import icons { Icon }
 import router
 import extra/data_table/pagination { Pagination }
 import widgets/relative_time { RelativeTime }
+import ../../src/account
+import ../../src/moderation
 import ../../src/posts
 import ../../src/room
-import ../../src/threads
+import ../../src/threads { Heading }
 import ./colors
+import ./house_rules { HouseRules }
 import ./layout { Shell }
+import ./moderate_sheet { ModerateSheet }
 import ./post_card { PostCard }
 import ./reply_form { ReplyForm }
 import ./strip { Strip }
@@ -16,18 +21,21 @@ view ThreadScreen(id: Text, page: Int = 1) at "/threads/{id}" in Shell {
   live heading = await Server.threads.heading(id)
   live shown = await Server.posts.page(id, page)
   live room = await Server.room.of(id)
+  live log = await Server.moderation.log(id)
+  live is_moderator = await Server.account.is_moderator()
   live color_of = colors.for_places(@room.places)
+  var is_moderating = false
 
   <title>{@heading.title}</title>
   <main>
-    <hgroup>
-      <h1>{@heading.title}</h1>
-      <p>
-        "Started by {@heading.starter} "
-        <RelativeTime at={@heading.started_at} is_past={true}/>
-        " · {@heading.post_count.with_noun("post", "posts")}"
-      </p>
-    </hgroup>
+    <header>
+      <ThreadHeading heading={@heading}/>
+      if @is_moderator {
+        <button on.click={@is_moderating = true}>
+          <Icon name={icons.sliders_horizontal}/>"Moderate"
+        </button>
+      }
+    </header>
     <div class="conversation">
       <Strip thread_id={id} room={@room} class="pinned"/>
       <div class="posts">
@@ -46,6 +54,26 @@ view ThreadScreen(id: Text, page: Int = 1) at "/threads/{id}" in Shell {
     </div>
     <aside>
       <Voices room={@room}/>
+      <HouseRules room={@room} log={@log}/>
     </aside>
   </main>
+  if @is_moderating {
+    <ModerateSheet
+      thread_id={id}
+      title={@heading.title}
+      room={@room}
+      on.close={@is_moderating = false}
+    />
+  }
+}
+
+view ThreadHeading(heading: Heading) {
+  <hgroup>
+    <h1>{heading.title}</h1>
+    <p>
+      "Started by {heading.starter} · "
+      <RelativeTime at={heading.started_at} is_past={true}/>
+      " · {heading.post_count.with_noun("post", "posts")}"
+    </p>
+  </hgroup>
 }

@@ -1,0 +1,93 @@
+import test_tabs { css }
+import server/scenarios { becomes_true, wait }
+import ../account { joined, signed_in }
+import ../main { play }
+import ../moderation { changing_share }
+import ../people { invited }
+import ../room
+import ../threads { thread_by }
+
+with scenarios, test_tabs
+
+test "a moderator sees whom a share would hold back, and then sets it" {
+  play(() => {
+    (ann, bo, cy) = (joined("ann"), joined("bo"), joined("cy"))
+    address = "/threads/{thread_by([ann, bo, ann, cy, bo, ann])}"
+    (tab, anns_tab) = (invited("mo", :moderator).0.open_tab(address), ann.open_tab(address))
+    expect not anns_tab.is_visible("Moderate")
+    tab.click("Moderate")
+    tab.type("Share", "2")
+    expect tab.is_visible("At this share, ann and bo would be waiting now.")
+    tab.type("Share", "4")
+    expect tab.is_visible("At this share, nobody would be waiting now.")
+    expect anns_tab.is_disabled("Post reply")
+
+    tab.click("Set share")
+    expect becomes_true(3s, () => anns_tab.is_enabled("Post reply"))
+    expect anns_tab.is_visible("Share: 4 of 10 each")
+    expect anns_tab.has_text(css(".house-rules"), "Anyone who has 4 of the last ten posts")
+    expect anns_tab.texts(css(".log span")) == ["mo set the share to 4 of 10."]
+  })
+}
+
+test "a moderator exempts someone, and later ends that" {
+  play(() => {
+    eve = joined("eve")
+    address = "/threads/{thread_by([eve, eve, eve])}"
+    (tab, eves_tab) = (invited("mo", :moderator).0.open_tab(address), eve.open_tab(address))
+    tab.click("Moderate")
+    tab.type("Exempt someone", "EVE")
+    tab.press("enter")
+    expect becomes_true(3s, () => eves_tab.is_enabled("Post reply"))
+    expect eves_tab.is_visible("You're here to answer questions, so you never wait in this thread.")
+    expect eves_tab.is_visible("Here to answer questions, with no wait: eve")
+    expect eves_tab.texts(css(".voices .badge")) == ["Answering"]
+    expect tab.is_visible("At this share, nobody would be waiting now.")
+
+    wait(1s)
+    tab.click("End exemption for eve")
+    expect becomes_true(3s, () => eves_tab.is_disabled("Post reply"))
+  })
+}
+
+test "a moderator doesn't overwrite another's share unawares" {
+  play(() => {
+    admin = signed_in("admin")
+    id = thread_by([admin])
+    tab = invited("mo", :moderator).0.open_tab("/threads/{id}")
+    tab.click("Moderate")
+    tab.type("Share", "2")
+    _ = admin.send(changing_share(id, 3, 6))
+    wait(3s)
+    tab.click("Set share")
+    expect tab.has_text(css("dialog"), "while you were editing")
+    expect admin.send(Server.room.of(id)).share == 6
+  })
+}
+
+test "a moderator renames a thread and removes a post" {
+  play(() => {
+    tab = invited("mo", :moderator).0.open_tab("/threads/{thread_by([joined("ann")])}")
+    tab.click("Moderate")
+    tab.type("Thread title", "Cycle paths")
+    tab.click("Rename")
+    tab.click("Close")
+    tab.click("Remove post 1")
+    tab.click(css("dialog button", text: "Remove"))
+    expect tab.texts(css("h1")) == ["Cycle paths"]
+    expect tab.texts(css(".words")) == ["Removed by a moderator. It still counts as a turn."]
+  })
+}
+
+test "an exemption still makes sense if the invitation is withdrawn" {
+  play(() => {
+    admin = signed_in("admin")
+    id = thread_by([admin])
+    admin.send(Server.people.invite("Eve", "eve@example.com", :member))
+    eve_id = admin.send(Server.people.list())[1].id
+    admin.send(Server.moderation.exempt(id, eve_id))
+    admin.send(Server.people.withdraw(eve_id))
+    tab = admin.open_tab("/threads/{id}")
+    expect tab.is_visible("Admin exempted a former member to answer questions.")
+  })
+}
