@@ -10,6 +10,7 @@
 }
 
 h1 { font-size: clamp(1.5rem, 4vw, 2rem); overflow-wrap: anywhere }
+form > footer { margin: 0; padding: 0; border: 0 }
 textarea { min-height: 7rem }
 .brand { font-family: var(--font-heading); font-size: 1.2rem }
 .account .wide-only { max-width: 12rem; overflow: hidden; text-overflow: ellipsis; white-space: nowrap }
@@ -25,7 +26,7 @@ fieldset[name=code] { display: contents }
 /* Each person in a strip has one of ten colors. Anyone else's avatar is gray. */
 :root { --voice: var(--accent); --voice-ink: var(--foreground) }
 [class*="voice-"] {
-  --voice: light-dark(oklch(.83 .11 var(--voice-hue)), oklch(.47 .1 var(--voice-hue)));
+  --voice: light-dark(oklch(.84 .09 var(--voice-hue)), oklch(.47 .1 var(--voice-hue)));
   --voice-ink: light-dark(oklch(.28 .06 var(--voice-hue)), oklch(.97 .02 var(--voice-hue)));
 }
 .voice-0 { --voice-hue: 20 }

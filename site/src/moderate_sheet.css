@@ -2,3 +2,4 @@
 .tools > * + * { gap: .6rem; padding-top: 1.25rem; border-top: 1px solid var(--border) }
 .tools :global(input) { width: 100% }
 .exempt { overflow-wrap: anywhere }
+h3 { margin: 0 }

@@ -6,6 +6,7 @@
   padding: 1rem .5rem;
   border-bottom: 1px solid var(--border);
   outline: none;
+  scroll-margin-top: 9rem;  /* A link to a post leaves it clear of the pinned strip. */
 }
 
 header { display: flex; flex-wrap: wrap; align-items: center; gap: 0 .5rem }

@@ -15,6 +15,7 @@ p strong { color: var(--warning); font-weight: 500 }
 li {
   display: grid;
   grid-template-columns: auto 1fr;
+  align-content: center;
   align-items: center;
   gap: 0 .75rem;
   margin: 0;

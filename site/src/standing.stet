@@ -38,7 +38,7 @@ view WaysOut(wait: Wait) {
     <li>
       <Icon name={icons.hourglass}/>
       <strong>{locale.date_time(next_whole_minute(wait.until))}</strong>
-      <small>"A day after your last post, you get one more."</small>
+      <small>"That's a day after your last post."</small>
     </li>
   </ul>
 }

@@ -21,7 +21,7 @@ li { position: relative; height: 2.75rem; margin: 0; border-radius: 6px }
 .vacant { outline: 1.5px dashed color-mix(in oklab, var(--input), transparent 50%); outline-offset: -1.5px }
 
 p { margin-top: .35rem; color: var(--warning); font-size: .8rem; font-weight: 500 }
-.must-pass::after { content: ""; position: absolute; inset: auto -3px -7px; height: 3px; background: var(--warning-mark) }
+.must-pass::after { content: ""; position: absolute; inset: auto -3px -7px 0; height: 3px; background: var(--warning-mark) }
 
 .tile {
   display: grid;

@@ -29,7 +29,9 @@ pub view Strip(thread_id: Text, room: Room, ...section) {
       }
     </ol>
     if @needed > 0 {
-      <p>"You can post after {more_posts(@needed)}, when the underlined part has slid off."</p>
+      <p>
+        "You can post after {more_posts(@needed)}, which will slide the underlined part off, or a day after your last."
+      </p>
     }
   </section>
 }

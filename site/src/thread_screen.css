@@ -4,7 +4,7 @@ main {
   align-content: start;
   gap: 1rem 2rem;
   width: 100%;
-  max-width: 70rem;
+  max-width: 73rem;
   margin-inline: auto;
   padding: 1.75rem 1rem 3rem;
 }
