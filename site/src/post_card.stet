@@ -5,6 +5,7 @@ import widgets/relative_time { RelativeTime }
 import ../../src/access { Takedown }
 import ../../src/posts { ShownPost }
 import ./links
+import ./post_body { PostBody }
 
 // Only those who are in the strip have a color.
 pub view PostCard(thread_id: Text, post: ShownPost, color: Int?) {
@@ -24,7 +25,7 @@ pub view PostCard(thread_id: Text, post: ShownPost, color: Int?) {
     </header>
     <div class="words">
       match post.content {
-        :written(body) => <p>{body}</p>
+        :written(body) => <PostBody body={body}/>
         :withdrawn => <p class="gone">"Withdrawn by its author. It still counts as a turn."</p>
         :removed => <p class="gone">"Removed by a moderator. It still counts as a turn."</p>
       }

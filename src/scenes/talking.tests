@@ -84,3 +84,14 @@ test "a wrong address says that there's no such thread" {
     expect joined("ann").open_tab("/threads/nowhere").is_visible("There's no such thread.")
   })
 }
+
+test "a post shows quotes and links, and any markup as plain text" {
+  play(() => {
+    ann = joined("ann")
+    id = ann.send(Server.threads.start("Maps", "> Where?\n<b>Here</b>: https://example.org/map."))
+    tab = ann.open_tab("/threads/{id}")
+    expect tab.texts(css(".words blockquote")) == ["Where?"]
+    expect tab.texts(css(".words p")) == ["<b>Here</b>: https://example.org/map."]
+    expect tab.attribute(css(".words a"), "href") == "https://example.org/map"
+  })
+}

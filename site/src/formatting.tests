@@ -1,0 +1,28 @@
+test "blank lines and quotes divide a post" {
+  expect blocks("One\nTwo\n\n\nThree\n> a\n>b\nFour > 3") == [
+    Block { text: "One\nTwo" },
+    Block { text: "Three" },
+    Block { text: "a\nb", is_quote: true },
+    Block { text: "Four > 3" },
+  ]
+}
+
+fn links_in(text: Str) -> List<Text> {
+  spans(text).filter_map(span => if span is :link(address) { some(copy address) } else { none })
+}
+
+test "an address leaves out the sentence's punctuation" {
+  expect links_in("See https://a.org/x. Or (http://b.org/é)!")
+    == ["https://a.org/x", "http://b.org/é"]
+  expect links_in("https://a.org/Mill_(road)") == ["https://a.org/Mill_(road)"]
+  expect links_in("javascript:alert(1) and a.org").is_empty()
+}
+
+test "finding addresses loses none of the text" (pieces: List<Text>) {
+  text = pieces.join("https://")
+  parts = spans(text).map(span => match span {
+    :plain(part) | :link(part) => copy part
+  })
+
+  expect parts.join("") == text
+}
