@@ -18,6 +18,7 @@ test "each route keeps users apart" with scenarios {
     :shared("/_calls/threads/list"),
     :shared("/_calls/threads/heading"),
     :shared("/_calls/posts/page"),
+    :shared("/_calls/posts/excerpt"),
     :shared("/_calls/posts/reply"),
     :shared("/_calls/room/of"),
     :shared("/_calls/moderation/log"),
@@ -51,6 +52,7 @@ test "nobody can tell what a withdrawn post said" with scenarios {
       () => ann.post_call(replying(id, "I love it")),
       () => ann.post_call(replying(id, "I hate it")),
     )
+    _ = bo.send(replying(id, answers: 2))
     _ = ann.send(Server.posts.page(id, 1))
     ann.send(Server.posts.take_down(id, 2, :withdraw))
   })

@@ -42,13 +42,18 @@ pub fn neighbors() -> Neighbors {
   theo.send(Server.posts.take_down(mill_road, 4, :withdraw))
   maya.send(Server.moderation.exempt(mill_road, priya_id))
   say(priya, mill_road, "I'm from the council's streets team. Permit holders could still drive in.")
-  say(priya, mill_road, "Deliveries would be allowed until ten, so the flour is safe.")
+  say(priya, mill_road, "Deliveries would be allowed until ten, so the flour is safe.", answers: 2)
   say(maya, mill_road, "Thanks, Priya. I'd like to hear from anyone who lives on the side streets.")
-  say(theo, mill_road, "You're right, Omar, and I'm sorry. Could we try it for a month?")
+  say(
+    theo,
+    mill_road,
+    "You're right, Omar, and I'm sorry. Could we try it for a month?",
+    answers: 5,
+  )
   Neighbors { theo, priya, maya, mill_road }
 }
 
-fn say(author: TestClient, thread_id: Str, words: Str) {
+fn say(author: TestClient, thread_id: Str, words: Str, answers: Int? = none) {
   wait(17m)
-  _ = author.send(replying(thread_id, words))
+  _ = author.send(replying(thread_id, words, answers: answers))
 }

@@ -11,6 +11,7 @@ pub data ShownPost {
   author: Text,
   at: Moment,
   content: Content,
+  answers: Excerpt?,
   takedown: Takedown?,
 }
 
@@ -36,22 +37,54 @@ fn shown(db: State, user: User, thread_id: Str, number: Int) -> ShownPost {
     author: account.name_of(db, saved.author_id),
     at: saved.at,
     content: saved.content,
+    answers: saved.answers.map(earlier => excerpt_of(db, user, thread_id, earlier)),
     takedown: if saved.content is :written(_) { access.takedown_for(user, saved) } else { none },
   }
 }
 
+// The start of a post, to show above an answer to it. It's never saved, so that its words go when
+// the post's do.
+pub data Excerpt { number: Int, author: Text, words: Text? }
+
+export query excerpt(user: User, db: State, thread_id: Text, number: Int) -> Excerpt {
+  excerpt_of(db, user, thread_id, number)
+}
+
+fn excerpt_of(db: State, user: User, thread_id: Str, number: Int) -> Excerpt {
+  saved = access.post(db, user, thread_id, number)
+  Excerpt {
+    number,
+    author: account.name_of(db, saved.author_id),
+    words: if saved.content is :written(body) { body.first_bytes(excerpt_bytes) } else { none },
+  }
+}
+
+// This is more than fits on the one line that the page gives it.
+const excerpt_bytes = 300
+
+pub data Reply { body: Body, answers: Int? = none }
+
 // Returns the new post's number.
-export mutation reply(user: User, edit db: State, edit tx: Tx, thread_id: Text, body: Body) -> Int {
-  append(edit db, tx, thread_id, access.thread(db, user, thread_id), body)
+export mutation reply(
+  user: User,
+  edit db: State,
+  edit tx: Tx,
+  thread_id: Text,
+  written: Reply,
+) -> Int {
+  thread = access.thread(db, user, thread_id)
+  if written.answers is some(earlier) { _ = access.post(db, user, thread_id, earlier) }
+  append(edit db, tx, thread_id, thread, written)
 }
 
 // Every post is added here. Changes take effect one at a time, so a reply from a second window is
 // checked against a thread that already has the first.
-pub fn append(edit db: State, tx: Tx, thread_id: Str, thread: Thread, body: Body) -> Int {
+pub fn append(edit db: State, tx: Tx, thread_id: Str, thread: Thread, written: Reply) -> Int {
   access.check_turn(db, thread_id, thread, tx.user_id, tx.now)
 
   number = db.post_count(thread_id) + 1
-  post = Post { author_id: tx.user_id, at: tx.now, content: :written(body) }
+  Reply { body, answers } = written
+  post = Post { author_id: tx.user_id, at: tx.now, content: :written(body), answers }
   db.posts.insert((thread_id, number), post)
   db.threads.put(thread_id, Thread { ..thread, last_post_at: tx.now })
   number

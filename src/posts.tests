@@ -9,8 +9,8 @@ import ./room
 
 with scenarios
 
-pub fn replying(thread_id: Str, body: Body = "I agree.") -> ExportCall<Int> {
-  Server.posts.reply(thread_id, body)
+pub fn replying(thread_id: Str, body: Body = "I agree.", answers: Int? = none) -> ExportCall<Int> {
+  Server.posts.reply(thread_id, Reply { body, answers })
 }
 
 // Tries a reply, and returns whether slow mode refused it.
@@ -96,11 +96,13 @@ test "a restart doesn't end a wait" {
   })
 }
 
-test "a reply needs a member and a thread" {
+test "a reply needs a member, a thread, and any post that it answers" {
   play(() => {
     ann = joined("ann")
     expect anonymous().send(replying(thread_by([ann]))) fails e and e.kind is :signed_out
     expect ann.send(replying("nowhere")) fails e and e.message == "There's no such thread."
+    expect ann.send(replying(thread_by([ann]), answers: each(0, 2))) fails e
+      and e.message == "There's no such post."
   })
 }
 

@@ -54,7 +54,8 @@ pub fn Thread.after(self, decision: Decision) -> Thread {
 // An author withdraws a post, and a moderator removes one. Either way, only its words go.
 pub type Content = written(Body) | withdrawn | removed
 
-pub data Post { author_id: Text, at: Moment, content: Content }
+// `answers` is the number of an earlier post in the same thread.
+pub data Post { author_id: Text, at: Moment, content: Content, answers: Int? = none }
 
 // A thread's id, and a row's number in that thread, counting from 1.
 pub type InThread = (Text, Int)

@@ -25,6 +25,6 @@ export mutation start(edit db: State, edit tx: Tx, title: Title, body: Body) -> 
   id = tx.new_id()
   thread = Thread { title, last_post_at: tx.now }
   db.threads.insert(id, thread)
-  _ = posts.append(edit db, tx, id, thread, body)
+  _ = posts.append(edit db, tx, id, thread, posts.Reply { body })
   id
 }

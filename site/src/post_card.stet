@@ -1,14 +1,15 @@
 // One post in a thread.
 import avatar { Avatar }
+import icons { Icon }
 import widgets/dialog
 import widgets/relative_time { RelativeTime }
 import ../../src/access { Takedown }
-import ../../src/posts { ShownPost }
+import ../../src/posts { Excerpt, ShownPost }
 import ./links
 import ./post_body { PostBody }
 
 // Only those who are in the strip have a color.
-pub view PostCard(thread_id: Text, post: ShownPost, color: Int?) {
+pub view PostCard(thread_id: Text, post: ShownPost, color: Int?, on.answer) {
   <article id="post-{post.number}" class="post" tabindex="-1">
     <Avatar name={post.author} class={if color is some(number) { "voice-{number}" }}/>
     <header>
@@ -18,11 +19,17 @@ pub view PostCard(thread_id: Text, post: ShownPost, color: Int?) {
         <RelativeTime at={post.at} is_past={true}/>
       </a>
       <div class="actions">
+        if post.content is :written(_) {
+          <button class="ghost small" aria-label="Answer post {post.number}" on.click={on.answer()}>
+            <Icon name={icons.reply}/><span class="wide-only">"Answer"</span>
+          </button>
+        }
         if post.takedown is some(how) {
           <TakedownButton thread_id={thread_id} number={post.number} how={how}/>
         }
       </div>
     </header>
+    if post.answers is some(excerpt) { <ExcerptLink thread_id={thread_id} excerpt={excerpt}/> }
     <div class="words">
       match post.content {
         :written(body) => <PostBody body={body}/>
@@ -31,6 +38,13 @@ pub view PostCard(thread_id: Text, post: ShownPost, color: Int?) {
       }
     </div>
   </article>
+}
+
+pub view ExcerptLink(thread_id: Text, excerpt: Excerpt) {
+  <a class="excerpt" href={links.to_post(thread_id, excerpt.number)}>
+    <strong>"To {excerpt.author}: "</strong>
+    if excerpt.words is some(words) { {words} } else { <em>"a post that was taken down"</em> }
+  </a>
 }
 
 view TakedownButton(thread_id: Text, number: Int, how: Takedown) {
@@ -49,6 +63,6 @@ view TakedownButton(thread_id: Text, number: Int, how: Takedown) {
       if is_sure { await Server.posts.take_down(thread_id, number, how) }
     }
   >
-    {@verb}
+    <Icon name={icons.eraser}/><span class="wide-only">{@verb}</span>
   </button>
 }

@@ -24,6 +24,7 @@ view ThreadScreen(id: Text, page: Int = 1) at "/threads/{id}" in Shell {
   live log = await Server.moderation.log(id)
   live is_moderator = await Server.account.is_moderator()
   live color_of = colors.for_places(@room.places)
+  var picked: Int? = none
   var is_moderating = false
 
   <title>{@heading.title}</title>
@@ -40,7 +41,12 @@ view ThreadScreen(id: Text, page: Int = 1) at "/threads/{id}" in Shell {
       <Strip thread_id={id} room={@room} class="pinned"/>
       <div class="posts">
         for post in @shown.posts {
-          <PostCard thread_id={id} post={post} color={@color_of.get(post.author_id)}/>
+          <PostCard
+            thread_id={id}
+            post={post}
+            color={@color_of.get(post.author_id)}
+            on.answer={@picked = post.number}
+          />
         }
       </div>
       if @shown.page_count > 1 {
@@ -50,7 +56,7 @@ view ThreadScreen(id: Text, page: Int = 1) at "/threads/{id}" in Shell {
           on.change={router.push("/threads/{id}?page={value}")}
         />
       }
-      <ReplyForm thread_id={id} room={@room}/>
+      <ReplyForm thread_id={id} room={@room} picked={edit @picked}/>
     </div>
     <aside>
       <Voices room={@room}/>

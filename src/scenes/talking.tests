@@ -2,6 +2,7 @@ import test_tabs { BrowserTab, css }
 import server/scenarios { becomes_true, wait }
 import ../account { joined }
 import ../main { play }
+import ../posts
 import ../threads { thread_by }
 
 with scenarios, test_tabs
@@ -57,11 +58,14 @@ test "a draft is still there the next day" {
     ann = joined("ann")
     address = "/threads/{thread_by([ann, ann, ann])}"
     tab = ann.open_tab(address)
+    tab.click("Answer post 2")
     tab.type("Your reply", "And another thing")
     wait(5s)
     tab.close()
     wait(30h)
-    expect ann.open_tab(address).value("Your reply") == "And another thing"
+    next_day = ann.open_tab(address)
+    expect next_day.value("Your reply") == "And another thing"
+    expect next_day.texts(css("form .excerpt")) == ["To ann: Post 2"]
   })
 }
 
@@ -93,5 +97,25 @@ test "a post shows quotes and links, and any markup as plain text" {
     expect tab.texts(css(".words blockquote")) == ["Where?"]
     expect tab.texts(css(".words p")) == ["<b>Here</b>: https://example.org/map."]
     expect tab.attribute(css(".words a"), "href") == "https://example.org/map"
+  })
+}
+
+test "an answer shows the post that it answers, until that's withdrawn" {
+  play(() => {
+    (ann, bo) = (joined("ann"), joined("bo"))
+    id = thread_by([bo, ann, ann])
+    tab = bo.open_tab("/threads/{id}")
+    tab.click("Answer post 3")
+    tab.click("Don't answer post 3")
+    post_reply(tab, "To everyone")
+    wait(1s)
+    tab.click("Answer post 2")
+    expect tab.is_focused("Your reply")
+    post_reply(tab, "To Ann")
+    expect tab.texts(css(".excerpt")) == ["To ann: Post 2"]
+    expect tab.attribute(css("#post-5 .excerpt"), "href") == "/threads/{id}?page=1#post-2"
+
+    ann.send(Server.posts.take_down(id, 2, :withdraw))
+    expect becomes_true(3s, () => tab.is_visible("To ann: a post that was taken down"))
   })
 }
