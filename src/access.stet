@@ -3,12 +3,20 @@
 // User.
 import calls
 import server/backend { Staff, User }
+import server/store
 import ../share/pace { Turn, Wait }
 import ./roles { Role }
 import ./state { InThread, LogEntry, Post, State, Thread }
 
-pub fn threads(db: State, _user: User) -> List<(Text, Thread)> {
-  db.threads.all_by(it => it.last_post_at).reversed().to_list()
+// The thread with the latest post is first.
+pub fn threads(
+  db: State,
+  _user: User,
+) -> store.Iter<Text, Thread, store.InMemory, store.ByIndex<Moment>> {
+  from db
+  claim not result.has_started
+
+  db.threads.all_by(it => it.last_post_at).reversed()
 }
 
 pub fn thread(db: State, _user: User, id: Str) -> Thread { find_thread(db, id) }

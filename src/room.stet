@@ -50,7 +50,7 @@ export query who_would_wait(
   everyone.filter(it => it.standing is :waiting(_)).map(it => it.name)
 }
 
-fn places(db: State, user: User, thread_id: Str) -> List<Place> {
+pub fn places(db: State, user: User, thread_id: Str) -> List<Place> {
   count = db.post_count(thread_id)
   size = min(count, pace.window)
   List.filled_by(size, i => {
@@ -83,7 +83,7 @@ fn voice(db: State, thread: Thread, recent: [Turn], id: Str, now: Moment) -> Voi
   }
 }
 
-fn standing(thread: Thread, recent: [Turn], id: Str, now: Moment) -> Standing {
+pub fn standing(thread: Thread, recent: [Turn], id: Str, now: Moment) -> Standing {
   if access.wait_in(thread, recent, id, now) is some(wait) { return :waiting(wait) }
   if thread.exempt_ids.has(id) { :exempt } else { :free }
 }

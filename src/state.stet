@@ -60,11 +60,18 @@ pub data Post { author_id: Text, at: Moment, content: Content, answers: Int? = n
 // A thread's id, and a row's number in that thread, counting from 1.
 pub type InThread = (Text, Int)
 
+// This finds a member's posts in a thread, by their id and then its.
+pub data PostIndexes { author: store.Index<(Text, Text)> }
+
+pub PostIndexes is store.Indexes<InThread, Post> {
+  fn add_keys(edit self, key: InThread, post: Post) { @author.add((post.author_id, key.0)) }
+}
+
 pub type State {
   // By user id. Show these to others, and not email addresses.
   pub names: store.Table<Text, UserName> = store.Table(),
   pub threads: store.Table<Text, Thread, store.InMemory, ThreadIndexes> = store.Table(),  // by id
-  pub posts: store.Table<InThread, Post> = store.Table(),
+  pub posts: store.Table<InThread, Post, store.InMemory, PostIndexes> = store.Table(),
   pub log: store.Table<InThread, LogEntry> = store.Table(),
 }
 

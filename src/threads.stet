@@ -1,14 +1,73 @@
 // Starting threads, and listing them.
-import server/backend { Tx, User }
+import text_search
+import server/backend { Now, Tx, User }
 import ./access
 import ./account
 import ./posts
+import ./room { Place, Standing }
 import ./state { Body, State, Thread, Title }
 
-pub data ListedThread { key id: Text, title: Text }
+pub type Filter = latest | mine
 
-export query list(user: User, db: State) -> List<ListedThread> {
-  access.threads(db, user).map(((id, thread)) => ListedThread { id, title: thread.title })
+pub data ListedThread {
+  key id: Text,
+  title: Text,
+  post_count: Int,
+  last_author: Text,
+  last_post_at: Moment,
+  places: List<Place>,
+  standing: Standing,
+}
+
+// `next` is what to pass as `before` for the following page, if there is one.
+pub data ThreadPage { threads: List<ListedThread>, next: Text? }
+
+const threads_per_page = 20
+
+// No title is longer than this, so the rest of a search would only make work.
+const max_search_bytes = 480
+
+export query list(
+  user: User,
+  db: State,
+  now: Now,
+  filter: Filter,
+  search: Text,
+  before: Text,
+) -> ThreadPage {
+  folded = text_search.fold(search.first_bytes(max_search_bytes))
+  words = folded.words().list()
+  page = access.threads(db, user).page<ListedThread>(before, threads_per_page, (id, thread) => {
+    if not is_in(filter, db, user, id) or not has_words(thread.title, words) { return none }
+    some(listed(db, user, now, id, thread))
+  })
+
+  ThreadPage { threads: page.items, next: page.next }
+}
+
+fn is_in(filter: Filter, db: State, user: User, thread_id: Str) -> Bool {
+  match filter {
+    :latest => true
+    :mine => db.posts.count_by(it => it.author, (user.id, thread_id)) > 0
+  }
+}
+
+fn has_words(title: Str, folded_words: [Str]) -> Bool {
+  folded = text_search.fold(title)
+  folded_words.all(word => folded.contains(word))
+}
+
+fn listed(db: State, user: User, now: Moment, id: Str, thread: Thread) -> ListedThread {
+  post_count = db.post_count(id)
+  ListedThread {
+    id,
+    title: thread.title,
+    post_count,
+    last_author: account.name_of(db, access.post(db, user, id, post_count).author_id),
+    last_post_at: thread.last_post_at,
+    places: room.places(db, user, id),
+    standing: room.standing(thread, db.last_ten(id), user.id, now),
+  }
 }
 
 pub data Heading { title: Title, starter: Text, started_at: Moment, post_count: Int }

@@ -1,5 +1,6 @@
 // A thread's last ten posts, as a row of tiles in their authors' colors. The newest is at the end,
 // so each post slides the rest along by one.
+import locale
 import ../../share/pace
 import ../../src/room { Place, Room }
 import ./colors
@@ -51,4 +52,20 @@ view Tile(thread_id: Text, place: Place, is_mine: Bool) {
       if is_mine { "You" } else { {place.author.trim().cut(' ').0} }
     </span>
   </a>
+}
+
+// The same without its names, for the list of threads.
+pub view SmallStrip(places: List<Place>) {
+  live color_of = colors.for_places(places)
+  live authors = locale.list(places.map(place => place.author))
+
+  <div class="small-strip" role="img" aria-label="The latest posts are by {@authors}">
+    for i in 0..pace.window - places.size key i { <span class="vacant"></span> }
+    for place in places {
+      <span
+        class="voice-{@color_of[place.author_id]}"
+        class.taken-down={place.is_taken_down}
+      ></span>
+    }
+  </div>
 }

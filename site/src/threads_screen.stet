@@ -1,19 +1,71 @@
 // The first screen, which lists the threads.
-import ../../src/threads
+import icons { Icon }
+import widgets/tabs
+import ../../src/threads { Filter }
 import ./layout { Shell }
+import ./thread_row { ThreadRow }
 
-view ThreadsScreen() at "/" in Shell {
-  live listed = await Server.threads.list()
+view ThreadsScreen(
+  edit filter: Filter = :latest,
+  edit search: Text = "",
+  edit before: Text = "",
+) at "/" in Shell {
+  live page = await Server.threads.list(@filter, @search, @before)
 
   <main class="flow">
     <header>
-      <h1>"Threads"</h1>
-      <a class="button primary" href="/new">"Start a thread"</a>
+      <hgroup>
+        <h1>"Threads"</h1>
+        <p>"Each strip is a thread's last ten posts. The more colors, the more voices."</p>
+      </hgroup>
+      <a class="button primary" href="/new"><Icon name={icons.plus}/>"Start a thread"</a>
     </header>
-    <ul class="threads">
-      for thread in @listed {
-        <li><h2><a href="/threads/{thread.id}">{thread.title}</a></h2></li>
+    <div class="toolbar">
+      <tabs.Tabs
+        id="filters"
+        aria-label="Which threads"
+        items={Filter.all}
+        selected={@filter}
+        on.select={(@filter, @before) = (value, "")}
+      >
+        view label(choice) { {label_of(choice)} }
+      </tabs.Tabs>
+      <input
+        type="search"
+        aria-label="Search titles"
+        placeholder="Search titles"
+        value={edit @search}
+        on.input={@before = ""}
+      />
+    </div>
+    <tabs.Panel id="filters">
+      if @page.threads.is_empty() {
+        <p class="empty">{why_empty(@filter, is_searching: not @search.is_blank())}</p>
       }
-    </ul>
+      <ul class="threads">
+        for thread in @page.threads { <ThreadRow thread={thread}/> }
+      </ul>
+    </tabs.Panel>
+    <nav class="row" aria-label="Pages">
+      if @before != "" {
+        <a href="/?filter={@filter.name}&search={@search}">"Newest threads"</a>
+      }
+      if @page.next is some(next) {
+        <a href="/?filter={@filter.name}&search={@search}&before={next}" class="end">
+          "Older threads"
+        </a>
+      }
+    </nav>
   </main>
+}
+
+table label_of(filter: Filter) -> Str {
+  :latest => "Latest"
+  :mine   => "Yours"
+}
+
+table why_empty(filter: Filter, is_searching: Bool) -> Str {
+  _       | true  => "No title here has those words."
+  :latest | false => "Nobody has said anything yet. Start the first thread."
+  :mine   | false => "The threads that you post in will be listed here."
 }

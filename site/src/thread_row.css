@@ -1,0 +1,12 @@
+li { position: relative; display: flex; flex-wrap: wrap; align-items: center; gap: .6rem 1.5rem; margin: 0; padding: 1rem 1.25rem }
+li:hover { border-color: var(--input) }
+
+.about { flex: 1 1 22rem; display: grid; gap: .2rem; min-width: 0; overflow-wrap: anywhere }
+.title { display: flex; flex-wrap: wrap; align-items: center; gap: .25rem .6rem }
+.latest { color: var(--muted-foreground); font-size: .85rem }
+
+h2 { font-family: var(--font-heading); font-size: 1.3rem }
+a { color: inherit; text-decoration: none }
+
+/* The title's link covers its whole row. */
+a::after { content: ""; position: absolute; inset: 0 }
