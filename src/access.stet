@@ -3,6 +3,7 @@
 // User.
 import calls
 import server/backend { Staff, User }
+import server/private_rows
 import server/store
 import ../share/pace { Turn, Wait }
 import ./roles { Role }
@@ -34,6 +35,20 @@ pub fn log(db: State, _user: User, thread_id: Str) -> List<(InThread, LogEntry)>
 
 pub fn post(db: State, _user: User, thread_id: Str, number: Int) -> Post {
   db.posts.get((thread_id, number)) else fail calls.not_found("There's no such post.")
+}
+
+// Returns the number of the last post that the user has read there, or 0.
+pub fn last_read(db: State, user: User, thread_id: Str) -> Int {
+  stored = db.bookmarks.get((user.id, thread_id)) else return 0
+  own(user, stored)?.last_read else 0
+}
+
+// Returns none if the row is someone else's.
+pub fn own<T>(user: User, stored: private_rows.Private<T>) -> read T? {
+  from stored
+  claim if result is not none { stored.owner == user.id }
+
+  stored.read(private_rows.read_as(user.id))
 }
 
 pub type Takedown = withdraw | remove

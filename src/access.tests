@@ -6,6 +6,7 @@ import ./main { play }
 import ./people { invited }
 import ./posts { replying }
 import ./threads { thread_by }
+import ./reading
 
 // This fails if a user can see or change what's another's, or use what's only for moderators. It
 // finds each export by itself, so keep it when you replace the example. If the app is meant to
@@ -22,6 +23,9 @@ test "each route keeps users apart" with scenarios {
     :shared("/_calls/posts/reply"),
     :shared("/_calls/room/of"),
     :shared("/_calls/moderation/log"),
+
+    // Anyone may keep a bookmark in any thread.
+    :shared_input("POST /_calls/reading/mark", "thread_id"),
   ])
 }
 
@@ -55,6 +59,23 @@ test "nobody can tell what a withdrawn post said" with scenarios {
     _ = bo.send(replying(id, answers: 2))
     _ = ann.send(Server.posts.page(id, 1))
     ann.send(Server.posts.take_down(id, 2, :withdraw))
+    for outsider in [bo, admin, anonymous()] {
+      _ = outsider.post_call(Server.threads.list(:latest, "love", ""))
+    }
+  })
+}
+
+test "nobody can tell whether someone has read a thread" with scenarios {
+  set_time_limit(5m)
+  two_worlds.run(play, worlds => {
+    (ann, admin) = (joined("ann"), signed_in("admin"))
+    id = thread_by([admin])
+    _ = worlds.secretly(
+      owner: ann,
+      outsiders: [admin],
+      () => ann.post_call(Server.reading.mark(id, 1)),
+    )
+    _ = admin.send(Server.threads.list(:unread, "", ""))
   })
 }
 

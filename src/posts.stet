@@ -9,6 +9,7 @@ pub data ShownPost {
   key number: Int,
   author_id: Text,
   author: Text,
+  is_mine: Bool,
   at: Moment,
   content: Content,
   answers: Excerpt?,
@@ -35,6 +36,7 @@ fn shown(db: State, user: User, thread_id: Str, number: Int) -> ShownPost {
     number,
     author_id: saved.author_id,
     author: account.name_of(db, saved.author_id),
+    is_mine: saved.author_id == user.id,
     at: saved.at,
     content: saved.content,
     answers: saved.answers.map(earlier => excerpt_of(db, user, thread_id, earlier)),

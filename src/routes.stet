@@ -6,6 +6,7 @@ import ./account_mail
 import ./moderation
 import ./people
 import ./posts
+import ./reading
 import ./reset
 import ./room
 import ./state { database }
@@ -24,6 +25,7 @@ pub fn add(edit router: backend.Router) {
   moderation.add_routes(edit router)
   people.add_routes(edit router)
   posts.add_routes(edit router)
+  reading.add_routes(edit router)
   reset.add_routes(edit router)
   room.add_routes(edit router)
   threads.add_routes(edit router)

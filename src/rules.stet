@@ -9,7 +9,7 @@ pub State is saved_state.Stored {
 
   fn rules(before: State, after: State, edit tx: Tx) {
     // A new table won't compile until it's listed here, as a reminder to give it a rule.
-    State { names, threads: _, posts: _, log: _ } = after
+    State { names, threads: _, posts: _, log: _, bookmarks } = after
 
     only_own_name = names.all_changes(before.names, (member_id, _, _) => member_id == tx.user_id)
     tx.guard_rule("only moderators can set someone else's name", only_own_name or is_moderator(tx))
@@ -47,6 +47,11 @@ pub State is saved_state.Stored {
       log_is_true(before, after, tx),
     )
     proved require kept_log
+
+    are_own =
+      bookmarks.all_changes(before.bookmarks, ((owner_id, _), _, _) => owner_id == tx.user_id)
+    kept_bookmarks = tx.keeps_rule("nobody moves another's bookmark", are_own)
+    proved require kept_bookmarks
   }
 }
 

@@ -4,6 +4,7 @@ part rules
 
 import unicode
 import server/members
+import server/private_rows { Private }
 import server/saved_state { Tx }
 import server/store
 import ../share/pace { Share, Turn }
@@ -67,12 +68,17 @@ pub PostIndexes is store.Indexes<InThread, Post> {
   fn add_keys(edit self, key: InThread, post: Post) { @author.add((post.author_id, key.0)) }
 }
 
+pub data Bookmark { last_read: Int }
+
 pub type State {
   // By user id. Show these to others, and not email addresses.
   pub names: store.Table<Text, UserName> = store.Table(),
   pub threads: store.Table<Text, Thread, store.InMemory, ThreadIndexes> = store.Table(),  // by id
   pub posts: store.Table<InThread, Post, store.InMemory, PostIndexes> = store.Table(),
   pub log: store.Table<InThread, LogEntry> = store.Table(),
+
+  // By user id, and then thread id.
+  pub bookmarks: store.Table<(Text, Text), Private<Bookmark>> = store.Table(),
 }
 
 pub State is store.Tables

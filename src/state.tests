@@ -120,3 +120,9 @@ test "only a moderator adds to the log, and nobody alters it" {
   expect not is_allowed("mo", role: :admin, db => record(edit db, "mo", :set_share(1), number: 1))
   expect not is_allowed("mo", role: :admin, db => db.log.remove(("t", 1)))
 }
+
+test "nobody moves another's bookmark" {
+  bookmark = Private("ann", Bookmark { last_read: 1 })
+  expect is_allowed("ann", db => db.bookmarks.put(("ann", "t"), bookmark))
+  expect not is_allowed("mo", role: :admin, db => db.bookmarks.put(("ann", "t"), bookmark))
+}

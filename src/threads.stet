@@ -7,12 +7,13 @@ import ./posts
 import ./room { Place, Standing }
 import ./state { Body, State, Thread, Title }
 
-pub type Filter = latest | mine
+pub type Filter = latest | unread | mine
 
 pub data ListedThread {
   key id: Text,
   title: Text,
   post_count: Int,
+  last_read: Int,
   last_author: Text,
   last_post_at: Moment,
   places: List<Place>,
@@ -48,6 +49,7 @@ export query list(
 fn is_in(filter: Filter, db: State, user: User, thread_id: Str) -> Bool {
   match filter {
     :latest => true
+    :unread => access.last_read(db, user, thread_id) < db.post_count(thread_id)
     :mine => db.posts.count_by(it => it.author, (user.id, thread_id)) > 0
   }
 }
@@ -63,6 +65,7 @@ fn listed(db: State, user: User, now: Moment, id: Str, thread: Thread) -> Listed
     id,
     title: thread.title,
     post_count,
+    last_read: access.last_read(db, user, id),
     last_author: account.name_of(db, access.post(db, user, id, post_count).author_id),
     last_post_at: thread.last_post_at,
     places: room.places(db, user, id),

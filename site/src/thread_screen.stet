@@ -6,13 +6,13 @@ import widgets/relative_time { RelativeTime }
 import ../../src/account
 import ../../src/moderation
 import ../../src/posts
+import ../../src/reading
 import ../../src/room
 import ../../src/threads { Heading }
-import ./colors
 import ./house_rules { HouseRules }
 import ./layout { Shell }
 import ./moderate_sheet { ModerateSheet }
-import ./post_card { PostCard }
+import ./post_list { PostList }
 import ./reply_form { ReplyForm }
 import ./strip { Strip }
 import ./voices { Voices }
@@ -23,7 +23,7 @@ view ThreadScreen(id: Text, page: Int = 1) at "/threads/{id}" in Shell {
   live room = await Server.room.of(id)
   live log = await Server.moderation.log(id)
   live is_moderator = await Server.account.is_moderator()
-  live color_of = colors.for_places(@room.places)
+  live last_read = await Server.reading.last_read(id)
   var picked: Int? = none
   var is_moderating = false
 
@@ -39,16 +39,13 @@ view ThreadScreen(id: Text, page: Int = 1) at "/threads/{id}" in Shell {
     </header>
     <div class="conversation">
       <Strip thread_id={id} room={@room} class="pinned"/>
-      <div class="posts">
-        for post in @shown.posts {
-          <PostCard
-            thread_id={id}
-            post={post}
-            color={@color_of.get(post.author_id)}
-            on.answer={@picked = post.number}
-          />
-        }
-      </div>
+      <PostList
+        thread_id={id}
+        posts={@shown.posts}
+        places={@room.places}
+        last_read={@last_read}
+        on.answer={@picked = value}
+      />
       if @shown.page_count > 1 {
         <Pagination
           page={@shown.number}

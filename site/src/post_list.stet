@@ -1,0 +1,43 @@
+// A page of a thread's posts, with a line where the reader left off.
+import tab
+import ../../src/posts { ShownPost }
+import ../../src/reading
+import ../../src/room { Place }
+import ./colors
+import ./post_card { PostCard }
+
+pub view PostList(
+  thread_id: Text,
+  posts: List<ShownPost>,
+  places: List<Place>,
+  last_read: Int,
+  on.answer: Int,
+) {
+  live color_of = colors.for_places(places)
+  live last_shown = posts.last()?.number else 0
+
+  // This keeps its first value, so the line stays put when the bookmark moves.
+  var left_off_at = last_read
+
+  task move_bookmark {
+    run while tab.visible and @last_shown > last_read
+    restart on @last_shown
+
+    // A bookmark that isn't saved only leaves posts unread, which isn't worth an interruption.
+    await Server.reading.mark(thread_id, @last_shown) catch _ {}
+  }
+
+  <div>
+    for post in posts {
+      if @left_off_at > 0 and post.number == @left_off_at + 1 and not post.is_mine {
+        <p class="new-line">"New since you last looked"</p>
+      }
+      <PostCard
+        thread_id={thread_id}
+        post={post}
+        color={@color_of.get(post.author_id)}
+        on.answer={on.answer(post.number)}
+      />
+    }
+  </div>
+}

@@ -1,0 +1,18 @@
+// How far a member has read in each thread, which only they can see.
+import server/backend { Tx, User }
+import server/private_rows { Private }
+import ./access
+import ./state { Bookmark, State }
+
+export query last_read(user: User, db: State, thread_id: Text) -> Int {
+  access.last_read(db, user, thread_id)
+}
+
+// A bookmark only moves forward, so rereading an old page doesn't make later ones unread.
+export mutation mark(user: User, edit db: State, edit tx: Tx, thread_id: Text, number: Int) {
+  run in background
+
+  _ = access.post(db, user, thread_id, number)
+  if number <= access.last_read(db, user, thread_id) { return }
+  db.bookmarks.put((tx.user_id, thread_id), Private(tx.user_id, Bookmark { last_read: number }))
+}

@@ -1,0 +1,58 @@
+import test_tabs { css }
+import server/scenarios { wait }
+import ../account { joined }
+import ../main { play }
+import ../posts { replying }
+import ../reading
+import ../threads { thread_by }
+
+with scenarios, test_tabs
+
+test "a member sees how much is new, and is taken to where they left off" {
+  play(() => {
+    (ann, bo) = (joined("ann"), joined("bo"))
+    id = thread_by([ann])
+    tab = bo.open_tab("/")
+    expect tab.texts(css(".badge")) == ["New"]
+    tab.click("Bike lanes")
+    expect tab.count(css(".new-line")) == 0
+    tab.click("Threads")
+    expect tab.count(css(".badge")) == 0
+    tab.click("Unread")
+    expect tab.is_visible("You've read everything.")
+
+    for _ in 0..2 { _ = ann.send(replying(id)) }
+    wait(3s)
+    expect tab.texts(css(".badge")) == ["2 new"]
+    tab.click("Bike lanes")
+    wait(3s)
+    expect tab.address() == "/threads/{id}?page=1#post-2"
+    expect tab.attribute(css(".new-line + .post"), "id") == "post-2"
+    expect bo.send(Server.reading.last_read(id)) == 3
+  })
+}
+
+test "a post that arrives in a hidden tab isn't read until that's shown" {
+  play(() => {
+    (ann, bo) = (joined("ann"), joined("bo"))
+    id = thread_by([ann])
+    tab = bo.open_tab("/threads/{id}")
+    tab.hide()
+    _ = ann.send(replying(id))
+    wait(5s)
+    expect bo.send(Server.reading.last_read(id)) == 1
+    tab.show()
+    wait(3s)
+    expect bo.send(Server.reading.last_read(id)) == 2
+  })
+}
+
+test "a bookmark never goes back, or past the end" {
+  play(() => {
+    ann = joined("ann")
+    id = thread_by([ann, ann])
+    for number in [2, 1] { ann.send(Server.reading.mark(id, number)) }
+    expect ann.send(Server.reading.mark(id, 3)) fails e and e.kind is :not_found
+    expect ann.send(Server.reading.last_read(id)) == 2
+  })
+}
