@@ -37,6 +37,9 @@ pub view Shell(children: view()) in Layout {
         <a href="/" aria-current={if @section == "threads" { "page" }}>
           <Icon name={icons.messages_square}/>"Threads"
         </a>
+        <a href="/how-it-works" aria-current={if @section == "how-it-works" { "page" }}>
+          <Icon name={icons.hourglass}/>"How it works"
+        </a>
         if @is_moderator {
           <a href="/people" aria-current={if @section == "people" { "page" }}>
             <Icon name={icons.users}/>"People"

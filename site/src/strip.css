@@ -44,7 +44,7 @@ p { margin-top: .35rem; color: var(--warning); font-size: .8rem; font-weight: 50
 }
 
 .small-strip { display: flex; gap: 3px }
-.small-strip span { width: 1.3rem; height: 1.75rem; border-radius: 4px }
+.small-strip span { width: var(--tile-width, 1.3rem); height: var(--tile-height, 1.75rem); border-radius: 4px }
 .small-strip span:not(.vacant, .taken-down) { background: var(--voice) }
 
 /* A phone has room for just the first letter of each name. */

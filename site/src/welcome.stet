@@ -1,5 +1,6 @@
 // What a visitor sees in place of any screen that needs an account.
 import icons { Icon }
+import ./playground { Playground }
 import ./sign_in { SignInForm }
 
 pub view Welcome() {
@@ -10,6 +11,7 @@ pub view Welcome() {
       <p>
         "A forum that holds back only the people who are filling a thread, and releases them as others speak."
       </p>
+      <Playground/>
     </div>
     <SignInForm/>
   </main>

@@ -1,0 +1,27 @@
+// Explains slow mode.
+import ../../share/pace { usual_share }
+import ./layout { Shell }
+import ./playground { Playground }
+
+view HowScreen() at "/how-it-works" in Shell {
+  <title>"How it works"</title>
+  <main class="flow narrow">
+    <hgroup>
+      <h1>"How it works"</h1>
+      <p>"Slow mode holds back only the people who are filling a thread."</p>
+    </hgroup>
+    <Playground/>
+    <h2>"Everyone has a share"</h2>
+    <p>
+      "Reply freely until {usual_share} of a thread's last ten posts are yours. A moderator can set another share for a thread, and can exempt someone who is there to answer questions."
+    </p>
+    <h2>"Others set you free"</h2>
+    <p>
+      "Each new post slides the oldest of the ten off the strip. As soon as you're under your share, you can post again. If the thread goes quiet, you get one more post a day after your last."
+    </p>
+    <h2>"There's no way round it"</h2>
+    <p>
+      "You can withdraw a post, but it still counts. Posts can't be edited, and a second window doesn't get a second turn."
+    </p>
+  </main>
+}
