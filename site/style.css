@@ -3,13 +3,16 @@
 @palette { color: #2f6b57; gray: warm }
 
 :root {
+  --top-bar: 52px;
   --radius: 10px;
   --font-size: 15px;
   --font-heading: "Iowan Old Style", Charter, "Bitstream Charter", Georgia, serif;
   --background: light-dark(#faf8f3, #171613);
 }
 
+.shell > header { height: var(--top-bar) }
 h1 { font-size: clamp(1.5rem, 4vw, 2rem); overflow-wrap: anywhere }
+form.card { max-width: none }
 form > footer { margin: 0; padding: 0; border: 0 }
 textarea { min-height: 7rem }
 .brand { font-family: var(--font-heading); font-size: 1.2rem }

@@ -19,7 +19,7 @@ view HowScreen() at "/how-it-works" in Shell {
     <p>
       "Each new post slides the oldest of the ten off the strip. As soon as you're under your share, you can post again. If the thread goes quiet, you get one more post a day after your last."
     </p>
-    <h2>"There's no way round it"</h2>
+    <h2>"Every post counts"</h2>
     <p>
       "You can withdraw a post, but it still counts. Posts can't be edited, and a second window doesn't get a second turn."
     </p>

@@ -5,7 +5,7 @@ import ../../src/room { Place }
 import ./colors
 import ./strip { SmallStrip }
 
-const cast: List<Text> = ["Ann", "Bo", "Cy", "Dev"]
+const cast: List<Text> = ["Ann", "Bo", "Cal", "Dev"]
 
 fn places_of(names: [Text]) -> List<Place> {
   List.filled_by(names.size, i => {
@@ -15,7 +15,7 @@ fn places_of(names: [Text]) -> List<Place> {
 
 pub view Playground() {
   var now = Moment.epoch()
-  var recent = ["Bo", "Ann", "Cy", "Bo", "Dev", "Ann", "Cy", "Dev"].map(name => Turn { author_id: name, at: Moment.epoch() })
+  var recent = ["Bo", "Ann", "Cal", "Bo", "Dev", "Ann", "Cal", "Dev"].map(name => Turn { author_id: name, at: Moment.epoch() })
   live color_of = colors.for_places(places_of(cast))
 
   fn post_as(name: Str) {

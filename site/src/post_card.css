@@ -13,6 +13,7 @@ header { display: flex; flex-wrap: wrap; align-items: center; gap: 0 .5rem }
 .author, .words { overflow-wrap: anywhere }
 .when { color: var(--muted-foreground); font-size: .85rem; text-decoration: none }
 .words { grid-column: 2; display: grid; gap: .6rem; font-size: 1rem; line-height: 1.55; white-space: pre-wrap }
+.words > :global(*) { margin: 0 }
 .gone { color: var(--muted-foreground); font-style: italic }
 .actions { display: flex; margin-inline-start: auto }
 .actions button { color: var(--muted-foreground) }

@@ -40,7 +40,6 @@ p { margin-top: .35rem; color: var(--warning); font-size: .8rem; font-weight: 50
 
 .taken-down {
   background: repeating-linear-gradient(135deg, var(--voice) 0 5px, color-mix(in oklab, var(--voice), transparent 60%) 5px 10px);
-  text-decoration: line-through;
 }
 
 .small-strip { display: flex; gap: 3px }

@@ -5,7 +5,7 @@ li:hover { border-color: var(--input) }
 .title { display: flex; flex-wrap: wrap; align-items: center; gap: .25rem .6rem }
 .latest { color: var(--muted-foreground); font-size: .85rem }
 
-h2 { font-family: var(--font-heading); font-size: 1.3rem }
+h2 { margin: 0; font-family: var(--font-heading); font-size: 1.3rem }
 a { color: inherit; text-decoration: none }
 
 /* The title's link covers its whole row. */

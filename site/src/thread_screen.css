@@ -16,10 +16,22 @@ aside { display: grid; grid-template-columns: minmax(0, 1fr); align-content: sta
 aside :global(h2) { font-size: 1.05rem }
 aside :global(.card) { padding: 1rem }
 
-/* The strip stays in view while the posts scroll under it. */
-.pinned { position: sticky; top: 0; z-index: 2; padding-block: .5rem .75rem; background: var(--background) }
+.pinned { margin-bottom: -1rem; padding-block: .5rem .75rem; border-bottom: 1px solid var(--border); background: var(--background) }
+
+/* Where there's room, the strip stays under the top bar while the posts scroll past. */
+@media (height >= 36rem) {
+  .pinned { position: sticky; top: var(--top-bar); z-index: 2 }
+}
 
 @media (width >= 60rem) {
   main { grid-template-columns: minmax(0, 1fr) 20rem }
   header { grid-column: 1 / -1 }
+
+  aside {
+    position: sticky;
+    top: calc(var(--top-bar) + .75rem);
+    align-self: start;
+    max-height: calc(100dvh - var(--top-bar) - 1.5rem);
+    overflow-y: auto;
+  }
 }

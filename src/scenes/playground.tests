@@ -9,7 +9,7 @@ test "visitors and members can try slow mode out" with scenarios, test_tabs {
     free = "Free to post"
     tab.click("Post as Ann")
     expect tab.texts(css(".cast small")) == ["Waits for 3 posts", free, free, free]
-    for name in ["Dev", "Bo", "Cy"] { tab.click("Post as {name}") }
+    for name in ["Dev", "Bo", "Cal"] { tab.click("Post as {name}") }
     expect tab.texts(css(".cast small")) == [free, free, "Waits for 1 post", "Waits for 3 posts"]
     tab.click("Let a day pass")
     expect tab.is_enabled("Post as Dev")
