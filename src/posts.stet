@@ -1,5 +1,6 @@
 // A thread's posts.
 import server/backend { Tx, User }
+import ../share/formatting
 import ../share/paging { posts_per_page }
 import ./access { Takedown }
 import ./account
@@ -57,12 +58,9 @@ fn excerpt_of(db: State, user: User, thread_id: Str, number: Int) -> Excerpt {
   Excerpt {
     number,
     author: account.name_of(db, saved.author_id),
-    words: if saved.content is :written(body) { body.first_bytes(excerpt_bytes) } else { none },
+    words: if saved.content is :written(body) { formatting.excerpt(body) } else { none },
   }
 }
-
-// This is more than fits on the one line that the page gives it.
-const excerpt_bytes = 300
 
 pub data Reply { body: Body, answers: Int? = none }
 

@@ -1,6 +1,5 @@
 // The moderators' list of accounts. For anyone else the query is refused, and they get the error
 // page.
-import fields
 import icons { Icon }
 import extra/data_table { DataTable }
 import widgets/menus
@@ -48,7 +47,7 @@ view Name(person: Person) {
 
 view PersonMenu(person: Person, is_admin: Bool) {
   <menus.Menu aria-label="Change {person.email}" class="ghost icon small">
-    view label() {<Icon name={icons.ellipsis}/>}
+    view label() { <Icon name={icons.ellipsis}/> }
     for role in Role.all.filter(it => is_admin and it != person.role) key role {
       <menus.MenuItem on.click={await Server.people.set_role(person.id, role)}>
         "Make {role.name}"

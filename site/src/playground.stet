@@ -1,5 +1,4 @@
 // A make-believe thread to try slow mode in. It runs the same rule as the server.
-import avatar { Avatar }
 import ../../share/pace { Turn, usual_share }
 import ../../src/room { Place }
 import ./colors
@@ -15,7 +14,11 @@ fn places_of(names: [Text]) -> List<Place> {
 
 pub view Playground() {
   var now = Moment.epoch()
-  var recent = ["Bo", "Ann", "Cal", "Bo", "Dev", "Ann", "Cal", "Dev"].map(name => Turn { author_id: name, at: Moment.epoch() })
+  var recent = ["Bo", "Ann", "Cal", "Bo", "Dev", "Ann", "Cal", "Dev"].map(name => Turn {
+    author_id: name,
+    at: Moment.epoch(),
+  })
+
   live color_of = colors.for_places(places_of(cast))
 
   fn post_as(name: Str) {
@@ -32,11 +35,13 @@ pub view Playground() {
       for name in cast {
         wait = pace.wait_for(@recent, name, usual_share, @now)
         <div class="person voice-{@color_of[name]}">
-          <button disabled={wait is not none} on.click={post_as(name)}>
-            "Post as {name}"
-          </button>
+          <button disabled={wait is not none} on.click={post_as(name)}>"Post as {name}"</button>
           <small role="status">
-            if wait is some(it) { "Waits for {it.posts_needed.with_noun("post", "posts")}" } else { "Free to post" }
+            if wait is some(it) {
+              "Waits for {it.posts_needed.with_noun("post", "posts")}"
+            } else {
+              "Free to post"
+            }
           </small>
         </div>
       }

@@ -1,5 +1,5 @@
 // Draws a post's words.
-import ./formatting
+import ../../share/formatting
 
 pub view PostBody(body: Text) {
   for i, block in formatting.blocks(body) key i {

@@ -25,6 +25,15 @@ pub fn blocks(body: Str) -> List<Block> {
   found
 }
 
+// This is more than fits on the one line that the page gives an excerpt.
+const excerpt_bytes = 300
+
+// Returns the start of a post, without its quotes, which would be taken for its author's words.
+pub fn excerpt(body: Str) -> Text {
+  own_words = blocks(body).filter(block => not block.is_quote).map(block => block.text).join(" ")
+  own_words.first_bytes(excerpt_bytes)
+}
+
 pub type Span = plain(Text) | link(Text)
 
 // Splits a text at the web addresses in it.

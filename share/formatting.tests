@@ -7,6 +7,11 @@ test "blank lines and quotes divide a post" {
   ]
 }
 
+test "an excerpt has only the start of its author's own words" {
+  expect excerpt("> Anyone could walk\nI can't.\n\nCan you?") == "I can't. Can you?"
+  expect excerpt("é".repeat(200)) == "é".repeat(150)
+}
+
 fn links_in(text: Str) -> List<Text> {
   spans(text).filter_map(span => if span is :link(address) { some(copy address) } else { none })
 }
