@@ -18,6 +18,11 @@ textarea { min-height: 7rem }
 .brand { font-family: var(--font-heading); font-size: 1.2rem }
 .account .wide-only { max-width: 12rem; overflow: hidden; text-overflow: ellipsis; white-space: nowrap }
 
+/* A link to a post, or a move of the focus, leaves it clear of the pinned strip. */
+@media (height >= 36rem) {
+  :root:has(.pinned) { scroll-padding-top: 14rem }
+}
+
 .sign-in { width: 100%; max-width: 24rem; margin-inline: auto }
 .signed-out { visibility: hidden }
 .sign-in-again { width: 26rem; border: 0; background: none; box-shadow: none }

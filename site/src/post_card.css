@@ -6,7 +6,6 @@
   padding: 1rem .5rem;
   border-bottom: 1px solid var(--border);
   outline: none;
-  scroll-margin-top: 9rem;  /* A link to a post leaves it clear of the pinned strip. */
 }
 
 header { display: flex; flex-wrap: wrap; align-items: center; gap: 0 .5rem }
@@ -14,6 +13,7 @@ header { display: flex; flex-wrap: wrap; align-items: center; gap: 0 .5rem }
 .when { color: var(--muted-foreground); font-size: .85rem; text-decoration: none }
 .words { grid-column: 2; display: grid; gap: .6rem; font-size: 1rem; line-height: 1.55; white-space: pre-wrap }
 .words > :global(*) { margin: 0 }
+.words :global(blockquote) { padding-inline-start: .75rem; border-inline-start: 3px solid var(--accent) }
 .gone { color: var(--muted-foreground); font-style: italic }
 .actions { display: flex; margin-inline-start: auto }
 .actions button { color: var(--muted-foreground) }
