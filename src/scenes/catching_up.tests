@@ -5,6 +5,7 @@ import ../main { play }
 import ../posts { replying }
 import ../reading
 import ../threads { thread_by }
+import ./talking { post_reply }
 
 with scenarios, test_tabs
 
@@ -54,5 +55,18 @@ test "a bookmark never goes back, or past the end" {
     for number in [2, 1] { ann.send(Server.reading.mark(id, number)) }
     expect ann.send(Server.reading.mark(id, 3)) fails e and e.kind is :not_found
     expect ann.send(Server.reading.last_read(id)) == 2
+  })
+}
+
+test "a member's own reply isn't news to them" {
+  play(() => {
+    ann = joined("ann")
+    id = thread_by([ann])
+    ann.send(Server.reading.mark(id, 1))
+    tab = ann.open_tab("/threads/{id}")
+    post_reply(tab, "Me again")
+    expect tab.count(css(".post")) == 2 and tab.count(css(".new-line")) == 0
+    tab.click("Threads")
+    expect tab.count(css(".badge")) == 0
   })
 }
