@@ -84,6 +84,17 @@ fn voice(db: State, thread: Thread, recent: [Turn], id: Str, now: Moment) -> Voi
 }
 
 pub fn standing(thread: Thread, recent: [Turn], id: Str, now: Moment) -> Standing {
+  require recent.size <= pace.window
+
+  // Someone is shown as waiting just when they'd be refused, and with the rule's own figures.
+  spec held = if thread.exempt_ids.has(id) {
+    none
+  } else {
+    pace.wait_for(recent, id, thread.share, now)
+  }
+
+  claim if result is :waiting(shown) { held == shown } else { held is none }
+
   if access.wait_in(thread, recent, id, now) is some(wait) { return :waiting(wait) }
   if thread.exempt_ids.has(id) { :exempt } else { :free }
 }
