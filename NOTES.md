@@ -7,6 +7,7 @@ The brief leaves these open. Each has the answer that the app gives today.
 - **A day from when, and what does it buy?** It's 24 hours from their latest post in that thread, and it buys one post. If their share is still full after that, they wait again.
 - **Should two people alone in a thread be slowed?** They are. At the usual share of three, both wait after six posts, until others join, a day passes or a moderator raises the share to six.
 - **May a moderator exempt themselves?** Yes, and every member can see that they did.
+- **What about a second account?** A share belongs to an account, and anyone with another email address can make another. A moderator can disable it, and joining can be made by invitation only.
 
 ## Rules that must always hold
 
@@ -26,7 +27,7 @@ Slow mode:
 Posts and privacy:
 
 6. Nobody posts in another's name, at another time than now, or anywhere but at the end of a thread.
-7. Only its author withdraws a post, and only a moderator removes one. Nobody is shown its words again.
+7. Only its author withdraws a post, and only a moderator removes one. The app never shows its words again, unless someone has copied them into a post of their own.
 8. A post is never rewritten, since that would be a way to answer while waiting.
 9. Nobody can find out what another person has read.
 
@@ -35,3 +36,11 @@ Posts and privacy:
 - A thread's opening post counts like any other. In a thread of under ten posts, the share is still a number of posts, and not a fraction of those so far.
 - An exempt person's posts take up places in the ten, and so free others. They count against that person again if the exemption ends.
 - Waiting in one thread has no effect on any other.
+- The time at which a wait ends is shown rounded up to the minute. If the server's clock is set back, the day still runs from the time on the post.
+- Someone who waits can draft a reply, which stays on their device. It's never posted for them.
+- A post that's taken down still shows its author and time. Its thread stays, even if that was the opening post. Its words may remain in the server's files and backups.
+- A title has up to 120 characters, and a post up to 5,000. A line that begins with ">" is a quote, and a web address is a link.
+- A reply can answer one earlier post, and then shows that post's start, without its quotes.
+- Threads are listed by their latest post, 20 to a page, and a search looks only at titles. A thread has 25 posts to a page.
+- Opening a page of a thread marks everything up to its last post as read.
+- Two people can have the same name, and nobody can change theirs. The first admin's is "Admin".

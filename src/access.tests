@@ -5,12 +5,11 @@ import ./account { joined, signed_in }
 import ./main { play }
 import ./people { invited }
 import ./posts { replying }
-import ./threads { thread_by }
 import ./reading
+import ./threads { thread_by }
 
 // This fails if a user can see or change what's another's, or use what's only for moderators. It
-// finds each export by itself, so keep it when you replace the example. If the app is meant to
-// share something, list that here.
+// finds each export by itself, and those that are listed here are meant for every member.
 test "each route keeps users apart" with scenarios {
   set_time_limit(5m)
   access_test.run(play, set_up_users, [
@@ -29,9 +28,8 @@ test "each route keeps users apart" with scenarios {
   ])
 }
 
-// The test above lets a `:shared` route send anything. This one plays a scene twice, changing only
-// a secret, and fails if any route then sends an outsider something different. Copy it for each
-// thing that your app hides, such as a private title or a bid.
+// The test above lets a `:shared` route send anything. The next three play a scene twice, changing
+// only a secret, and fail if any route then sends an outsider something different.
 test "only moderators can tell what a member's email address is" with scenarios {
   set_time_limit(5m)
   two_worlds.run(play, worlds => {

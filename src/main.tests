@@ -1,4 +1,4 @@
-// Scenes run the real main on a simulated network, disk and clock. items.tests has examples.
+// Scenes run the real main on a simulated network, disk and clock.
 import server/scenarios
 import ./neighbors { neighbors }  // so that stet eval has it
 
