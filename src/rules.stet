@@ -83,14 +83,14 @@ fn posts_stay_counted(before: State, after: State) -> Bool {
   })
 }
 
+// A post begins with words. It can lose them once, and nothing else about it ever changes.
 fn posts_are_only_taken_down(before: State, after: State, tx: Tx) -> Bool {
   after.posts.all_changes(before.posts, (_, old_post, new_post) => {
-    (some(was), some(post)) = (old_post, new_post) else return true
-    match post.content {
-      :written(_) => post == was
-      :withdrawn => was.author_id == tx.user_id
-      :removed => is_moderator(tx)
-    }
+    post = new_post else return false
+    was = old_post else return post.content is :written(_)
+    if was.content is not :written(_) { return false }
+    (post == (Post { ..was, content: :withdrawn }) and was.author_id == tx.user_id)
+      or (post == (Post { ..was, content: :removed }) and is_moderator(tx))
   })
 }
 

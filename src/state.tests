@@ -28,9 +28,9 @@ fn is_allowed(
   user_id: Str,
   role: Role = :member,
   now: Moment = start,
+  before: State = sample_state(),
   make_edit: fn(edit State),
 ) -> Bool {
-  before = sample_state()
   var after = copy before, tx = saved_state.fake_tx(user_id, now, role.rank())
   make_edit(edit after)
   saved_state.run_rules(before, after, edit tx)
@@ -82,6 +82,25 @@ test "a post is only withdrawn by its author or removed by a moderator, and neve
   rewritten = post_by("ann", content: :written("Goodbye"))
   expect not is_allowed("ann", role: :admin, db => db.posts.put(("t", 1), rewritten))
   expect not is_allowed("eve", db => db.posts.put(("t", 2), post_by("eve")))
+}
+
+test "taking a post down doesn't change which post it answers" {
+  content: Content = each(:withdrawn, :removed)
+  post = Post { ..post_by("ann", content: content), answers: 2 }
+  expect not is_allowed("ann", role: :moderator, db => db.posts.put(("t", 1), post))
+}
+
+test "a post that's been taken down stays just as it is" {
+  (withdrawn, removed) = (post_by("ann", content: :withdrawn), post_by("ann", content: :removed))
+  (first, second) = each((withdrawn, removed), (removed, withdrawn))
+  var before = sample_state()
+  before.posts.put(("t", 1), first)
+  expect not is_allowed("ann", role: :admin, before: before, db => db.posts.put(("t", 1), second))
+}
+
+test "a post doesn't begin as withdrawn or removed" {
+  post = post_by("bo", content: each(:withdrawn, :removed))
+  expect not is_allowed("bo", db => db.posts.put(("t", 3), post))
 }
 
 fn apply(edit db: State, decision: Decision) {
