@@ -30,6 +30,7 @@ Posts and privacy:
 7. Only its author withdraws a post, and only a moderator removes one. The app never shows its words again, unless someone has copied them into a post of their own.
 8. A post is never rewritten, since that would be a way to answer while waiting.
 9. Nobody can find out what another person has read.
+10. Nobody changes their own name, or that of anyone who has joined.
 
 ## Other rules that a user would notice
 - A new thread's share is three of ten, and a moderator can choose from one to ten. A change applies at once, to the posts that are already there.
@@ -43,4 +44,4 @@ Posts and privacy:
 - A reply can answer one earlier post, and then shows that post's start, without its quotes.
 - Threads are listed by their latest post, 20 to a page, and a search looks only at titles. A thread has 25 posts to a page.
 - Opening a page of a thread marks everything up to its last post as read.
-- Two people can have the same name, and nobody can change theirs. The first admin's is "Admin".
+- Two people can have the same name. The first admin's is "Admin". Until someone accepts an invitation, inviting them again corrects their name.

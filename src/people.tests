@@ -60,3 +60,20 @@ test "an admin can disable another, even the first, but not themselves" with sce
     expect ann.send(Server.people.set_disabled(ann_id, true)) fails e and e.kind is :forbidden
   })
 }
+
+test "inviting someone again corrects their name, but not once they've joined" with scenarios {
+  play(() => {
+    (admin, _) = (signed_in("admin"), invited("bo"))
+    for name in ["Ann", "Anne"] {
+      admin.send(Server.people.invite(name, "ann@example.com", :member))
+    }
+
+    for email in ["bo@example.com", "admin@example.com"] {
+      expect admin.post_call(Server.people.invite("Mallory", email, :member)).status() == 409
+    }
+
+    expect admin.send(Server.people.list()).map(it => it.name).sorted() == ["Admin", "Anne", "bo"]
+    admin.send(Server.people.withdraw(id_of(admin, "ann")))
+    expect admin.send(Server.people.list()).map(it => it.name).sorted() == ["Admin", "bo"]
+  })
+}

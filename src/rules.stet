@@ -9,10 +9,16 @@ pub State is saved_state.Stored {
 
   fn rules(before: State, after: State, edit tx: Tx) {
     // A new table won't compile until it's listed here, as a reminder to give it a rule.
-    State { names, threads: _, posts: _, log: _, bookmarks } = after
+    State { names: _, threads: _, posts: _, log: _, bookmarks } = after
 
-    only_own_name = names.all_changes(before.names, (member_id, _, _) => member_id == tx.user_id)
-    tx.guard_rule("only moderators can set someone else's name", only_own_name or is_moderator(tx))
+    kept_names = tx.keeps_rule(
+      "a member gives their own name once, and nobody else's",
+      is_moderator(tx) or gives_own_name_once(before, after, tx),
+    )
+    proved require kept_names
+
+    // This isn't proved, since a proof doesn't know what the sign-in library does to an account.
+    tx.guard_rule("a name is fixed once its owner has joined", names_are_fixed(before, after, tx))
 
     kept_order = tx.keeps_rule(
       "a post goes at the end, with its true author and time",
@@ -56,6 +62,18 @@ pub State is saved_state.Stored {
 }
 
 fn is_moderator(tx: Tx) -> Bool { tx.role >= Role.moderator.rank() }
+
+fn gives_own_name_once(before: State, after: State, tx: Tx) -> Bool {
+  after.names.all_changes(before.names, (id, old_name, _) => id == tx.user_id and old_name is none)
+}
+
+// Inviting someone again can correct their name, and withdrawing the invitation removes it.
+fn names_are_fixed(before: State, after: State, tx: Tx) -> Bool {
+  after.names.all_changes(before.names, (id, old_name, new_name) => {
+    if old_name is none { return true }
+    if tx.members.get(id) is some(member) { member.invited } else { new_name is none }
+  })
+}
 
 // Each new post is judged by the thread as it was, so this also stops one change from adding two.
 fn posts_are_appended(before: State, after: State, tx: Tx) -> Bool {

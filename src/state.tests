@@ -1,5 +1,6 @@
 // These tests break each rule in `State.rules` on purpose. The mutations never do, so nothing else
 // would notice if a rule were weakened or removed.
+import server/scenarios
 
 const start = Moment.epoch()
 
@@ -41,6 +42,34 @@ test "only moderators can set someone else's name" {
   expect is_allowed("ann", db => db.names.put("ann", "Ann"))
   expect not is_allowed("bo", db => db.names.put("ann", "Ann"))
   expect is_allowed("bo", role: :moderator, db => db.names.put("ann", "Ann"))
+}
+
+test "nobody changes their own name" {
+  var before = sample_state()
+  before.names.insert("ann", "Ann")
+  role = each(Role.member, Role.admin)
+  expect not is_allowed("ann", role: role, before: before, db => db.names.put("ann", "Admin"))
+  expect not is_allowed("ann", before: before, db => db.names.remove("ann"))
+}
+
+fn chosen_password() -> members.PasswordHash {
+  with saved_state.Store = database.open(store_options) {
+    members.hash_password("a-password", database)
+  }
+}
+
+test "a moderator can change or remove a name only until its owner has joined" with scenarios {
+  (has_joined, is_removed) = (each(true, false), each(true, false))
+  var tx = saved_state.fake_tx("mo", start, Role.admin.rank())
+  password = if has_joined { chosen_password() } else { members.no_password() }
+  id = members.add_account(edit tx, "ann@example.com", password, database).id
+
+  var before = State {}
+  before.names.insert(id, "Ann")
+  var after = copy before
+  if is_removed { after.names.remove(id) } else { after.names.put(id, "Anne") }
+  saved_state.run_rules(before, after, edit tx)
+  expect (tx.broken_rule is not none) == has_joined
 }
 
 test "a post goes at the end, with its true author and time" {
