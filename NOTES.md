@@ -22,7 +22,7 @@ Slow mode:
 2. Nobody else is ever made to wait.
 3. Someone who waits is told exactly what frees them: that many posts by others will, and one fewer won't. That time will, and no earlier one.
 4. Deleting a post never buys a turn. A post keeps its place, its author and its time for good.
-5. Only a moderator changes a thread's share, its exemptions or its title, and each change is on a record that every member can read and nobody can alter.
+5. Only a moderator changes a thread's share, its exemptions or its title, and each change is on a record that every member can read and nobody can alter. The record has nothing that didn't happen.
 
 Posts and privacy:
 

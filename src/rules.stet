@@ -43,16 +43,20 @@ pub State is saved_state.Stored {
     proved require kept_words
 
     kept_settings = tx.keeps_rule(
-      "only a moderator changes a thread, and the log says what they did",
+      "each change to a thread's settings is in its log",
       threads_follow_the_log(before, after),
     )
     proved require kept_settings
 
     kept_log = tx.keeps_rule(
-      "only a moderator adds to the log, and nobody alters it",
-      log_is_true(before, after, tx),
+      "only a moderator adds to the log, at its end, and nobody alters it",
+      log_is_appended(before, after, tx),
     )
     proved require kept_log
+
+    kept_truth =
+      tx.keeps_rule("a log entry says just what happened to its thread", log_is_true(before, after))
+    proved require kept_truth
 
     are_own =
       bookmarks.all_changes(before.bookmarks, ((owner_id, _), _, _) => owner_id == tx.user_id)
@@ -119,15 +123,43 @@ fn threads_follow_the_log(before: State, after: State) -> Bool {
     was = old_thread else return thread.share == pace.usual_share and thread.exempt_ids.is_empty()
     if thread == (Thread { ..was, last_post_at: thread.last_post_at }) { return true }
     key = (id, before.log.count_under(id) + 1)
-    not before.log.has(key)
-      and after.log.get(key) is some(entry)
-      and thread == was.after(entry.decision)
+    not before.log.has(key) and after.log.has(key)
   })
 }
 
-fn log_is_true(before: State, after: State, tx: Tx) -> Bool {
-  after.log.all_changes(before.log, (_, old_entry, new_entry) => {
+fn log_is_appended(before: State, after: State, tx: Tx) -> Bool {
+  after.log.all_changes(before.log, ((thread_id, number), old_entry, new_entry) => {
     (none, some(entry)) = (old_entry, new_entry) else return false
-    is_moderator(tx) and entry.moderator_id == tx.user_id and entry.at == tx.now
+    number == before.log.count_under(thread_id) + 1
+      and is_moderator(tx)
+      and entry.moderator_id == tx.user_id
+      and entry.at == tx.now
   })
+}
+
+fn log_is_true(before: State, after: State) -> Bool {
+  after.log.all_changes(before.log, ((thread_id, _), _, new_entry) => {
+    entry = new_entry else return false
+    was = before.threads.get(thread_id) else return false
+    thread = after.threads.get(thread_id) else return false
+    is_whole_difference(entry.decision, was, thread)
+  })
+}
+
+// The mutations use `Thread.after`, so this mustn't, or a slip there would change the rule too.
+fn is_whole_difference(decision: Decision, was: Thread, thread: Thread) -> Bool {
+  match decision {
+    :set_share(share) => share != was.share and thread == (Thread { ..was, share })
+    :rename(title) => title != was.title and thread == (Thread { ..was, title })
+    :exempt(id) => differ_by_exemption(was, thread, id)
+    :end_exemption(id) => differ_by_exemption(thread, was, id)
+  }
+}
+
+fn differ_by_exemption(without: Thread, having: Thread, id: Str) -> Bool {
+  not without.exempt_ids.has(id)
+    and having.exempt_ids.has(id)
+    and without.exempt_ids.all(other => having.exempt_ids.has(other))
+    and having.exempt_ids.all(other => other == id or without.exempt_ids.has(other))
+    and having == (Thread { ..without, exempt_ids: having.exempt_ids })
 }

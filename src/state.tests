@@ -169,6 +169,61 @@ test "only a moderator adds to the log, and nobody alters it" {
   expect not is_allowed("mo", role: :admin, db => db.log.remove(("t", 1)))
 }
 
+test "a log entry goes at the end, with its true moderator and time" {
+  (number, moderator_id, at) = (each(0..=3), each("mo", "bo"), start + each(0s, 1s))
+  was_allowed = is_allowed("mo", role: :moderator, db => {
+    apply(edit db, :set_share(9))
+    record(edit db, "mo", :set_share(9))
+    db.log.put(("t", number), LogEntry { moderator_id, at, decision: :set_share(9) })
+  })
+
+  expect was_allowed == (number == 2 and moderator_id == "mo" and at == start)
+}
+
+test "the log has nothing that didn't happen" {
+  // The first four are already so, and the rest aren't.
+  decision: Decision = each(
+    :set_share(1),
+    :exempt("eve"),
+    :end_exemption("ann"),
+    :rename("Bikes"),
+    :set_share(9),
+    :exempt("ann"),
+    :end_exemption("eve"),
+    :rename("Cars"),
+  )
+  entry = LogEntry { moderator_id: "mo", at: start, decision }
+  expect not is_allowed("mo", role: :admin, db => db.log.put(("t", 2), entry))
+  expect not is_allowed("mo", role: :admin, db => db.log.put(("nowhere", 1), entry))
+}
+
+test "a log entry says all that happened to its thread" {
+  was = sample_state().threads.get("t") else never
+  effects: List<(Decision, Thread)> = [
+    (:set_share(9), Thread { ..was, share: 9 }),
+    (:rename("Cars"), Thread { ..was, title: "Cars" }),
+    (:exempt("ann"), Thread { ..was, exempt_ids: ["eve", "ann"] }),
+    (:end_exemption("eve"), Thread { ..was, exempt_ids: [] }),
+  ]
+
+  lists: List<List<Text>> = [[], ["eve"], ["ann"], ["eve", "ann"], ["eve", "ann", "mo"]]
+  thread = Thread {
+    ..was,
+    share: each(1, 9),
+    title: each("Bikes", "Cars"),
+    exempt_ids: lists[each(0..5)],
+  }
+
+  for (decision, effect) in effects {
+    was_allowed = is_allowed("mo", role: :moderator, db => {
+      db.threads.put("t", thread)
+      record(edit db, "mo", decision)
+    })
+
+    expect was_allowed == (thread == effect)
+  }
+}
+
 test "nobody moves another's bookmark" {
   bookmark = Private("ann", Bookmark { last_read: 1 })
   expect is_allowed("ann", db => db.bookmarks.put(("ann", "t"), bookmark))
