@@ -31,6 +31,7 @@ Posts and privacy:
 8. A post is never rewritten, since that would be a way to answer while waiting.
 9. Nobody can find out what another person has read.
 10. Nobody changes their own name, or that of anyone who has joined.
+11. Every thread has an opening post, its posts are numbered with no gaps, and it carries the time of its last one. A post only answers an earlier one in its own thread.
 
 ## Other rules that a user would notice
 - A new thread's share is three of ten, and a moderator can choose from one to ten. A change applies at once, to the posts that are already there.

@@ -63,6 +63,25 @@ pub State is saved_state.Stored {
     kept_bookmarks = tx.keeps_rule("nobody moves another's bookmark", are_own)
     proved require kept_bookmarks
   }
+
+  // These also run on all the rows that a new release starts with.
+  fn invariants(before: State, after: State, edit checks: saved_state.Checks) {
+    kept_numbers = checks.keeps_rule(
+      "a thread's posts are numbered from 1, with no gaps",
+      posts_are_numbered(before, after),
+    )
+    proved require kept_numbers
+
+    kept_answers =
+      checks.keeps_rule("a post answers only another that exists", answers_look_back(before, after))
+    proved require kept_answers
+
+    kept_times = checks.keeps_rule(
+      "a thread has posts, and the time of its last one",
+      threads_match_posts(before, after),
+    )
+    proved require kept_times
+  }
 }
 
 fn is_moderator(tx: Tx) -> Bool { tx.role >= Role.moderator.rank() }

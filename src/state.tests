@@ -1,5 +1,6 @@
-// These tests break each rule in `State.rules` on purpose. The mutations never do, so nothing else
-// would notice if a rule were weakened or removed.
+// These tests break each rule and invariant on purpose. The mutations never do, so nothing else
+// would notice if one were weakened or removed. Each test names the rule that has to refuse, or it
+// could pass just because its edit broke another too.
 import server/scenarios
 
 const start = Moment.epoch()
@@ -24,32 +25,38 @@ fn sample_state() -> State {
   sample
 }
 
-// Returns whether the rules let `user_id` make this edit to the sample.
-fn is_allowed(
+// Returns the name of the first rule that stops `user_id` from making this edit, if any does.
+fn broken_by(
   user_id: Str,
   role: Role = :member,
   now: Moment = start,
   before: State = sample_state(),
   make_edit: fn(edit State),
-) -> Bool {
+) -> Text? {
   var after = copy before, tx = saved_state.fake_tx(user_id, now, role.rank())
   make_edit(edit after)
   saved_state.run_rules(before, after, edit tx)
-  tx.broken_rule is none
+  tx.broken_rule.map(rule => "{rule}")
 }
 
+// ## Names
+
+const own_name = "a member gives their own name once, and nobody else's"
+const fixed_name = "a name is fixed once its owner has joined"
+
 test "only moderators can set someone else's name" {
-  expect is_allowed("ann", db => db.names.put("ann", "Ann"))
-  expect not is_allowed("bo", db => db.names.put("ann", "Ann"))
-  expect is_allowed("bo", role: :moderator, db => db.names.put("ann", "Ann"))
+  expect broken_by("ann", db => db.names.put("ann", "Ann")) is none
+  expect broken_by("bo", db => db.names.put("ann", "Ann")) == own_name
+  expect broken_by("bo", role: :moderator, db => db.names.put("ann", "Ann")) is none
 }
 
 test "nobody changes their own name" {
   var before = sample_state()
   before.names.insert("ann", "Ann")
-  role = each(Role.member, Role.admin)
-  expect not is_allowed("ann", role: role, before: before, db => db.names.put("ann", "Admin"))
-  expect not is_allowed("ann", before: before, db => db.names.remove("ann"))
+  expect broken_by("ann", before: before, db => db.names.put("ann", "Admin")) == own_name
+  expect broken_by("ann", before: before, db => db.names.remove("ann")) == own_name
+  expect broken_by("ann", role: :admin, before: before, db => db.names.put("ann", "Admin"))
+    == fixed_name
 }
 
 fn chosen_password() -> members.PasswordHash {
@@ -72,51 +79,70 @@ test "a moderator can change or remove a name only until its owner has joined" w
   expect (tx.broken_rule is not none) == has_joined
 }
 
+// ## Posts
+
+// Returns the rule that stops `user_id` from saving this as the sample's post with that number.
+fn broken_by_post(user_id: Str, number: Int, post: Post, role: Role = :member) -> Text? {
+  broken_by(user_id, role: role, db => db.posts.put(("t", number), post))
+}
+
 test "a post goes at the end, with its true author and time" {
-  expect is_allowed("bo", db => db.posts.put(("t", 3), post_by("bo")))
-  expect not is_allowed("bo", db => db.posts.put(("t", each(0, 4)), post_by("bo")))
-  expect not is_allowed("bo", db => db.posts.put(("t", 3), post_by("cy")))
-  expect not is_allowed("bo", db => db.posts.put(("t", 3), post_by("bo", start - 24h)))
-  expect not is_allowed("bo", db => db.posts.put(("nowhere", 1), post_by("bo")))
-  expect not is_allowed("bo", db => {
+  rule = "a post goes at the end, with its true author and time"
+  expect broken_by_post("bo", 3, post_by("bo")) is none
+  expect broken_by_post("bo", each(0, 4), post_by("bo")) == rule
+  expect broken_by_post("bo", 3, post_by("cy")) == rule
+  expect broken_by_post("bo", 3, post_by("bo", each(start - 24h, start + 1ms))) == rule
+  expect broken_by("bo", db => {
     for number in 3..=4 { db.posts.put(("t", number), post_by("bo")) }
-  })
+  }) == rule
 }
 
 test "nobody posts while they have to wait" {
-  role = each(Role.member, Role.admin)
-  expect not is_allowed("ann", role: role, db => db.posts.put(("t", 3), post_by("ann")))
-  expect is_allowed("eve", db => db.posts.put(("t", 3), post_by("eve")))
+  rule = "nobody posts while they have to wait"
+  expect broken_by_post("ann", 3, post_by("ann"), each(Role.member, Role.admin)) == rule
+  expect broken_by_post("eve", 3, post_by("eve")) is none
+  expect broken_by("bo", db => db.posts.put(("nowhere", 1), post_by("bo"))) == rule
 
   tomorrow = start + 24h
-  expect is_allowed("ann", now: tomorrow, db => db.posts.put(("t", 3), post_by("ann", tomorrow)))
+  expect broken_by("ann", now: tomorrow - 1ms, db => add_post(edit db, "ann", tomorrow - 1ms))
+    == rule
+  expect broken_by("ann", now: tomorrow, db => add_post(edit db, "ann", tomorrow)) is none
+}
+
+fn add_post(edit db: State, author_id: Str, at: Moment) {
+  db.posts.put(("t", 3), post_by(author_id, at))
+  set_time(edit db, at)
+}
+
+fn set_time(edit db: State, at: Moment) {
+  _ = db.threads.update("t", thread => { thread.last_post_at = at })
 }
 
 test "a post keeps its place, its author and its time" {
-  expect not is_allowed("ann", role: :admin, db => db.posts.remove(("t", 1)))
-  expect not is_allowed("ann", db => db.posts.put(("t", 1), post_by("", content: :withdrawn)))
-  expect not is_allowed(
-    "ann",
-    db => db.posts.put(("t", 1), post_by("ann", start - 24h, :withdrawn)),
-  )
+  rule = "a post keeps its place, its author and its time"
+  expect broken_by("ann", role: :admin, db => db.posts.remove(("t", 1))) == rule
+  expect broken_by_post("ann", 1, post_by("", content: :withdrawn)) == rule
+  expect broken_by_post("ann", 1, post_by("ann", start - 24h, :withdrawn)) == rule
 }
+
+const only_taken_down =
+  "a post is only withdrawn by its author or removed by a moderator, and never rewritten"
 
 test "a post is only withdrawn by its author or removed by a moderator, and never rewritten" {
   (withdrawn, removed) = (post_by("ann", content: :withdrawn), post_by("ann", content: :removed))
-  expect is_allowed("ann", db => db.posts.put(("t", 1), withdrawn))
-  expect not is_allowed("bo", role: :admin, db => db.posts.put(("t", 1), withdrawn))
-  expect is_allowed("bo", role: :moderator, db => db.posts.put(("t", 1), removed))
-  expect not is_allowed(each("ann", "bo"), db => db.posts.put(("t", 1), removed))
+  expect broken_by_post("ann", 1, withdrawn) is none
+  expect broken_by_post("bo", 1, withdrawn, :admin) == only_taken_down
+  expect broken_by_post("bo", 1, removed, :moderator) is none
+  expect broken_by_post(each("ann", "bo"), 1, removed) == only_taken_down
 
   rewritten = post_by("ann", content: :written("Goodbye"))
-  expect not is_allowed("ann", role: :admin, db => db.posts.put(("t", 1), rewritten))
-  expect not is_allowed("eve", db => db.posts.put(("t", 2), post_by("eve")))
+  expect broken_by_post("ann", 1, rewritten, :admin) == only_taken_down
+  expect broken_by_post("eve", 2, post_by("eve")) == only_taken_down
 }
 
 test "taking a post down doesn't change which post it answers" {
-  content: Content = each(:withdrawn, :removed)
-  post = Post { ..post_by("ann", content: content), answers: 2 }
-  expect not is_allowed("ann", role: :moderator, db => db.posts.put(("t", 1), post))
+  post = Post { ..post_by("ann", content: each(:withdrawn, :removed)), answers: 2 }
+  expect broken_by_post("ann", 1, post, :moderator) == only_taken_down
 }
 
 test "a post that's been taken down stays just as it is" {
@@ -124,13 +150,20 @@ test "a post that's been taken down stays just as it is" {
   (first, second) = each((withdrawn, removed), (removed, withdrawn))
   var before = sample_state()
   before.posts.put(("t", 1), first)
-  expect not is_allowed("ann", role: :admin, before: before, db => db.posts.put(("t", 1), second))
+  expect broken_by("ann", role: :admin, before: before, db => db.posts.put(("t", 1), second))
+    == only_taken_down
 }
 
 test "a post doesn't begin as withdrawn or removed" {
   post = post_by("bo", content: each(:withdrawn, :removed))
-  expect not is_allowed("bo", db => db.posts.put(("t", 3), post))
+  expect broken_by_post("bo", 3, post) == only_taken_down
 }
+
+// ## Threads and their logs
+
+const is_logged = "each change to a thread's settings is in its log"
+const log_grows = "only a moderator adds to the log, at its end, and nobody alters it"
+const log_is_right = "a log entry says just what happened to its thread"
 
 fn apply(edit db: State, decision: Decision) {
   db.threads.put("t", (db.threads.get("t") else never).after(decision))
@@ -143,58 +176,66 @@ fn record(edit db: State, moderator_id: Str, decision: Decision, number: Int = 2
 test "only a moderator changes a thread, and the log says what they did" {
   decision: Decision = each(:set_share(9), :exempt("ann"), :end_exemption("eve"), :rename("Cars"))
   (role, is_truthful) = (each(Role.member, Role.moderator), each(true, false))
-  was_allowed = is_allowed("mo", role: role, db => {
+  broken = broken_by("mo", role: role, db => {
     apply(edit db, decision)
     record(edit db, "mo", if is_truthful { decision } else { :set_share(2) })
   })
 
-  expect was_allowed == (role is :moderator and is_truthful)
-  expect not is_allowed("mo", role: role, db => apply(edit db, decision))
+  expected: Text? = if role is :member {
+    log_grows
+  } else if is_truthful {
+    none
+  } else {
+    log_is_right
+  }
+
+  expect broken == expected
+  expect broken_by("mo", role: role, db => apply(edit db, decision)) == is_logged
+}
+
+fn add_thread(edit db: State, thread: Thread) {
+  db.threads.put("new", thread)
+  db.posts.put(("new", 1), post_by("bo"))
 }
 
 test "a thread begins with the usual settings, and is never removed" {
   usual = Thread { title: "Bees", last_post_at: start }
-  expect is_allowed("bo", db => db.threads.put("new", usual))
-  expect not is_allowed(
-    "bo",
-    db => db.threads.put("new", usual.after(each(:set_share(9), :exempt("bo")))),
-  )
-  expect not is_allowed("mo", role: :admin, db => db.threads.remove("t"))
+  unusual = usual.after(each(:set_share(9), :exempt("bo")))
+  expect broken_by("bo", db => add_thread(edit db, usual)) is none
+  expect broken_by("bo", db => add_thread(edit db, unusual)) == is_logged
+  expect broken_by("mo", role: :admin, db => db.threads.remove("t")) == is_logged
 }
 
 test "only a moderator adds to the log, and nobody alters it" {
-  expect not is_allowed("bo", db => record(edit db, "bo", :set_share(1)))
-  expect not is_allowed("mo", role: :admin, db => record(edit db, "bo", :set_share(1)))
-  expect not is_allowed("mo", role: :admin, db => record(edit db, "mo", :set_share(1), number: 1))
-  expect not is_allowed("mo", role: :admin, db => db.log.remove(("t", 1)))
+  expect broken_by("bo", db => record(edit db, "bo", :set_share(1))) == log_grows
+  expect broken_by("mo", role: :admin, db => record(edit db, "bo", :set_share(1))) == log_grows
+  expect broken_by("mo", role: :admin, db => record(edit db, "mo", :set_share(1), number: 1))
+    == log_grows
+  expect broken_by("mo", role: :admin, db => db.log.remove(("t", 1))) == log_grows
 }
 
 test "a log entry goes at the end, with its true moderator and time" {
   (number, moderator_id, at) = (each(0..=3), each("mo", "bo"), start + each(0s, 1s))
-  was_allowed = is_allowed("mo", role: :moderator, db => {
+  broken = broken_by("mo", role: :moderator, db => {
     apply(edit db, :set_share(9))
     record(edit db, "mo", :set_share(9))
     db.log.put(("t", number), LogEntry { moderator_id, at, decision: :set_share(9) })
   })
 
-  expect was_allowed == (number == 2 and moderator_id == "mo" and at == start)
+  is_right = number == 2 and moderator_id == "mo" and at == start
+  expect if is_right { broken is none } else { broken == log_grows }
 }
 
 test "the log has nothing that didn't happen" {
-  // The first four are already so, and the rest aren't.
-  decision: Decision = each(
-    :set_share(1),
-    :exempt("eve"),
-    :end_exemption("ann"),
-    :rename("Bikes"),
-    :set_share(9),
-    :exempt("ann"),
-    :end_exemption("eve"),
-    :rename("Cars"),
-  )
-  entry = LogEntry { moderator_id: "mo", at: start, decision }
-  expect not is_allowed("mo", role: :admin, db => db.log.put(("t", 2), entry))
-  expect not is_allowed("mo", role: :admin, db => db.log.put(("nowhere", 1), entry))
+  already_so: List<Decision> = [
+    :set_share(1), :exempt("eve"), :end_exemption("ann"), :rename("Bikes"),
+  ]
+  not_done: List<Decision> = [:set_share(9), :exempt("ann"), :end_exemption("eve"), :rename("Cars")]
+  for decision in already_so + not_done {
+    entry = LogEntry { moderator_id: "mo", at: start, decision }
+    expect broken_by("mo", role: :admin, db => db.log.put(("t", 2), entry)) == log_is_right
+    expect broken_by("mo", role: :admin, db => db.log.put(("nowhere", 1), entry)) == log_is_right
+  }
 }
 
 test "a log entry says all that happened to its thread" {
@@ -206,26 +247,65 @@ test "a log entry says all that happened to its thread" {
     (:end_exemption("eve"), Thread { ..was, exempt_ids: [] }),
   ]
 
-  lists: List<List<Text>> = [[], ["eve"], ["ann"], ["eve", "ann"], ["eve", "ann", "mo"]]
-  thread = Thread {
-    ..was,
-    share: each(1, 9),
-    title: each("Bikes", "Cars"),
-    exempt_ids: lists[each(0..5)],
-  }
-
+  exempt_ids: List<Text> = each([], ["eve"], ["ann"], ["eve", "ann"], ["eve", "ann", "mo"])
+  thread = Thread { ..was, share: each(1, 9), title: each("Bikes", "Cars"), exempt_ids }
   for (decision, effect) in effects {
-    was_allowed = is_allowed("mo", role: :moderator, db => {
+    broken = broken_by("mo", role: :moderator, db => {
       db.threads.put("t", thread)
       record(edit db, "mo", decision)
     })
 
-    expect was_allowed == (thread == effect)
+    expect if thread == effect { broken is none } else { broken == log_is_right }
   }
 }
 
+// ## Bookmarks
+
 test "nobody moves another's bookmark" {
+  rule = "nobody moves another's bookmark"
   bookmark = Private("ann", Bookmark { last_read: 1 })
-  expect is_allowed("ann", db => db.bookmarks.put(("ann", "t"), bookmark))
-  expect not is_allowed("mo", role: :admin, db => db.bookmarks.put(("ann", "t"), bookmark))
+  expect broken_by("ann", db => db.bookmarks.put(("ann", "t"), bookmark)) is none
+  expect broken_by("mo", role: :admin, db => db.bookmarks.put(("ann", "t"), bookmark)) == rule
+}
+
+// ## Invariants
+
+const times_agree = "a thread has posts, and the time of its last one"
+
+test "a thread has an opening post" {
+  thread = Thread { title: "Bees", last_post_at: start }
+  expect broken_by("bo", db => db.threads.put("new", thread)) == times_agree
+}
+
+test "a thread's time moves with each post, and only then" {
+  (now, wrong) = (start + 1h, start + each(1s, 2h))
+  expect broken_by("bo", now: now, db => add_post(edit db, "bo", now)) is none
+  expect broken_by("bo", now: now, db => db.posts.put(("t", 3), post_by("bo", now))) == times_agree
+  expect broken_by("bo", now: now, db => set_time(edit db, now)) == times_agree
+  expect broken_by("bo", db => add_thread(edit db, Thread { title: "Bees", last_post_at: wrong }))
+    == times_agree
+}
+
+test "a post is still accepted after the clock has been set back" {
+  expect broken_by("bo", now: start - 1h, db => add_post(edit db, "bo", start - 1h)) is none
+}
+
+test "a post answers only an earlier one" {
+  answers = each(-1..=4)
+  broken = broken_by_post("bo", 3, Post { ..post_by("bo"), answers })
+  expect if answers is 1 | 2 {
+    broken is none
+  } else {
+    broken == "a post answers only another that exists"
+  }
+}
+
+// No change could save such rows, but a release could be started on them.
+test "saved posts have to be numbered from 1, with no gaps" {
+  numbers: List<Int> = each([1], [1, 2, 3], [0], [0, 1], [2], [1, 3], [1, 2, 4], [-1, 1, 2])
+  empty = State {}
+  var saved = copy empty
+  for number in numbers { saved.posts.insert(("t", number), post_by("ann")) }
+
+  expect posts_are_numbered(empty, saved) == (numbers is [1] | [1, 2, 3])
 }
