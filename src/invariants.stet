@@ -30,3 +30,41 @@ fn has_time_of_last_post(db: State, id: Str) -> Bool {
   db.threads.get(id) is some(thread)
     and db.posts.get((id, db.posts.count_under(id)))?.at == thread.last_post_at
 }
+
+// What those checks add up to. It's true of every State that the server ever has.
+pub spec fn State.is_valid(self) -> Bool {
+  (every id: Text { is_valid_thread(self, id) })
+    and every key: InThread { is_valid_post(self, key) }
+}
+
+spec fn is_valid_thread(db: State, id: Text) -> Bool {
+  count = db.posts.count_in(:under(id))
+  thread = db.threads.row(id) else return true
+  count <= Int.max_value() and db.posts.row((id, count))?.at == thread.last_post_at
+}
+
+spec fn is_valid_post(db: State, key: InThread) -> Bool {
+  post = db.posts.row(key) else return true
+  (id, number) = key
+  db.threads.row(id) is not none
+    and number >= 1
+    and (number == 1 or db.posts.row((id, number - 1)) is not none)
+    and (if post.answers is some(earlier) { db.posts.row((id, earlier)) is not none })
+}
+
+pub proof fn new_state_is_valid() { claim State {}.is_valid() }
+
+// A proof can follow a mutation's edits, but the rows that a release starts with could be anything.
+fn State.has_valid_rows(self) -> Bool {
+  claim if result { @is_valid() }
+
+  @threads.all().keys().all(id => has_time_of_last_post(self, id))
+    and @posts.all().keys().all(key => is_in_place(self, key))
+}
+
+fn is_in_place(db: State, key: InThread) -> Bool {
+  (id, number) = key
+  db.threads.has(id)
+    and (number == 1 or (number > 1 and db.posts.has((id, number - 1))))
+    and (db.posts.get(key)?.answers is not some(earlier) or db.posts.has((id, earlier)))
+}

@@ -81,6 +81,13 @@ pub State is saved_state.Stored {
       threads_match_posts(before, after),
     )
     proved require kept_times
+
+    // This walks every row, but only as a release starts, or while there are no threads.
+    starts_valid = before.threads.size() > 0 or after.has_valid_rows()
+    checks.guard_rule("the saved threads and posts agree", starts_valid)
+    proved require if before.is_valid() and checks.have_passed() and starts_valid {
+      after.is_valid()
+    }
   }
 }
 

@@ -309,3 +309,18 @@ test "saved posts have to be numbered from 1, with no gaps" {
 
   expect posts_are_numbered(empty, saved) == (numbers is [1] | [1, 2, 3])
 }
+
+test "a release starts on rows that agree, and on no others" {
+  var saved = sample_state()
+  saved.posts.insert(("t", 3), Post { ..post_by("bo"), answers: 2 })
+  expect saved.has_valid_rows()
+
+  match each(0..4) {
+    0 => saved.posts.remove(("t", each(1, 2)))
+    1 => saved.posts.insert(("nowhere", 1), post_by("bo"))
+    2 => saved.posts.insert(("t", 4), Post { ..post_by("bo"), answers: 5 })
+    else => set_time(edit saved, start + 1s)
+  }
+
+  expect not saved.has_valid_rows()
+}
