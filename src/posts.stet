@@ -1,10 +1,12 @@
 // A thread's posts.
 import server/backend { Tx, User }
 import ../share/formatting
+import ../share/pace
 import ../share/paging { posts_per_page }
 import ./access { Takedown }
 import ./account
-import ./state { Body, Content, Post, State, Thread }
+import ./roles { Role }
+import ./state { Body, Content, InThread, Post, State, Thread }
 
 pub data ShownPost {
   key number: Int,
@@ -72,6 +74,23 @@ export mutation reply(
   thread_id: Text,
   written: Reply,
 ) -> Int {
+  // The rules would all hold if every reply were refused, so this says just when one isn't.
+  spec was = old db
+  claim succeeds
+    == (was.threads.row(thread_id) is some(saved)
+      and (if written.answers is some(earlier) { was.posts.has((thread_id, earlier)) })
+      and (saved.exempt_ids.has(tx.user_id)
+        or pace.wait_for(was.last_ten(thread_id), tx.user_id, saved.share, tx.now) is none))
+
+  // It saves what was written, in the thread that it was meant for, and touches no other post.
+  claim if succeeds {
+    result == was.posts.count_under(thread_id) + 1
+      and db.posts.differs_only_at(was.posts, (thread_id, result))
+      and db.posts.row((thread_id, result)) is some(post)
+      and post.content == :written(written.body)
+      and post.answers == written.answers
+  }
+
   thread = access.thread(db, user, thread_id)
   if written.answers is some(earlier) { _ = access.post(db, user, thread_id, earlier) }
   append(edit db, tx, thread_id, thread, written)
@@ -93,6 +112,24 @@ pub fn append(edit db: State, tx: Tx, thread_id: Str, thread: Thread, written: R
 // The row stays, so that the post still counts. Its words can't have changed since they were shown,
 // so its number is enough to say what the user decided on.
 export mutation take_down(user: User, edit db: State, thread_id: Text, number: Int, how: Takedown) {
+  // An author can always withdraw a post, and a moderator can always remove someone else's.
+  claim succeeds
+    == ((old db).posts.row((thread_id, number)) is some(saved)
+      and if how is :withdraw {
+        saved.author_id == user.id
+      } else {
+        saved.author_id != user.id and user.role >= Role.moderator.rank()
+      })
+
+  // That post's words are then gone, and no other's.
+  claim if succeeds {
+    db.posts.row((thread_id, number)) is some(left) and left.content is not :written(_)
+  }
+
+  claim every key: InThread {
+    key == (thread_id, number) or db.posts.row(key) == (old db).posts.row(key)
+  }
+
   var post = access.post_to_take_down(db, user, thread_id, number, how)
   if post.content is not :written(_) { return }
   post.content = if how is :withdraw { :withdrawn } else { :removed }

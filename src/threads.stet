@@ -84,6 +84,12 @@ export query heading(user: User, db: State, id: Text) -> Heading {
 
 // Returns the new thread's id.
 export mutation start(edit db: State, edit tx: Tx, title: Title, body: Body) -> Text {
+  // Nobody waits to start a thread, whatever they've written elsewhere.
+  claim if (old db).is_valid() { succeeds }
+  claim if (old db).is_valid() and succeeds {
+    db.threads.row(result)?.title == title and db.posts.row((result, 1))?.content == :written(body)
+  }
+
   id = tx.new_id()
   thread = Thread { title, last_post_at: tx.now }
   db.threads.insert(id, thread)
