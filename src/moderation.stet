@@ -1,4 +1,5 @@
-// What moderators decide about a thread, and the record of it that every member can read.
+// What moderators decide about a thread, and the record of it that every member can read. The rules
+// hold the record to what was done, and the claims here hold that to what was asked for.
 import calls { Edit }
 import server/backend { Staff, Tx, User }
 import ../share/pace { Share }
@@ -13,6 +14,12 @@ export mutation set_share(
   thread_id: Text,
   change: Edit<Share>,
 ) -> Share {
+  claim succeeds
+    == ((old db).threads.row(thread_id) is some(was) and change.over(was.share) succeeds)
+  claim if succeeds and (old db).threads.row(thread_id) is some(was) {
+    result == change.over(was.share) and db.threads.row(thread_id)?.share == result
+  }
+
   thread = access.thread_to_moderate(db, staff, thread_id)
   share = change.over(thread.share)
   if share != thread.share { decide(edit db, tx, thread_id, thread, :set_share(share)) }
@@ -26,6 +33,12 @@ export mutation rename(
   thread_id: Text,
   change: Edit<Title>,
 ) -> Title {
+  claim succeeds
+    == ((old db).threads.row(thread_id) is some(was) and change.over(was.title) succeeds)
+  claim if succeeds and (old db).threads.row(thread_id) is some(was) {
+    result == change.over(was.title) and db.threads.row(thread_id)?.title == result
+  }
+
   thread = access.thread_to_moderate(db, staff, thread_id)
   title = change.over(thread.title)
   if title != thread.title { decide(edit db, tx, thread_id, thread, :rename(title)) }
@@ -39,6 +52,11 @@ export mutation exempt(
   thread_id: Text,
   member_id: Text,
 ) {
+  claim succeeds == ((old db).threads.has(thread_id) and (old db).names.has(member_id))
+  claim if succeeds {
+    db.threads.row(thread_id) is some(saved) and saved.exempt_ids.has(member_id)
+  }
+
   thread = access.thread_to_moderate(db, staff, thread_id)
   if not db.names.has(member_id) { fail calls.not_found("There's no such member.") }
   if thread.exempt_ids.has(member_id) { return }
@@ -52,6 +70,11 @@ export mutation end_exemption(
   thread_id: Text,
   member_id: Text,
 ) {
+  claim succeeds == (old db).threads.has(thread_id)
+  claim if succeeds {
+    db.threads.row(thread_id) is some(saved) and not saved.exempt_ids.has(member_id)
+  }
+
   thread = access.thread_to_moderate(db, staff, thread_id)
   if not thread.exempt_ids.has(member_id) { return }
   decide(edit db, tx, thread_id, thread, :end_exemption(member_id))
