@@ -60,6 +60,8 @@ fn posts_to_push_out(recent: [Turn], member_id: Str, share: Share) -> Int {
 
 // Returns the last ten posts once `later` have followed `recent`.
 pub fn followed_by(recent: [Turn], later: [Turn]) -> List<Turn> {
+  claim result == last_ten(recent + later)
+
   var turns = List<Turn>()
   turns.extend(recent)
   turns.extend(later)
@@ -114,6 +116,19 @@ pub proof fn nobody_passes_their_share(recent: [Turn], post: Turn, share: Share)
   require wait_for(recent, post.author_id, share, post.at) is none
   require any turn in recent { turn.author_id == post.author_id and post.at < turn.at + 24h }
   claim posts_by(last_ten(recent + [post]), post.author_id) <= share
+}
+
+// How many posts a wait needs depends only on who wrote the last ten, and not on when.
+pub proof fn posts_needed_goes_by_authors(
+  one: [Turn],
+  other: [Turn],
+  member_id: Str,
+  share: Share,
+) {
+  require one.size == other.size
+  require every i in 0..one.size { one[i].author_id == other[i].author_id }
+  claim posts_by(one, member_id) == posts_by(other, member_id)
+  claim posts_to_push_out(one, member_id, share) == posts_to_push_out(other, member_id, share)
 }
 
 spec fn last_ten(turns: [Turn]) -> [Turn] { turns[max(0, turns.size - 10)..] }

@@ -54,6 +54,32 @@ spec fn is_valid_post(db: State, key: InThread) -> Bool {
 
 pub proof fn new_state_is_valid() { claim State {}.is_valid() }
 
+// A thread has a post at every number up to its count.
+pub proof fn no_number_is_skipped(db: State, id: Text) {
+  claim if db.is_valid() {
+    every key: InThread {
+      if key.0 == id and 1 <= key.1 <= db.posts.count_in(:under(id)) {
+        db.posts.row(key) is not none
+      }
+    }
+  }
+
+  if db.is_valid() and db.threads.row(id) is not none {
+    has_earlier_posts(db, (id, db.posts.count_in(:under(id))))
+  }
+}
+
+proof fn has_earlier_posts(db: State, last: InThread) {
+  require db.is_valid(), db.posts.row(last) is not none
+  claim every key: InThread {
+    if key.0 == last.0 and 1 <= key.1 <= last.1 { db.posts.row(key) is not none }
+  }
+
+  decreases last.1
+
+  if last.1 > 1 { has_earlier_posts(db, (last.0, last.1 - 1)) }
+}
+
 // A proof can follow a mutation's edits, but the rows that a release starts with could be anything.
 fn State.has_valid_rows(self) -> Bool {
   claim if result { @is_valid() }

@@ -24,17 +24,55 @@ pub data Room {
 
 // A page runs a query that takes `now` every few seconds, so it sees a day's wait end by itself.
 export query of(user: User, db: State, now: Now, thread_id: Text) -> Room {
+  claim if db.is_valid() { succeeds == db.threads.has(thread_id) }
+
+  // It's this user's wait, by this thread's settings and posts.
+  claim if succeeds and db.last_ten(thread_id) returns counted {
+    db.threads.row(thread_id) is some(saved)
+      and result.share == saved.share
+      and result.me.standing == standing(saved, counted, user.id, now)
+      and result.wait_after_reply == wait_after_reply(saved, counted, user.id, now)
+      and are_last_ten(result.places, counted)
+  }
+
+  claim if succeeds {
+    result.me.posts == result.places.count(place => place.author_id == user.id)
+  }
+
   thread = access.thread(db, user, thread_id)
   recent = db.last_ten(thread_id)
-  after_reply = pace.followed_by(recent, [Turn { author_id: user.id, at: now }])
   Room {
     share: thread.share,
     places: places(db, user, thread_id),
     voices: voices(db, thread, recent, now),
     exempt: thread.exempt_ids.map(id => voice(db, thread, recent, id, now)),
     me: voice(db, thread, recent, user.id, now),
-    wait_after_reply: access.wait_in(thread, after_reply, user.id, now)?.posts_needed,
+    wait_after_reply: wait_after_reply(thread, recent, user.id, now),
   }
+}
+
+pub fn wait_after_reply(thread: Thread, recent: [Turn], id: Str, now: Moment) -> Int? {
+  after_reply = pace.followed_by(recent, [Turn { author_id: id, at: now }])
+  access.wait_in(thread, after_reply, id, now)?.posts_needed
+}
+
+// A reply is posted some time after its warning was worked out.
+pub proof fn warning_holds_at_any_time(
+  thread: Thread,
+  recent: [Turn],
+  id: Str,
+  one: Now,
+  other: Now,
+) {
+  require recent.size <= 10
+  claim wait_after_reply(thread, recent, id, one) == wait_after_reply(thread, recent, id, other)
+
+  pace.posts_needed_goes_by_authors(
+    pace.followed_by(recent, [Turn { author_id: id, at: one }]),
+    pace.followed_by(recent, [Turn { author_id: id, at: other }]),
+    id,
+    thread.share,
+  )
 }
 
 // Gives the names of those who would be waiting if the thread had this share.
@@ -51,18 +89,39 @@ export query who_would_wait(
 }
 
 pub fn places(db: State, user: User, thread_id: Str) -> List<Place> {
+  claim if db.is_valid() { succeeds }
+  claim if succeeds and db.last_ten(thread_id) returns recent { are_last_ten(result, recent) }
+  claim if succeeds {
+    every i in 0..result.size {
+      result[i].number == db.posts.count_under(thread_id) - result.size + 1 + i
+        and db.posts.row((thread_id, result[i].number)) is some(saved)
+        and result[i].is_taken_down == (saved.content is :withdrawn | :removed)
+    }
+  }
+
+  proof state.no_number_is_skipped(db, thread_id)
+
   count = db.post_count(thread_id)
   size = min(count, pace.window)
-  List.filled_by(size, i => {
+  var strip = List<Place>()
+  for i in 0..size {
     number = count - size + 1 + i
     post = access.post(db, user, thread_id, number)
-    Place {
+    strip.push(Place {
       number,
       author_id: post.author_id,
       author: account.name_of(db, post.author_id),
       is_taken_down: post.content is not :written(_),
-    }
-  })
+    })
+  }
+
+  strip
+}
+
+// The strip has a place for each post that a wait counts, in the same order.
+spec fn are_last_ten(strip: [Place], recent: [Turn]) -> Bool {
+  strip.size == recent.size
+    and every i in 0..strip.size { strip[i].author_id == recent[i].author_id }
 }
 
 fn voices(db: State, thread: Thread, recent: [Turn], now: Moment) -> List<Voice> {
