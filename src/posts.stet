@@ -23,6 +23,9 @@ pub data PostPage { number: Size, page_count: Size, posts: List<ShownPost> }
 
 // Gives the nearest page if there's none with that number.
 export query page(user: User, db: State, thread_id: Text, wanted: Int) -> PostPage {
+  claim if db.is_valid() { succeeds == db.threads.has(thread_id) }
+
+  proof state.no_number_is_skipped(db, thread_id)
   _ = access.thread(db, user, thread_id)
   post_count = db.post_count(thread_id)
   page_count = paging.page_of(post_count)
@@ -34,6 +37,8 @@ export query page(user: User, db: State, thread_id: Text, wanted: Int) -> PostPa
 }
 
 fn shown(db: State, user: User, thread_id: Str, number: Int) -> ShownPost {
+  claim if db.is_valid() and db.posts.has((thread_id, number)) { succeeds }
+
   saved = access.post(db, user, thread_id, number)
   ShownPost {
     number,

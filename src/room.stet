@@ -119,7 +119,7 @@ pub fn places(db: State, user: User, thread_id: Str) -> List<Place> {
 }
 
 // The strip has a place for each post that a wait counts, in the same order.
-spec fn are_last_ten(strip: [Place], recent: [Turn]) -> Bool {
+pub spec fn are_last_ten(strip: [Place], recent: [Turn]) -> Bool {
   strip.size == recent.size
     and every i in 0..strip.size { strip[i].author_id == recent[i].author_id }
 }

@@ -60,6 +60,13 @@ fn has_words(title: Str, folded_words: [Str]) -> Bool {
 }
 
 fn listed(db: State, user: User, now: Moment, id: Str, thread: Thread) -> ListedThread {
+  // One thread that failed here would take the whole list with it.
+  claim if db.is_valid() and db.threads.has(id) { succeeds }
+  claim if succeeds and db.last_ten(id) returns counted {
+    result.standing == room.standing(thread, counted, user.id, now)
+      and room.are_last_ten(result.places, counted)
+  }
+
   post_count = db.post_count(id)
   ListedThread {
     id,
@@ -76,6 +83,9 @@ fn listed(db: State, user: User, now: Moment, id: Str, thread: Thread) -> Listed
 pub data Heading { title: Title, starter: Text, started_at: Moment, post_count: Int }
 
 export query heading(user: User, db: State, id: Text) -> Heading {
+  claim if db.is_valid() { succeeds == db.threads.has(id) }
+
+  proof state.no_number_is_skipped(db, id)
   title = access.thread(db, user, id).title
   opening = access.post(db, user, id, 1)
   starter = account.name_of(db, opening.author_id)
