@@ -1,12 +1,13 @@
 import server/access_test { Customer }
-import server/scenarios { anonymous }
+import server/scenarios { TestClient, anonymous, checkpoint }
 import server/two_worlds
-import ./account { joined, signed_in }
+import ./account { joined, mailed_code, signed_in }
 import ./main { play }
 import ./people { invited }
 import ./posts { replying }
 import ./reading
 import ./threads { thread_by }
+import ./reset
 
 // This fails if a user can see or change what's another's, or use what's only for moderators. It
 // finds each export by itself, and those that are listed here are meant for every member.
@@ -28,7 +29,7 @@ test "each route keeps users apart" with scenarios {
   ])
 }
 
-// The test above lets a `:shared` route send anything. The next three play a scene twice, changing
+// The test above lets a `:shared` route send anything. The next four play a scene twice, changing
 // only a secret, and fail if any route then sends an outsider something different.
 test "only moderators can tell what a member's email address is" with scenarios {
   set_time_limit(5m)
@@ -45,21 +46,34 @@ test "only moderators can tell what a member's email address is" with scenarios 
 
 test "nobody can tell what a withdrawn post said" with scenarios {
   set_time_limit(5m)
+  check_words_are_gone(:withdraw)
+}
+
+test "nobody can tell what a removed post said" with scenarios {
+  set_time_limit(5m)
+  check_words_are_gone(:remove)
+}
+
+// Even the moderator who removes the post is an outsider, since they do it without reading it.
+fn check_words_are_gone(how: Takedown) {
   two_worlds.run(play, worlds => {
     (ann, bo, admin) = (joined("ann"), joined("bo"), signed_in("admin"))
+    outsiders = [copy bo, copy admin, anonymous()]
     id = thread_by([bo])
     _ = worlds.secretly_either(
       owner: ann,
-      outsiders: [bo, admin, anonymous()],
+      outsiders: outsiders,
       () => ann.post_call(replying(id, "I love it")),
       () => ann.post_call(replying(id, "I hate it")),
     )
     _ = bo.send(replying(id, answers: 2))
     _ = ann.send(Server.posts.page(id, 1))
-    ann.send(Server.posts.take_down(id, 2, :withdraw))
-    for outsider in [bo, admin, anonymous()] {
+    (if how is :withdraw { ann } else { admin }).send(Server.posts.take_down(id, 2, how))
+    for outsider in outsiders {
       _ = outsider.post_call(Server.threads.list(:latest, "love", ""))
     }
+
+    set_passwords(admin, outsiders)
   })
 }
 
@@ -74,7 +88,17 @@ test "nobody can tell whether someone has read a thread" with scenarios {
       () => ann.post_call(Server.reading.mark(id, 1)),
     )
     _ = admin.send(Server.threads.list(:unread, "", ""))
+    set_passwords(admin, [admin])
   })
+}
+
+// two_worlds can't make up a mailed code, so this has each outsider use a real one.
+fn set_passwords(admin: TestClient, outsiders: [TestClient]) {
+  for i, outsider in outsiders {
+    since = checkpoint()
+    admin.send(Server.people.invite("Guest", "guest{i}@example.com", :member))
+    outsider.send(Server.reset.set_password(mailed_code("guest{i}", since), "a-password"))
+  }
 }
 
 // List what a lower role may use after `except`, so that a route that's added later is refused too.
