@@ -39,7 +39,7 @@ pub fn post(db: State, _user: User, thread_id: Str, number: Int) -> Post {
 
 // Returns the number of the last post that the user has read there, or 0.
 pub fn last_read(db: State, user: User, thread_id: Str) -> Int {
-  stored = db.bookmarks.get((user.id, thread_id)) else return 0
+  stored = db.bookmark(user, thread_id) else return 0
   own(user, stored)?.last_read else 0
 }
 

@@ -1,8 +1,7 @@
 // How far a member has read in each thread, which only they can see.
 import server/backend { Tx, User }
-import server/private_rows { Private }
 import ./access
-import ./state { Bookmark, State }
+import ./state { State }
 
 export query last_read(user: User, db: State, thread_id: Text) -> Int {
   access.last_read(db, user, thread_id)
@@ -14,5 +13,5 @@ export mutation mark(user: User, edit db: State, edit tx: Tx, thread_id: Text, n
 
   _ = access.post(db, user, thread_id, number)
   if number <= access.last_read(db, user, thread_id) { return }
-  db.bookmarks.put((tx.user_id, thread_id), Private(tx.user_id, Bookmark { last_read: number }))
+  db.set_bookmark(tx, thread_id, number)
 }

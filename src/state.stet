@@ -5,6 +5,7 @@ part invariants
 part rules
 
 import unicode
+import server/backend { User }
 import server/members
 import server/private_rows { Private }
 import server/saved_state { Tx }
@@ -79,8 +80,9 @@ pub type State {
   pub posts: store.Table<InThread, Post, store.InMemory, PostIndexes> = store.Table(),
   pub log: store.Table<InThread, LogEntry> = store.Table(),
 
-  // By user id, and then thread id.
-  pub bookmarks: store.Table<(Text, Text), Private<Bookmark>> = store.Table(),
+  // By user id, and then thread id. Its keys alone would say who has opened what, so other modules
+  // can only reach it through `bookmark` and `set_bookmark`.
+  bookmarks: store.Table<(Text, Text), Private<Bookmark>> = store.Table(),
 }
 
 pub State is store.Tables
@@ -95,6 +97,14 @@ pub const store_options: saved_state.Options = saved_state.Options {
     // This lets an admin who leaves be removed by another.
     top_role: Role.admin.rank(),
   },
+}
+
+pub fn State.bookmark(self, user: User, thread_id: Str) -> Private<Bookmark>? {
+  @bookmarks.get((user.id, thread_id))
+}
+
+pub fn State.set_bookmark(edit self, tx: Tx, thread_id: Str, last_read: Int) {
+  @bookmarks.put((tx.user_id, thread_id), Private(tx.user_id, Bookmark { last_read }))
 }
 
 pub fn State.post_count(self, thread_id: Str) -> Int { @posts.count_under(thread_id) }
