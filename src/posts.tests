@@ -75,6 +75,25 @@ test "of five windows that post at once, only as many as fit the share get throu
   })
 }
 
+test "withdrawing a post while two windows race for the last turn lets only one through" {
+  play(() => {
+    ann = joined("ann")
+    id = thread_by([ann, ann])
+    simulate(only: [], () => {
+      statuses = tasks.map_index(3, i => {
+        if i == 1 {
+          return ann.post_call(Server.posts.take_down(id, 2, :withdraw)).status()
+        }
+
+        ann.post_call(replying(id)).status()
+      })
+
+      expect statuses[1] == 200 and statuses.count(it => it == 200) == 2
+      expect ann.send(Server.threads.heading(id)).post_count == 3 and is_held(ann, id)
+    })
+  })
+}
+
 test "a reply takes one turn, even if the server crashes or its disk fails" {
   play(() => {
     ann = joined("ann")
