@@ -9,32 +9,54 @@ A discussion forum that holds back only the people who are filling a thread. Onc
 Open http://127.0.0.1:8081 and sign in, or join with the code that the command prints in place of a mail. It needs Node 22.15 or later. The two settings are optional, but only an admin can make moderators, which they do under People. Admins can demote or disable each other. Anyone can join, unless share/joining.stet says otherwise.
 
 ## What's proved
-`stet prove` shows these for every input. It takes the store and the sign-in library on trust, and says nothing about a call that panics.
+`stet prove` shows these for every input. It takes the store and the sign-in library on trust, including that they tell an export who is really calling. It says nothing about a call that panics, or that's turned away before it reaches the app's code, and it stops at what the server returns.
 
 Of every mutation, and also checked on each change as the server runs (src/rules.stet):
 - Nobody posts while their share of the last ten posts is full, unless they're exempt or haven't posted there for a day.
 - A post goes at the end of its thread, with its true author and time, and keeps all three. Withdrawn and removed posts are counted with the rest.
-- Only its author withdraws a post, only a moderator removes one, and nobody rewrites one.
-- Only a moderator changes a thread's share, exemptions or title, and each such change adds to a log that nobody can alter. That each decision has the effect that its name says is only tested.
+- Only its author withdraws a post, and only a moderator removes one. It loses its words once, and nothing else about it ever changes.
+- Only a moderator changes a thread's share, exemptions or title. Each such change adds one entry to the end of the thread's log, which says just what changed. Nothing else is added there, and nobody alters it.
+- A member gives their own name once, and can't change it or give anyone else's.
 - Nobody moves another's bookmark.
 
-Of the functions that work out a wait (share/pace.stet, `access.check_turn` and `room.standing`):
-- They hold back nobody else.
-- The number of posts by others that they give will free you, and fewer won't. If nobody posts, the time that they give will, and no earlier one.
+Of every mutation too, and also checked on the rows that a new release starts with (src/invariants.stet):
+- Every thread has an opening post, and the time of its last. Its posts are numbered with no gaps, and a post only answers another that's there.
+
+Of what's accepted:
+- A reply is refused only if its author has to wait, or there's no such thread or answered post. Otherwise it's saved as it was written. Starting a thread is never refused.
+- An author can always withdraw a post, and a moderator can always remove someone else's. That post then has no words, and no other has changed.
+- A moderator's request has the effect that it asks for. It's refused only if there's no such thread or member, or the setting has changed since they saw it.
+- Every thread's heading, strip, pages and row in the list can be made without a refusal. Which posts are on a page, and which threads are in the list, is only tested.
+
+Of a wait (share/pace.stet):
+- It holds back nobody else.
+- The number of posts by others that it gives will free you, and fewer won't. If nobody posts, the time that it gives will, and no earlier one.
 - No wait is over ten posts, nor over a day unless the server's clock has been set back.
 - A post within a day of your last never takes you past your share, unless you're exempt.
 
+Of what a thread's screen is sent (src/room.stet and src/promises.stet):
+- It has your own wait in that thread, and says that you're waiting just when a reply would be refused.
+- The strip has the same posts that the wait counts, in order, and marks those that were taken down.
+- "After this reply you'll wait for N more posts" comes true, and if you weren't warned you don't wait. That holds however long you take to write, as long as nothing else changes meanwhile.
+- Taking a post down changes nobody's wait there.
+
+## What's checked but not proved
+- As the server runs, it refuses a change in which a moderator or an admin alters the name of someone who has joined, including their own.
+- The compiler keeps the bookmarks' table inside the module src/state.stet, which only hands out the user's own.
+
 ## What's only tested
 `stet test --scripts` tries these.
-- A reply that's in turn is saved, and just once, through lost replies, crashes and restarts.
-- Windows that post at once get no extra turn. That rests on the store making one change at a time, so it's tried in a simulation and against the built server.
-- Everything that the screens show, including that they're given the right thread's and the right person's wait.
-- No reply gives away a withdrawn post's words or what someone else has read, or shows a member another's email address.
+- A reply is saved just once, through lost replies, crashes and restarts.
+- Windows that post at once get no extra turn, even while another withdraws a post. That rests on the store making one change at a time, so it's tried in a simulation, and racing replies are tried against the built server.
+- Other people's waits, and who would wait under another share. src/model.tests compares those and the rest of slow mode with a plain model, over long runs of random steps.
+- How the screens and a refusal put the server's figures into words, including that a time is rounded up.
+- No reply gives away a withdrawn or removed post's words or what someone else has read, or shows a member another's email address.
+- A visitor is refused everything but joining, signing in and resetting a password.
 - Joining, signing in and giving out roles.
 
 ## The code
 - share/pace.stet is slow mode itself, and the place to start reading.
-- src/ is the server. state.stet has the data, rules.stet what every change has to follow, and access.stet who may do what.
+- src/ is the server. state.stet has the data, rules.stet and invariants.stet what every change has to follow, and access.stet who may do what.
 - site/src/ is the page, which starts in app.stet. Its tests are in src/scenes/, since they run the server too.
 
 To take pictures of a forum that has people in it, which are saved in tmp/screenshots:
