@@ -30,6 +30,10 @@ pub State is saved_state.Stored {
       tx.keeps_rule("nobody posts while they have to wait", posts_are_in_turn(before, after, tx))
     proved require kept_pace
 
+    kept_limit =
+      tx.keeps_rule("nobody saves over 1,000 posts in a day", posts_are_within_limit(before, after))
+    proved require kept_limit
+
     kept_places = tx.keeps_rule(
       "a post keeps its place, its author and its time",
       posts_stay_counted(before, after),
@@ -121,6 +125,13 @@ fn posts_are_in_turn(before: State, after: State, tx: Tx) -> Bool {
     thread = after.threads.get(thread_id) else return false
     thread.exempt_ids.has(tx.user_id)
       or pace.wait_for(before.last_ten(thread_id), tx.user_id, thread.share, tx.now) is none
+  })
+}
+
+fn posts_are_within_limit(before: State, after: State) -> Bool {
+  after.posts.all_changes(before.posts, (_, old_post, new_post) => {
+    (none, some(post)) = (old_post, new_post) else return true
+    after.posts.count_by(it => it.date, (post.author_id, time.date(post.at))) <= max_posts_a_day
   })
 }
 

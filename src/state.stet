@@ -4,6 +4,7 @@
 part invariants
 part rules
 
+import time
 import unicode
 import server/backend { User }
 import server/members
@@ -64,12 +65,19 @@ pub data Post { author_id: Text, at: Moment, content: Content, answers: Int? = n
 // A thread's id, and a row's number in that thread, counting from 1.
 pub type InThread = (Text, Int)
 
-// This finds a member's posts in a thread, by their id and then its.
-pub data PostIndexes { author: store.Index<(Text, Text)> }
+// These find a member's posts by their id, and then by a thread's id or by a date in UTC.
+pub data PostIndexes { author: store.Index<(Text, Text)>, date: store.Index<(Text, time.Date)> }
 
 pub PostIndexes is store.Indexes<InThread, Post> {
-  fn add_keys(edit self, key: InThread, post: Post) { @author.add((post.author_id, key.0)) }
+  fn add_keys(edit self, key: InThread, post: Post) {
+    @author.add((post.author_id, key.0))
+    @date.add((post.author_id, time.date(post.at)))
+  }
 }
+
+// Posts stay in memory for good, so this keeps a script from filling it. It's more than a post
+// every half minute for eight hours, so a person shouldn't meet it.
+pub const max_posts_a_day = 1_000
 
 pub data Bookmark { last_read: Int }
 

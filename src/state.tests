@@ -109,8 +109,21 @@ test "nobody posts while they have to wait" {
   expect broken_by("ann", now: tomorrow, db => add_post(edit db, "ann", tomorrow)) is none
 }
 
+test "nobody saves over 1,000 posts in a day" {
+  (earlier, now) = (each(999, 1_000), start + each(24h - 1ms, 24h))
+  var before = sample_state()
+  for number in 3..=earlier + 1 { before.posts.insert(("t", number), post_by("eve")) }
+
+  broken = broken_by("eve", now: now, before: before, db => add_post(edit db, "eve", now))
+  expect if earlier == 1_000 and now < start + 24h {
+    broken == "nobody saves over 1,000 posts in a day"
+  } else {
+    broken is none
+  }
+}
+
 fn add_post(edit db: State, author_id: Str, at: Moment) {
-  db.posts.put(("t", 3), post_by(author_id, at))
+  db.posts.put(("t", db.post_count("t") + 1), post_by(author_id, at))
   set_time(edit db, at)
 }
 
