@@ -8,6 +8,7 @@ The brief leaves these open. Each has the answer that the app gives today.
 - **Should two people alone in a thread be slowed?** They are. At the usual share of three, both wait after six posts, until others join, a day passes or a moderator raises the share to six.
 - **May a moderator exempt themselves?** Yes, and every member can see that they did.
 - **What about a second account?** A share belongs to an account, and anyone with another email address can make another. A moderator can disable it, and joining can be made by invitation only.
+- **Is 1,000 posts a day enough for one person?** The brief sets no limit, but without one a script could fill the server in seconds. An account can still save about 20 MB of posts a day, so a few dozen accounts could fill a small server.
 
 ## Rules that must always hold
 
@@ -19,7 +20,7 @@ Who may do what:
 
 Slow mode:
 1. Nobody posts while their share of a thread's last ten posts is full, unless they're exempt there or a day has passed since they last posted there. That holds however many windows they post from, and for moderators too.
-2. Nobody else is ever made to wait.
+2. Nobody else is ever made to wait, short of the daily limit in rule 12.
 3. Someone who waits is told exactly what frees them: that many posts by others will, and one fewer won't. That time will, and no earlier one.
 4. Deleting a post never buys a turn. A post keeps its place, its author and its time for good.
 5. Only a moderator changes a thread's share, its exemptions or its title, and each change is on a record that every member can read and nobody can alter. The record has nothing that didn't happen.
@@ -32,6 +33,7 @@ Posts and privacy:
 9. Nobody can find out what another person has read.
 10. Nobody changes their own name, or that of anyone who has joined.
 11. Every thread has an opening post, its posts are numbered with no gaps, and it carries the time of its last one. A post only answers an earlier one in its own thread.
+12. Nobody makes over 1,000 posts in a day, from midnight UTC, in all threads together. Opening posts and those that were taken down count, and an exemption doesn't lift it.
 
 ## Other rules that a user would notice
 - A new thread's share is three of ten, and a moderator can choose from one to ten. A change applies at once, to the posts that are already there.

@@ -13,6 +13,7 @@ Open http://127.0.0.1:8081 and sign in, or join with the code that the command p
 
 Of every mutation, and also checked on each change as the server runs (src/rules.stet):
 - Nobody posts while their share of the last ten posts is full, unless they're exempt or haven't posted there for a day.
+- Nobody makes over 1,000 posts on one date in UTC.
 - A post goes at the end of its thread, with its true author and time, and keeps all three. Withdrawn and removed posts are counted with the rest.
 - Only its author withdraws a post, and only a moderator removes one. It loses its words once, and nothing else about it ever changes.
 - Only a moderator changes a thread's share, exemptions or title. Each such change adds one entry to the end of the thread's log, which says just what changed. Nothing else is added there, and nobody alters it.
@@ -23,7 +24,7 @@ Of every mutation too, and also checked on the rows that a new release starts wi
 - Every thread has an opening post, and the time of its last. Its posts are numbered with no gaps, and a post only answers another that's there.
 
 Of what's accepted:
-- A reply is refused only if its author has to wait, or there's no such thread or answered post. Otherwise it's saved as it was written. Starting a thread is never refused.
+- A reply is refused only if its author has to wait or has reached that daily limit, or there's no such thread or answered post. Otherwise it's saved as it was written. Starting a thread is refused only at the daily limit. That it takes the full 1,000 posts to reach that is only tested.
 - An author can always withdraw a post, and a moderator can always remove someone else's. That post then has no words, and no other has changed.
 - A moderator's request has the effect that it asks for. It's refused only if there's no such thread or member, or the setting has changed since they saw it.
 - Every thread's heading, strip, pages and row in the list can be made without a refusal. Which posts are on a page, and which threads are in the list, is only tested.
@@ -35,7 +36,7 @@ Of a wait (share/pace.stet):
 - A post within a day of your last never takes you past your share, unless you're exempt.
 
 Of what a thread's screen is sent (src/room.stet and src/promises.stet):
-- It has your own wait in that thread, and says that you're waiting just when a reply would be refused.
+- It has your own wait in that thread, and says that you're waiting just when slow mode would refuse a reply. It doesn't show the daily limit.
 - The strip has the same posts that the wait counts, in order, and marks those that were taken down.
 - "After this reply you'll wait for N more posts" comes true, and if you weren't warned you don't wait. That holds however long you take to write, as long as nothing else changes meanwhile.
 - Taking a post down changes nobody's wait there.

@@ -97,6 +97,16 @@ pub fn check_turn(db: State, thread_id: Str, saved: Thread, member_id: Str, now:
   )
 }
 
+pub fn check_daily_limit(db: State, member_id: Str, now: Moment) {
+  claim fails == db.is_at_daily_limit(member_id, now)
+
+  if not db.is_at_daily_limit(member_id, now) { return }
+  until_midnight = 24h - Duration.from_ms(now.ms().floor_mod(24h.ms()))
+  fail calls.invalid(
+    "That wasn't posted, since you've reached the limit of {state.max_posts_a_day.with_commas()} posts a day. It starts again in {time_left(until_midnight)}."
+  )
+}
+
 // The server doesn't know the member's time zone, so a refusal gives a length of time. That's
 // rounded up, so that it's always enough.
 fn time_left(left: Duration) -> Text {

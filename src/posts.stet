@@ -84,6 +84,7 @@ export mutation reply(
   claim succeeds
     == (was.threads.row(thread_id) is some(saved)
       and (if written.answers is some(earlier) { was.posts.has((thread_id, earlier)) })
+      and not was.is_at_daily_limit(tx.user_id, tx.now)
       and (saved.exempt_ids.has(tx.user_id)
         or pace.wait_for(was.last_ten(thread_id), tx.user_id, saved.share, tx.now) is none))
 
@@ -104,6 +105,7 @@ export mutation reply(
 // Every post is added here. Changes take effect one at a time, so a reply from a second window is
 // checked against a thread that already has the first.
 pub fn append(edit db: State, tx: Tx, thread_id: Str, thread: Thread, written: Reply) -> Int {
+  access.check_daily_limit(db, tx.user_id, tx.now)
   access.check_turn(db, thread_id, thread, tx.user_id, tx.now)
 
   number = db.post_count(thread_id) + 1

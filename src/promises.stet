@@ -7,7 +7,8 @@ import ./posts { Reply }
 import ./room
 import ./state { Body, State }
 
-// A reply is refused just when the thread's screen would show its author as waiting.
+// A reply is refused just when the thread's screen would show its author as waiting, or they've
+// reached the daily limit.
 pub fn only_those_shown_waiting_are_refused(
   user: User,
   edit db: State,
@@ -19,9 +20,9 @@ pub fn only_those_shown_waiting_are_refused(
   claim result
 
   shown = room.of(user, db, tx.now, thread_id) catch _ { return true }
-  is_waiting = shown.me.standing is :waiting(_)
-  _ = posts.reply(user, edit db, edit tx, thread_id, Reply { body }) catch _ { return is_waiting }
-  not is_waiting
+  is_held = shown.me.standing is :waiting(_) or db.is_at_daily_limit(user.id, tx.now)
+  _ = posts.reply(user, edit db, edit tx, thread_id, Reply { body }) catch _ { return is_held }
+  not is_held
 }
 
 // "After this reply you'll wait for N more posts" comes true, however long the reply takes to

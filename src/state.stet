@@ -117,6 +117,11 @@ pub fn State.set_bookmark(edit self, tx: Tx, thread_id: Str, last_read: Int) {
 
 pub fn State.post_count(self, thread_id: Str) -> Int { @posts.count_under(thread_id) }
 
+// This counts their posts in every thread, including those that have been taken down.
+pub fn State.is_at_daily_limit(self, member_id: Str, now: Moment) -> Bool {
+  @posts.count_by(it => it.date, (member_id, time.date(now))) >= max_posts_a_day
+}
+
 // Returns who wrote a thread's last ten posts and when, oldest first.
 pub fn State.last_ten(self, thread_id: Str) -> List<Turn> {
   // The rules and the mutations both call this, so only these claims would notice if it skipped a

@@ -94,8 +94,8 @@ export query heading(user: User, db: State, id: Text) -> Heading {
 
 // Returns the new thread's id.
 export mutation start(edit db: State, edit tx: Tx, title: Title, body: Body) -> Text {
-  // Nobody waits to start a thread, whatever they've written elsewhere.
-  claim if (old db).is_valid() { succeeds }
+  // A wait in another thread doesn't stop anyone from starting one.
+  claim if (old db).is_valid() { fails == (old db).is_at_daily_limit(tx.user_id, tx.now) }
   claim if (old db).is_valid() and succeeds {
     db.threads.row(result)?.title == title and db.posts.row((result, 1))?.content == :written(body)
   }
