@@ -3,7 +3,7 @@ import tasks
 import server/scenarios
 import ./account { joined, signed_in }
 import ./main { play }
-import ./people { invited }
+import ./people { id_of, invited }
 import ./posts { is_held, replying }
 import ./threads { thread_by }
 
@@ -89,5 +89,22 @@ test "of two moderators who change the share at once, one is told of the other" 
       expect replies.count(it => it.status() == 200) == 1
       expect moderators[0].send(Server.moderation.log(id)).size == 1
     })
+  })
+}
+
+test "changing an invitation doesn't change whom the record says was exempted" {
+  play(() => {
+    admin = signed_in("admin")
+    id = thread_by([admin])
+    admin.send(Server.people.invite("Eve", "eve@example.com", :member))
+    admin.send(Server.moderation.exempt(id, id_of(admin, "eve")))
+    _ = if each(true, false) {
+      admin.post_call(Server.people.invite("nobody", "eve@example.com", :member))
+    } else {
+      admin.post_call(Server.people.withdraw(id_of(admin, "eve")))
+    }
+
+    expect admin.send(Server.moderation.log(id))[0].sentence
+      == "Admin exempted Eve to answer questions."
   })
 }
