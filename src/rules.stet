@@ -62,6 +62,10 @@ pub State is saved_state.Stored {
       tx.keeps_rule("a log entry says just what happened to its thread", log_is_true(before, after))
     proved require kept_truth
 
+    kept_wording =
+      tx.keeps_rule("a name that's in a log never changes", logged_names_stay(before, after))
+    proved require kept_wording
+
     are_own =
       bookmarks.all_changes(before.bookmarks, ((owner_id, _), _, _) => owner_id == tx.user_id)
     kept_bookmarks = tx.keeps_rule("nobody moves another's bookmark", are_own)
@@ -171,6 +175,13 @@ fn log_is_appended(before: State, after: State, tx: Tx) -> Bool {
       and is_moderator(tx)
       and entry.moderator_id == tx.user_id
       and entry.at == tx.now
+  })
+}
+
+// An entry has only people's ids, so changing one of their names would change what it says.
+fn logged_names_stay(before: State, after: State) -> Bool {
+  after.names.all_changes(before.names, (id, old_name, new_name) => {
+    old_name is none or new_name == old_name or not before.is_named_in_log(id)
   })
 }
 

@@ -44,6 +44,19 @@ pub type Decision = set_share(Share) | exempt(Text) | end_exemption(Text) | rena
 
 pub data LogEntry { moderator_id: Text, at: Moment, decision: Decision }
 
+// This finds the entries that name a member.
+pub data LogIndexes { member: store.Index<Text> }
+
+pub LogIndexes is store.Indexes<InThread, LogEntry> {
+  fn add_keys(edit self, _key: InThread, entry: LogEntry) {
+    @member.add(entry.moderator_id)
+    match entry.decision {
+      :exempt(id) | :end_exemption(id) => @member.add(id)
+      :set_share(_) | :rename(_) => {}
+    }
+  }
+}
+
 pub fn Thread.after(self, decision: Decision) -> Thread {
   var thread = copy self
   match decision {
@@ -86,7 +99,7 @@ pub type State {
   pub names: store.Table<Text, UserName> = store.Table(),
   pub threads: store.Table<Text, Thread, store.InMemory, ThreadIndexes> = store.Table(),  // by id
   pub posts: store.Table<InThread, Post, store.InMemory, PostIndexes> = store.Table(),
-  pub log: store.Table<InThread, LogEntry> = store.Table(),
+  pub log: store.Table<InThread, LogEntry, store.InMemory, LogIndexes> = store.Table(),
 
   // By user id, and then thread id. Its keys alone would say who has opened what, so other modules
   // can only reach it through `bookmark` and `set_bookmark`.
@@ -113,6 +126,10 @@ pub fn State.bookmark(self, user: User, thread_id: Str) -> Private<Bookmark>? {
 
 pub fn State.set_bookmark(edit self, tx: Tx, thread_id: Str, last_read: Int) {
   @bookmarks.put((tx.user_id, thread_id), Private(tx.user_id, Bookmark { last_read }))
+}
+
+pub fn State.is_named_in_log(self, member_id: Str) -> Bool {
+  @log.count_by(it => it.member, member_id) > 0
 }
 
 pub fn State.post_count(self, thread_id: Str) -> Int { @posts.count_under(thread_id) }

@@ -272,6 +272,14 @@ test "a log entry says all that happened to its thread" {
   }
 }
 
+test "a name that's in a log never changes" {
+  id = each("mo", "eve", "cy")
+  var before = sample_state()
+  before.names.insert(id, "Name")
+  broken = broken_by("ann", role: :admin, before: before, db => db.names.remove(id))
+  expect if id == "cy" { broken is none } else { broken == "a name that's in a log never changes" }
+}
+
 // ## Bookmarks
 
 test "nobody moves another's bookmark" {
