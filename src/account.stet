@@ -8,7 +8,7 @@ import ./state { database, State }
 
 pub type UserName = state.UserName
 
-// A name is only missing if that person's invitation was withdrawn.
+// A name is only missing from a log entry if an older release let that invitation be withdrawn.
 pub fn name_of(db: State, user_id: Str) -> Text { db.names.get(user_id) else "a former member" }
 
 export query my_name(user: User, db: State) -> Text { name_of(db, user.id) }

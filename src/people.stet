@@ -4,6 +4,7 @@
 //
 // Nothing here sets a password or an address, since whoever can do that can sign in as anyone, and
 // read what's private to them. People choose their own passwords, by a link that's mailed to them.
+import calls
 import fields
 import server/backend { After, Staff, Tx }
 import server/members
@@ -68,6 +69,7 @@ Invitation is backend.Change {
     if @role is not :member { roles.check_at_least(staff.role, :admin) }
     member = password_reset.invite(edit tx, @email, members.as_staff(staff), database)
     members.set_role(edit tx, member.id, @role.rank(), members.as_staff(staff), database)
+    if db.names.get(member.id) is some(was) and was != @name { check_name_can_go(db, member.id) }
     db.names.put(member.id, @name)
   }
 }
@@ -75,7 +77,15 @@ Invitation is backend.Change {
 // Removes someone who hasn't accepted, which ends their link and frees their address.
 export mutation withdraw(staff: Staff, edit db: State, edit tx: Tx, id: Text) {
   members.withdraw_invitation(edit tx, id, members.as_staff(staff), database)
+  check_name_can_go(db, id)
   db.names.remove(id)
+}
+
+fn check_name_can_go(db: State, id: Str) {
+  if not db.is_named_in_log(id) { return }
+  fail calls.invalid(
+    "A thread's record has them as “{account.name_of(db, id)}”, and can't be changed. You can invite them again by that name, or disable them."
+  )
 }
 
 export mutation set_role(staff: Staff, edit _db: State, edit tx: Tx, id: Text, role: Role) {

@@ -1,9 +1,10 @@
 import test_tabs { css }
-import server/scenarios { becomes_true, wait }
-import ../account { joined, signed_in }
+import server/scenarios { anonymous, becomes_true, checkpoint, wait }
+import ../account { joined, mailed_code, signed_in }
 import ../main { play }
 import ../moderation { changing_share }
 import ../people { invited }
+import ../reset
 import ../room
 import ../threads { thread_by }
 
@@ -79,15 +80,26 @@ test "a moderator renames a thread and removes a post" {
   })
 }
 
-test "an exemption still makes sense if the invitation is withdrawn" {
+test "an exempt person's invitation can be sent again or disabled, but not withdrawn" {
   play(() => {
     admin = signed_in("admin")
     id = thread_by([admin])
     admin.send(Server.people.invite("Eve", "eve@example.com", :member))
     eve_id = admin.send(Server.people.list())[1].id
     admin.send(Server.moderation.exempt(id, eve_id))
-    admin.send(Server.people.withdraw(eve_id))
-    tab = admin.open_tab("/threads/{id}")
-    expect tab.is_visible("Admin exempted a former member to answer questions.")
+    wait(15m)
+    since = checkpoint()
+    admin.send(Server.people.invite("Eve", "eve@example.com", :member))
+    accepting = Server.reset.set_password(mailed_code("eve", since), "a-password")
+
+    tab = admin.open_tab("/people")
+    tab.click("Change eve@example.com")
+    tab.click("Withdraw invitation")
+    expect tab.screen().contains("A thread's record has them as “Eve”")
+    tab.click("Change eve@example.com")
+    tab.click("Disable")
+    expect anonymous().send(accepting) fails e and e.kind is :invalid
+    tab.visit("/threads/{id}")
+    expect tab.is_visible("Admin exempted Eve to answer questions.")
   })
 }
