@@ -1,0 +1,21 @@
+import test_tabs { css }
+import server/scenarios
+import ../account { joined, signed_in }
+import ../main { play }
+import ../moderation
+import ../people { invited }
+import ../threads { thread_by }
+
+with scenarios, test_tabs
+
+test "invisible characters don't hide someone in the strip, or garble the record" {
+  play(() => {
+    (typed, shown) = each(("\u{200b} Bo", "Bo"), ("\u{202e}Bo", "Bo"), ("\u{3164}", "Unnamed"))
+    (bo, bo_id) = invited("bo", full_name: typed)
+    id = thread_by([bo])
+    signed_in("admin").send(Server.moderation.exempt(id, bo_id))
+    tab = joined("ann").open_tab("/threads/{id}")
+    expect tab.texts(css(".tile")) == [shown]
+    expect tab.texts(css(".log span")) == ["Admin exempted {shown} to answer questions."]
+  })
+}
