@@ -5,6 +5,7 @@ import server/scenarios {
 }
 import ./main { play }
 import ./people { invited }
+import ./state { sample_state }
 
 // `Server.FILE.NAME(…)` makes the call that the page would. A client's `send` sends it and returns
 // the result, or fails as it would on the page. `post_call` returns the whole reply.
@@ -92,4 +93,48 @@ test "someone joins, and a sign-out clears every tab" with scenarios, test_tabs 
     other.click("Sign out")
     expect tab.is_visible("Sign in") and not tab.is_visible("Account")
   })
+}
+
+test "a name that an older release removed has a stand-in" {
+  expect name_of(sample_state(), "eve") == "a former member"
+}
+
+fn shown_as(name: UserName) -> Text {
+  var db = sample_state()
+  db.names.insert("ann", name)
+  name_of(db, "ann")
+}
+
+const harmful: List<Text> = [
+  "\u{0}",
+  "\n",
+  "\u{2029}",
+  "\u{202b}",
+  "\u{202e}",
+  "\u{2067}",
+  "\u{2069}",
+]
+
+const unseen: List<Text> = [" ", "\u{a0}", "\u{ad}", "\u{200b}", "\u{200d}", "\u{2800}", "\u{3164}"]
+const letters: List<Text> = ["a", "É", "ש", "陳", "🐢"]
+
+test "a name is shown with all its letters, one of them first, and no controls" (picks: List<u8>) {
+  alphabet = harmful + unseen + letters
+  typed = picks.map(pick => copy alphabet[Int(pick) % alphabet.size])
+  name = UserName.of(typed.join("")) else return
+  var shown = List<Text>()
+  for c in shown_as(name).chars { shown.push("{c}") }
+
+  own_letters = typed.filter(it => letters.has(it))
+  if own_letters.is_empty() {
+    expect shown.join("") == "Unnamed"
+  } else {
+    expect shown.filter(it => letters.has(it)) == own_letters
+    expect shown[0] == own_letters[0] and not shown.any(it => harmful.has(it))
+  }
+}
+
+test "a real name is shown as it was typed, with any joiners and accents" {
+  name = each("Zoe\u{308} O’Neil", "علی\u{200c}رضا", "陳大文", "Bo 👩\u{200d}🌾", "Di ❤\u{fe0f}")
+  expect shown_as(name) == name
 }

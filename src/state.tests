@@ -2,7 +2,6 @@
 // would notice if one were weakened or removed. Each test names the rule that has to refuse, or it
 // could pass just because its edit broke another too.
 import server/scenarios
-import ./account
 
 const start = Moment.epoch()
 
@@ -11,7 +10,7 @@ fn post_by(author_id: Str, at: Moment = start, content: Content = :written("Hell
 }
 
 // Ann has filled her share of the thread "t". So has Eve, who is exempt.
-fn sample_state() -> State {
+pub fn sample_state() -> State {
   var sample = State {}
   sample.threads.insert("t", Thread {
     title: "Bikes",
@@ -279,10 +278,6 @@ test "a name that's in a log never changes" {
   before.names.insert(id, "Name")
   broken = broken_by("ann", role: :admin, before: before, db => db.names.remove(id))
   expect if id == "cy" { broken is none } else { broken == "a name that's in a log never changes" }
-}
-
-test "a name that an older release removed has a stand-in" {
-  expect account.name_of(sample_state(), "eve") == "a former member"
 }
 
 // ## Bookmarks
