@@ -47,4 +47,5 @@ Posts and privacy:
 - A reply can answer one earlier post, and then shows that post's start, without its quotes.
 - Threads are listed by their latest post, 20 to a page, and a search looks only at titles. A thread has 25 posts to a page.
 - Opening a page of a thread marks everything up to its last post as read.
+- A name is shown without control characters, or invisible ones at the start of a word. If that leaves nothing, it's "Unnamed".
 - Two people can have the same name. The first admin's is "Admin". Until someone accepts an invitation, inviting them again corrects their name. But once a thread's record names them, the name stays, and the invitation can be disabled but not withdrawn.

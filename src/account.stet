@@ -3,13 +3,16 @@ import calls
 import server/backend { Password, Session, User }
 import ../share/joining { anyone_may_join }
 import ./account_mail
+import ./names
 import ./roles { Role }
 import ./state { database, State }
 
 pub type UserName = state.UserName
 
 // A name is only missing from a log entry if an older release let that invitation be withdrawn.
-pub fn name_of(db: State, user_id: Str) -> Text { db.names.get(user_id) else "a former member" }
+pub fn name_of(db: State, user_id: Str) -> Text {
+  names.readable(db.names.get(user_id) else "a former member")
+}
 
 export query my_name(user: User, db: State) -> Text { name_of(db, user.id) }
 

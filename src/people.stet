@@ -12,6 +12,7 @@ import server/password_reset
 import ./account
 import ./account { UserName }
 import ./account_mail
+import ./names
 import ./roles
 import ./roles { Role }
 import ./state { database, State }
@@ -69,7 +70,11 @@ Invitation is backend.Change {
     if @role is not :member { roles.check_at_least(staff.role, :admin) }
     member = password_reset.invite(edit tx, @email, members.as_staff(staff), database)
     members.set_role(edit tx, member.id, @role.rank(), members.as_staff(staff), database)
-    if db.names.get(member.id) is some(was) and was != @name { check_name_can_go(db, member.id) }
+    if db.names.get(member.id) is some(was) {
+      if names.readable(was) == names.readable(@name) { return }
+      check_name_can_go(db, member.id)
+    }
+
     db.names.put(member.id, @name)
   }
 }

@@ -84,7 +84,7 @@ test "an exempt person's invitation can be sent again or disabled, but not withd
   play(() => {
     admin = signed_in("admin")
     id = thread_by([admin])
-    admin.send(Server.people.invite("Eve", "eve@example.com", :member))
+    admin.send(Server.people.invite("Eve ", "eve@example.com", :member))
     eve_id = admin.send(Server.people.list())[1].id
     admin.send(Server.moderation.exempt(id, eve_id))
     wait(15m)

@@ -1,0 +1,20 @@
+// Makes a name fit to show. That's done as it's read, so it also covers names that were saved long
+// ago, which nobody can change.
+import unicode
+
+// Leaves out whatever would hide the name's start, or rearrange the sentence that it's in.
+pub fn readable(typed: Str) -> Text {
+  var safe = ""
+  for c in typed.chars {
+    if c.is_space() or not c.is_unsafe_to_print() { safe.push_char(c) }
+  }
+
+  // Some scripts and emoji need invisible characters inside a word or at its end.
+  words = unicode.words(safe).map(word => Text(unicode.split_prefix_where(word, is_invisible).1))
+  name = words.filter(word => not word.is_empty()).join(" ")
+  if name.is_empty() { "Unnamed" } else { name }
+}
+
+const blank_braille: Char = '\u{2800}'
+
+fn is_invisible(c: Char) -> Bool { unicode.is_default_ignorable(c) or c == blank_braille }
