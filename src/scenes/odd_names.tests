@@ -19,3 +19,11 @@ test "invisible characters don't hide someone in the strip, or garble the record
     expect tab.texts(css(".log span")) == ["Admin exempted {shown} to answer questions."]
   })
 }
+
+test "the strip doesn't show You Chen's posts as the reader's own" {
+  play(() => {
+    (ann, (chen, _)) = (joined("ann"), invited("chen", full_name: "You Chen"))
+    tab = ann.open_tab("/threads/{thread_by([chen, ann, chen])}")
+    expect tab.texts(css(".tile")) == ["“You”", "You", "“You”"]
+  })
+}
