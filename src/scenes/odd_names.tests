@@ -27,3 +27,12 @@ test "the strip doesn't show You Chen's posts as the reader's own" {
     expect tab.texts(css(".tile")) == ["“You”", "You", "“You”"]
   })
 }
+
+test "only the reader's tiles are outlined, whatever anyone else is called" {
+  play(() => {
+    name = each("You", "Y\u{43e}u", "Y\u{200d}ou", "ann", "ann (you)")
+    (ann, (other, _)) = (joined("ann"), invited("other", full_name: name))
+    tab = ann.open_tab("/threads/{thread_by([other, ann, other])}")
+    expect tab.count(css(".tile.mine")) == 1 and tab.name_of(css(".tile.mine")) == "Post 2 by ann"
+  })
+}
