@@ -36,6 +36,7 @@ p { margin-top: .35rem; color: var(--warning); font-size: .8rem; font-weight: 50
   text-decoration: none;
 }
 
+.mine { box-shadow: inset 0 0 0 2px var(--voice-ink) }
 .tile span { max-width: 100%; overflow: hidden; text-overflow: ellipsis; white-space: nowrap }
 
 .taken-down {

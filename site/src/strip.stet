@@ -43,15 +43,22 @@ view Tile(thread_id: Text, place: Place, is_mine: Bool) {
 
   <a
     class="tile"
+    class.mine={is_mine}
     class.taken-down={place.is_taken_down}
     href={links.to_post(thread_id, place.number)}
     aria-label={@label}
     data-tip={@label}
   >
     <span class.name={not is_mine}>
-      if is_mine { "You" } else { {place.author.trim().cut(' ').0} }
+      if is_mine { "You" } else { {first_name(place.author)} }
     </span>
   </a>
+}
+
+// You is a name too, and mustn't be taken for the reader.
+fn first_name(name: Str) -> Text {
+  (first, _) = name.cut(' ')
+  if first.equals_no_case_ascii("you") { "“{first}”" } else { first }
 }
 
 // The same without its names, for the list of threads.
