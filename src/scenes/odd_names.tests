@@ -1,9 +1,10 @@
 import test_tabs { css }
-import server/scenarios
+import server/scenarios { wait }
 import ../account { joined, signed_in }
 import ../main { play }
 import ../moderation
 import ../people { invited }
+import ../posts { replying }
 import ../threads { thread_by }
 
 with scenarios, test_tabs
@@ -34,5 +35,30 @@ test "only the reader's tiles are outlined, whatever anyone else is called" {
     (ann, (other, _)) = (joined("ann"), invited("other", full_name: name))
     tab = ann.open_tab("/threads/{thread_by([other, ann, other])}")
     expect tab.count(css(".tile.mine")) == 1 and tab.name_of(css(".tile.mine")) == "Post 2 by ann"
+  })
+}
+
+// A number that has jumped over the name stretches the box of the words that it belongs with.
+test "a name in Hebrew doesn't change places with the number after it" {
+  set_time_limit(2m)
+  play(() => {
+    (ann, (sara, _)) = (joined("ann"), invited("sara", full_name: "שרה כהן"))
+    id = sara.send(Server.threads.start("Apples", "300 apples"))
+    _ = sara.send(replying(id, "Ripe ones", answers: 1))
+    _ = sara.send(replying(id, answers: 2))
+    _ = thread_by([ann])
+    wait(2h)
+
+    tab = ann.open_tab("/")
+    [usual, listed] = tab.bounding_boxes(css(".latest time")) else never
+    tab.click("Apples")
+    [before_number, before_word] = tab.bounding_boxes(css(".excerpt strong")) else never
+    expect (listed.width - usual.width).abs() < 1.0
+    expect (before_number.width - before_word.width).abs() < 1.0
+
+    in_heading = tab.bounding_box(css("hgroup time"))
+    tab.click("Threads")
+    tab.click("Bike lanes")
+    expect (in_heading.width - tab.bounding_box(css("hgroup time")).width).abs() < 1.0
   })
 }
