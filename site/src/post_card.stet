@@ -42,7 +42,7 @@ pub view PostCard(thread_id: Text, post: ShownPost, color: Int?, on.answer) {
 
 pub view ExcerptLink(thread_id: Text, excerpt: Excerpt) {
   <a class="excerpt" href={links.to_post(thread_id, excerpt.number)}>
-    <strong>"To {excerpt.author}: "</strong>
+    <strong>"To " <bdi>{excerpt.author}</bdi> ": "</strong>
     if excerpt.words is some(words) { {words} } else { <em>"a post that was taken down"</em> }
   </a>
 }

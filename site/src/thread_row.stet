@@ -13,7 +13,8 @@ pub view ThreadRow(thread: ListedThread) {
         <Badges thread={thread}/>
       </div>
       <p class="latest">
-        "{thread.post_count.with_noun("post", "posts")} · Latest by {thread.last_author} · "
+        "{thread.post_count.with_noun("post", "posts")} · Latest by "
+        <bdi>{thread.last_author}</bdi> " · "
         <RelativeTime at={thread.last_post_at} is_past={true}/>
       </p>
     </div>

@@ -74,7 +74,7 @@ view ThreadHeading(heading: Heading) {
   <hgroup>
     <h1>{heading.title}</h1>
     <p>
-      "Started by {heading.starter} · "
+      "Started by " <bdi>{heading.starter}</bdi> " · "
       <RelativeTime at={heading.started_at} is_past={true}/>
       " · {heading.post_count.with_noun("post", "posts")}"
     </p>
