@@ -23,6 +23,11 @@ test "an address leaves out the sentence's punctuation" {
   expect links_in("javascript:alert(1) and a.org").is_empty()
 }
 
+test "an address leaves out the curly quotes or the brackets round it" {
+  expect links_in("See “https://a.org/x” [https://a.org/y] (https://a.org/Mill_(road))")
+    == ["https://a.org/x", "https://a.org/y", "https://a.org/Mill_(road)"]
+}
+
 test "finding addresses loses none of the text" (pieces: List<Text>) {
   text = pieces.join("https://")
   parts = spans(text).map(span => match span {
