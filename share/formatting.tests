@@ -28,6 +28,39 @@ test "an address leaves out the curly quotes or the brackets round it" {
     == ["https://a.org/x", "https://a.org/y", "https://a.org/Mill_(road)"]
 }
 
+const addresses: List<Text> = [
+  "http://a.org", "https://a.org/x?y[]=1,2#z", "https://a.org/Mill_(road)", "https://a.org/?ids[]",
+  "https://a.org/L’Été_1914–18", "https://a.org/東京", "http://[::1]:80/",
+]
+
+const surroundings: List<(Text, Text)> = [
+  ("", ""), ("(", ")"), ("[", "]"), ("\{", "}"), ("<", ">"), ("\"", "\""), ("'", "'"), ("“", "”"),
+  ("‘", "’"), ("„", "“"), ("«", "»"), ("「", "」"), ("（", "）"), ("(“", ".”)"),
+]
+
+const endings: List<Text> = [
+  "",
+  ".",
+  "?!",
+  "…",
+  ", and",
+  "\nand",
+  "\u{a0}and",
+  "—and",
+  "。次",
+  "、次",
+]
+
+test "a link is the address that was written, however the sentence holds it" {
+  for address in addresses {
+    for (open, close) in surroundings {
+      for ending in endings {
+        expect links_in("See {open}{address}{close}{ending}") == [address]
+      }
+    }
+  }
+}
+
 test "finding addresses loses none of the text" (pieces: List<Text>) {
   text = pieces.join("https://")
   parts = spans(text).map(span => match span {
