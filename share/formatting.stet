@@ -54,15 +54,25 @@ fn next_address(text: Str) -> Int? {
   ["http://", "https://"].filter_map(scheme => text.find_bytes(scheme)).min()
 }
 
-const address_ends = ascii_set(" \t\r\n<>\"")
-const punctuation = ascii_set(".,;:!?'")
+// These end an address even with no space after them.
+const address_ends = "<>\"“”«»—。、，！？「」"
 
-// Punctuation after an address belongs to the sentence, and so does a bracket that it didn't open.
+// These can be inside an address, but belong to the sentence if they come last.
+const punctuation = ".,;:!?'’…"
+
+// An address only ends in a bracket if it opened that.
 fn address_size(text: Str) -> Int {
-  var size: Int = text.bytes.find_in(address_ends) else text.size
-  opens_bracket = text[..size].has('(')
-  while punctuation.has(text[size - 1]) or (text[size - 1] == ')' and not opens_bracket) {
-    size -= 1
+  var size = 0, scanned = 0, open_brackets = 0
+  for c in text.chars {
+    if c.is_space() or address_ends.contains("{c}") { break }
+    scanned += c.utf8_size()
+    match c {
+      '(' | '[' | '{' | '（' => open_brackets += 1
+      ')' | ']' | '}' | '）' => if open_brackets == 0 { continue } else { open_brackets -= 1 }
+      else => if punctuation.contains("{c}") { continue }
+    }
+
+    size = scanned
   }
 
   size
