@@ -69,6 +69,24 @@ test "a draft is still there the next day" {
   })
 }
 
+test "a thread that hasn't been started is still there the next day" {
+  play(() => {
+    ann = joined("ann")
+    tab = ann.open_tab("/new")
+    tab.type("Title", "Bike lanes")
+    tab.type("Opening post", "An evening's work")
+    wait(5s)
+    tab.close()
+    wait(30h)
+    next_day = ann.open_tab("/new")
+    expect next_day.value("Title") == "Bike lanes"
+    next_day.click("Start thread")
+    expect next_day.texts(css(".words")) == ["An evening's work"]
+    next_day.visit("/new")
+    expect next_day.value("Opening post") == ""
+  })
+}
+
 test "a reply that begins a new page takes its author there" {
   play(() => {
     people = ["ann", "bo", "cy", "di"].map(name => joined(name))
