@@ -41,7 +41,7 @@ Posts and privacy:
 - An exempt person's posts take up places in the ten, and so free others. They count against that person again if the exemption ends.
 - Waiting in one thread has no effect on any other.
 - The time at which a wait ends is shown rounded up to the minute. If the server's clock is set back, the day still runs from the time on the post.
-- Someone who waits can draft a reply, which stays on their device. It's never posted for them.
+- Someone who waits can draft a reply, which stays on their device. It's never posted for them. An unfinished thread stays there too, until it's started or canceled.
 - A post that's taken down still shows its author and time. Its thread stays, even if that was the opening post. Its words may remain in the server's files and backups.
 - A title has up to 120 characters, and a post up to 5,000. A line that begins with ">" is a quote, and a web address is a link.
 - A reply can answer one earlier post, and then shows that post's start, without its quotes.

@@ -3,7 +3,7 @@ import server/scenarios { TestClient, wait }
 import ./moderation { changing_share }
 import ./people { invited }
 import ./posts { replying }
-import ./threads
+import ./threads { starting }
 
 // Theo is waiting in the thread about Mill Road, Priya is exempt there, and Maya moderates.
 pub data Neighbors { theo: TestClient, priya: TestClient, maya: TestClient, mill_road: Text }
@@ -15,17 +15,15 @@ pub fn neighbors() -> Neighbors {
   (june, _) = invited("june", full_name: "June Okafor")
   (omar, _) = invited("omar", full_name: "Omar Haddad")
 
-  ladder =
-    omar.send(Server.threads.start("Does anyone have a long ladder?", "It's for the gutters."))
+  ladder = omar.send(starting("Does anyone have a long ladder?", "It's for the gutters."))
   say(june, ladder, "It's behind the shed. Help yourself.")
   wait(30h)
 
-  seeds =
-    june.send(Server.threads.start("Spring seed swap: what are you bringing?", "I have beans."))
+  seeds = june.send(starting("Spring seed swap: what are you bringing?", "I have beans."))
   for grower in [omar, maya, june, theo, priya, omar] { say(grower, seeds, "Tomatoes, mostly.") }
 
   mill_road = theo.send(
-    Server.threads.start(
+    starting(
       "Should Mill Road close to cars on Sundays?",
       "The council is asking for views until the end of the month: https://example.org/mill-road.\n\nI'm all for it. It's the only flat street where children could learn to ride a bike.",
     )

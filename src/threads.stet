@@ -92,14 +92,18 @@ export query heading(user: User, db: State, id: Text) -> Heading {
   Heading { title, starter, started_at: opening.at, post_count: db.post_count(id) }
 }
 
+pub data Opening { title: Title, body: Body }
+
 // Returns the new thread's id.
-export mutation start(edit db: State, edit tx: Tx, title: Title, body: Body) -> Text {
+export mutation start(edit db: State, edit tx: Tx, opening: Opening) -> Text {
   // A wait in another thread doesn't stop anyone from starting one.
   claim if (old db).is_valid() { fails == (old db).is_at_daily_limit(tx.user_id, tx.now) }
   claim if (old db).is_valid() and succeeds {
-    db.threads.row(result)?.title == title and db.posts.row((result, 1))?.content == :written(body)
+    db.threads.row(result)?.title == opening.title
+      and db.posts.row((result, 1))?.content == :written(opening.body)
   }
 
+  Opening { title, body } = opening
   id = tx.new_id()
   thread = Thread { title, last_post_at: tx.now }
   db.threads.insert(id, thread)

@@ -1,12 +1,17 @@
+import calls { ExportCall }
 import test_tabs { css }
 import server/scenarios { TestClient, wait }
 import ./account { joined }
 import ./main { play }
 import ./posts { replying }
 
+pub fn starting(title: Title, body: Body) -> ExportCall<Text> {
+  Server.threads.start(Opening { title, body })
+}
+
 // Returns the id of a thread that the first of these people has started, and the rest replied to.
 pub fn thread_by(authors: [TestClient], title: Title = "Bike lanes") -> Text {
-  id = authors[0].send(Server.threads.start(title, "Post 1"))
+  id = authors[0].send(starting(title, "Post 1"))
   for i in 1..authors.size { _ = authors[i].send(replying(id, "Post {i + 1}")) }
   id
 }

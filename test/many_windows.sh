@@ -15,7 +15,7 @@ call() {
 }
 
 call account/sign_in -c cookies -o /dev/null -d '{"email":"ann@example.com","password":"a-long-password"}'
-thread=$(call threads/start -b cookies -d '{"title":"Bike lanes","body":"Do we need one?"}')
+thread=$(call threads/start -b cookies -d '{"opening":{"title":"Bike lanes","body":"Do we need one?"}}')
 longest=$(yes 🐢 | head -n 5000 | tr -d '\n')
 printf '{"thread_id":%s,"written":{"body":"%s"}}' "$thread" "$longest" >reply.json
 

@@ -5,7 +5,7 @@ import ../main { play }
 import ../moderation
 import ../people { invited }
 import ../posts { replying }
-import ../threads { thread_by }
+import ../threads { starting, thread_by }
 
 with scenarios
 
@@ -13,7 +13,7 @@ test "one member can't go on starting threads until the server is full" {
   set_time_limit(2m)
   play(() => {
     ann = joined("ann")
-    replies = List.filled_by(1_050, _ => ann.post_call(Server.threads.start("Spam", "Spam")))
+    replies = List.filled_by(1_050, _ => ann.post_call(starting("Spam", "Spam")))
     expect replies.count(it => it.status() == 200) == 1_000
     _ = thread_by([joined("bo")])
   })

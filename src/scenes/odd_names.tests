@@ -5,7 +5,7 @@ import ../main { play }
 import ../moderation
 import ../people { invited }
 import ../posts { replying }
-import ../threads { thread_by }
+import ../threads { starting, thread_by }
 
 with scenarios, test_tabs
 
@@ -43,7 +43,7 @@ test "a name in Hebrew doesn't change places with the number after it" {
   set_time_limit(2m)
   play(() => {
     (ann, (sara, _)) = (joined("ann"), invited("sara", full_name: "שרה כהן"))
-    id = sara.send(Server.threads.start("Apples", "300 apples"))
+    id = sara.send(starting("Apples", "300 apples"))
     _ = sara.send(replying(id, "Ripe ones", answers: 1))
     _ = sara.send(replying(id, answers: 2))
     _ = thread_by([ann])

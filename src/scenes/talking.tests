@@ -3,7 +3,7 @@ import server/scenarios { becomes_true, wait }
 import ../account { joined }
 import ../main { play }
 import ../posts
-import ../threads { thread_by }
+import ../threads { starting, thread_by }
 
 with scenarios, test_tabs
 
@@ -87,6 +87,19 @@ test "a thread that hasn't been started is still there the next day" {
   })
 }
 
+test "a new thread's overlong title is explained, and Cancel clears the form" {
+  play(() => {
+    tab = joined("ann").open_tab("/new")
+    tab.paste("Title", "a".repeat(121))
+    tab.type("Opening post", "Never mind")
+    tab.click("Start thread")
+    expect tab.is_visible("Enter a title of up to 120 characters.")
+    tab.click("Cancel")
+    tab.click("Start a thread")
+    expect tab.value("Title") == "" and tab.value("Opening post") == ""
+  })
+}
+
 test "a reply that begins a new page takes its author there" {
   play(() => {
     people = ["ann", "bo", "cy", "di"].map(name => joined(name))
@@ -110,7 +123,7 @@ test "a wrong address says that there's no such thread" {
 test "a post shows quotes and links, and any markup as plain text" {
   play(() => {
     ann = joined("ann")
-    id = ann.send(Server.threads.start("Maps", "> Where?\n<b>Here</b>: https://example.org/map."))
+    id = ann.send(starting("Maps", "> Where?\n<b>Here</b>: https://example.org/map."))
     tab = ann.open_tab("/threads/{id}")
     expect tab.texts(css(".words blockquote")) == ["Where?"]
     expect tab.texts(css(".words p")) == ["<b>Here</b>: https://example.org/map."]
