@@ -1,7 +1,7 @@
 // Reads back the screens of the forum in neighbors.tests, whose posts are 17 minutes apart, and
 // whose busiest thread has a share of four, an exemption and a withdrawn post.
 import test_tabs { css }
-import server/scenarios
+import server/scenarios { becomes_true }
 import ../main { play }
 import ../neighbors { neighbors }
 import ./talking { post_reply }
@@ -20,6 +20,16 @@ test "each post has its own time, and its author's color in the strip" {
     // The strip's first place is empty, so post 5 is in its sixth.
     color = tab.attribute(css(".strip li:nth-child(6)"), "class") else never
     expect tab.count(css("#post-5 .{color}")) == 1 and tab.count(css(".post .{color}")) == 1
+  })
+}
+
+test "the date of a post or a decision can be read without a mouse" {
+  play(() => {
+    forum = neighbors()
+    tab = forum.theo.open_tab("/threads/{forum.mill_road}")
+    tab.press_in("Answer post 1", "shift+tab")
+    expect becomes_true(2s, () => tab.texts(css("[role=tooltip]")) == ["Mar 2, 2027, 4:59 PM"])
+    expect tab.texts(css(".log time")) == ["Mar 2, 2027, 6:07 PM", "Mar 2, 2027, 4:59 PM"]
   })
 }
 
