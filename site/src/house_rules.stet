@@ -1,6 +1,5 @@
 // The rules of one thread, and what moderators have done to them.
 import locale
-import widgets/relative_time { RelativeTime }
 import ../../src/moderation { ShownEntry }
 import ../../src/room { Room }
 
@@ -19,7 +18,7 @@ pub view HouseRules(room: Room, log: List<ShownEntry>) {
     if not log.is_empty() {
       <ul class="log" aria-label="What moderators have done">
         for entry in log {
-          <li><span>{entry.sentence}</span><RelativeTime at={entry.at} is_past={true}/></li>
+          <li><span>{entry.sentence}</span><time datetime="{entry.at}">{locale.date_time(entry.at)}</time></li>
         }
       </ul>
     }

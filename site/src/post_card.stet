@@ -1,6 +1,7 @@
 // One post in a thread.
 import avatar { Avatar }
 import icons { Icon }
+import locale
 import widgets/dialog
 import widgets/relative_time { RelativeTime }
 import ../../src/access { Takedown }
@@ -14,7 +15,7 @@ pub view PostCard(thread_id: Text, post: ShownPost, color: Int?, on.answer) {
     <Avatar name={post.author} class={if color is some(number) { "voice-{number}" }}/>
     <header>
       <strong class="author">{post.author}</strong>
-      <a class="when" href={links.to_post(thread_id, post.number)}>
+      <a class="when" href={links.to_post(thread_id, post.number)} data-tip={locale.date_time(post.at)}>
         "#{post.number} · "
         <RelativeTime at={post.at} is_past={true}/>
       </a>
