@@ -40,7 +40,7 @@ Posts and privacy:
 - A thread's opening post counts like any other. In a thread of under ten posts, the share is still a number of posts, and not a fraction of those so far.
 - An exempt person's posts take up places in the ten, and so free others. They count against that person again if the exemption ends.
 - Waiting in one thread has no effect on any other.
-- The time at which a wait ends is shown rounded up to the minute. If the server's clock is set back, the day still runs from the time on the post.
+- The time at which a wait ends is shown rounded up to the minute. If the server's clock is set back, the day still runs from the time on the post, and fewer posts than were shown may free someone.
 - Someone who waits can draft a reply, which stays on their device. It's never posted for them. An unfinished thread stays there too, until it's started or canceled.
 - A post that's taken down still shows its author and time. Its thread stays, even if that was the opening post. Its words may remain in the server's files and backups.
 - A title has up to 120 characters, and a post up to 5,000. A line that begins with ">" is a quote, and a web address is a link.

@@ -31,7 +31,7 @@ Of what's accepted:
 
 Of a wait (share/pace.stet):
 - It holds back nobody else.
-- The number of posts by others that it gives will free you, and fewer won't. If nobody posts, the time that it gives will, and no earlier one.
+- The number of posts by others that it gives will free you. Fewer won't, unless the server's clock has been set back. If nobody posts, the time that it gives will, and no earlier one.
 - No wait is over ten posts, nor over a day unless the server's clock has been set back.
 - A post within a day of your last never takes you past your share, unless you're exempt.
 

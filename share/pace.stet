@@ -70,7 +70,7 @@ pub fn followed_by(recent: [Turn], later: [Turn]) -> List<Turn> {
 
 // ## What people can rely on
 
-// That many posts by others free someone, and no fewer do, whoever writes them and whenever.
+// That many posts by others put someone under their share, and no fewer do, whoever writes them.
 pub proof fn posts_needed_is_exact(
   recent: [Turn],
   later: [Turn],
@@ -83,6 +83,30 @@ pub proof fn posts_needed_is_exact(
   claim if wait_for(recent, member_id, share, now) is some(wait) {
     (posts_by(last_ten(recent + later), member_id) < share) == (later.size >= wait.posts_needed)
   }
+}
+
+// The same is true of the wait itself. Fewer posts can only end it if the clock has been set back,
+// so that an older post has the later time.
+pub proof fn just_those_posts_end_the_wait(
+  recent: [Turn],
+  later: [Turn],
+  member_id: Str,
+  share: Share,
+  now: Moment,
+) {
+  require recent.size <= 10
+  require every turn in later { turn.author_id != member_id }
+
+  spec is_free = wait_for(last_ten(recent + later), member_id, share, now) is none
+  spec is_in_order = every j in 0..recent.size {
+    every i in 0..j { recent[i].at <= recent[j].at }
+  }
+
+  claim if wait_for(recent, member_id, share, now) is some(wait) {
+    if later.size >= wait.posts_needed { is_free } else if is_in_order { not is_free }
+  }
+
+  posts_needed_is_exact(recent, later, member_id, share, now)
 }
 
 // If nobody else posts, they're free from the time that they were told, and no sooner.

@@ -46,6 +46,12 @@ test "posts at the same moment, or out of order, all count" {
   expect wait_for(recent, "a", 2, start) == Wait { posts_needed: 9, until: late + 24h }
 }
 
+test "a wait can end early if it rests on a post that's dated out of order" {
+  recent = [Turn { author_id: "a", at: start + 240h }] + turns("aabbbbbbb")
+  expect wait_for(recent, "a", 2, start + 48h)?.posts_needed == 2
+  expect wait_for(followed_by(recent, turns("c")), "a", 2, start + 48h) is none
+}
+
 test "each post by another counts the wait down by one" (is_theirs: List<Bool>, share: Share) {
   history = is_theirs.map(it => Turn { author_id: if it { "a" } else { "b" }, at: start })
   var recent = followed_by([], history)
