@@ -5,10 +5,15 @@ The brief leaves these open. Each has the answer that the app gives today.
 
 - **When has someone written "too many"?** When they have as many of the last ten posts as the thread's share. They wait even if their next post would push one of their own out of the ten, so that the strip alone shows who has filled their share.
 - **A day from when, and what does it buy?** It's 24 hours from their latest post in that thread, and it buys one post. If their share is still full after that, they wait again.
-- **Should two people alone in a thread be slowed?** They are. At the usual share of three, both wait after six posts, until others join, a day passes or a moderator raises the share to six.
+- **Should two people alone in a thread be slowed?** They are. At the usual share of three, both wait after six posts, until others join, a day passes or a moderator raises the share to six. Three who take even turns all wait after nine. The alternative is to free anyone who has no more than the others.
 - **May a moderator exempt themselves?** Yes, and every member can see that they did.
-- **What about a second account?** A share belongs to an account, and anyone with another email address can make another. A moderator can disable it, and joining can be made by invitation only.
-- **Is 1,000 posts a day enough for one person?** The brief sets no limit, but without one a script could fill the server in seconds. An account can still save about 20 MB of posts a day, so a few dozen accounts could fill a small server.
+- **What about a second account?** A share belongs to an account, and anyone with another email address can make another, even with ann+2@ in place of ann@. Its posts free the first too. A moderator can disable it, and joining can be made by invitation only.
+- **Is 1,000 posts a day enough for one person?** The brief sets no limit, but without one a script could fill the server in seconds. An account can still save about 20 MB of posts a day, so 18 accounts in a day, or one in 18 days, could fill a server of 512 MB. The alternatives are a lower limit, joining by invitation, or keeping posts on disk.
+- **Should a moderator be able to take a whole thread away?** They can't, so spam stays in the list, and can only be renamed and emptied one thread at a time. A title also stays when its author withdraws the opening post.
+- **Should names be unique?** They aren't, so anyone can join as "Admin" or by another member's name, and only moderators see the addresses that tell them apart. Nobody can change an abusive name either.
+- **Should removing a post go on the record?** It doesn't, so members see that a moderator removed it, but not which, or when.
+- **Should a wait be cut short after the server's clock has run fast?** It isn't. Posts made while it was ten days ahead hold their author for eleven, unless others post or a moderator steps in.
+- **Should skipped pages count as read?** They do. So replying from the first page of a long thread, which opens the last, marks all of it as read.
 
 ## Rules that must always hold
 
@@ -48,4 +53,4 @@ Posts and privacy:
 - Threads are listed by their latest post, 20 to a page, and a search looks only at titles. A thread has 25 posts to a page.
 - Opening a page of a thread marks everything up to its last post as read.
 - A name is shown without control characters, or invisible ones at the start of a word. If that leaves nothing, it's "Unnamed".
-- Two people can have the same name. The first admin's is "Admin". Until someone accepts an invitation, inviting them again corrects their name. But once a thread's record names them, the name stays, and the invitation can be disabled but not withdrawn.
+- The first admin's name is "Admin". Until someone accepts an invitation, inviting them again corrects their name. But once a thread's record names them, the name stays, and the invitation can be disabled but not withdrawn.

@@ -13,7 +13,7 @@ Open http://127.0.0.1:8081 and sign in, or join with the code that the command p
 
 Of every mutation, and also checked on each change as the server runs (src/rules.stet):
 - Nobody posts while their share of the last ten posts is full, unless they're exempt or haven't posted there for a day.
-- Nobody makes over 1,000 posts on one date in UTC.
+- Nobody makes over 1,000 posts on one date in UTC. Counting them by date is only tested.
 - A post goes at the end of its thread, with its true author and time, and keeps all three. Withdrawn and removed posts are counted with the rest.
 - Only its author withdraws a post, and only a moderator removes one. It loses its words once, and nothing else about it ever changes.
 - Only a moderator changes a thread's share, exemptions or title. Each such change adds one entry to the end of the thread's log, which says just what changed. Nothing else is added there, and nobody alters it, or the name of anyone in it. Finding whom it names is only tested.
@@ -51,6 +51,7 @@ Of what a thread's screen is sent (src/room.stet and src/promises.stet):
 - Windows that post at once get no extra turn, even while another withdraws a post. That rests on the store making one change at a time, so it's tried in a simulation, and racing replies are tried against the built server.
 - Other people's waits, and who would wait under another share. src/model.tests compares those and the rest of slow mode with a plain model, over long runs of random steps.
 - How the screens and a refusal put the server's figures into words, including that a time is rounded up.
+- Which name is shown for an account, and that an odd one can't pass for the reader or garble a line. One of those tests needs Chromium.
 - No reply gives away a withdrawn or removed post's words or what someone else has read, or shows a member another's email address.
 - A visitor is refused everything but joining, signing in and resetting a password.
 - Joining, signing in and giving out roles.

@@ -9,7 +9,7 @@ import ./state { database, State }
 
 pub type UserName = state.UserName
 
-// A name is only missing from a log entry if an older release let that invitation be withdrawn.
+// A name is only missing if an older release withdrew the invitation of someone who's in a log.
 pub fn name_of(db: State, user_id: Str) -> Text {
   names.readable(db.names.get(user_id) else "a former member")
 }
