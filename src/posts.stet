@@ -97,6 +97,9 @@ export mutation reply(
       and post.answers == written.answers
   }
 
+  // The proof of the invariants doesn't find this by itself.
+  claim if was.is_valid() and succeeds { db.is_valid() }
+
   thread = access.thread(db, user, thread_id)
   if written.answers is some(earlier) { _ = access.post(db, user, thread_id, earlier) }
   append(edit db, tx, thread_id, thread, written)

@@ -11,8 +11,8 @@ pub table Role.rank(self) -> Int {
   :admin     => 5
 }
 
-// The rules and the exports both go by these ranks, so no other claim would notice if a member had a
-// moderator's. Whoever joins is given 0.
+// The rules and the exports both go by these ranks, so no other claim would notice if a member had
+// a moderator's. Whoever joins is given 0.
 claim 0 == Role.member.rank() and 0 < Role.moderator.rank() < Role.admin.rank()
 
 pub fn with_rank(rank: Int) -> Role {

@@ -18,7 +18,10 @@ pub view HouseRules(room: Room, log: List<ShownEntry>) {
     if not log.is_empty() {
       <ul class="log" aria-label="What moderators have done">
         for entry in log {
-          <li><span>{entry.sentence}</span><time datetime="{entry.at}">{locale.date_time(entry.at)}</time></li>
+          <li>
+            <span>{entry.sentence}</span>
+            <time datetime="{entry.at}">{locale.date_time(entry.at)}</time>
+          </li>
         }
       </ul>
     }

@@ -15,7 +15,11 @@ pub view PostCard(thread_id: Text, post: ShownPost, color: Int?, on.answer) {
     <Avatar name={post.author} class={if color is some(number) { "voice-{number}" }}/>
     <header>
       <strong class="author">{post.author}</strong>
-      <a class="when" href={links.to_post(thread_id, post.number)} data-tip={locale.date_time(post.at)}>
+      <a
+        class="when"
+        href={links.to_post(thread_id, post.number)}
+        data-tip={locale.date_time(post.at)}
+      >
         "#{post.number} · "
         <RelativeTime at={post.at} is_past={true}/>
       </a>
