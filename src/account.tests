@@ -1,4 +1,5 @@
 // Scenes get their users from `joined`, `signed_in` and `join_by_form`, and from people.tests.
+import calls { ExportCall }
 import test_tabs { BrowserTab, open_tab }
 import server/scenarios {
   Checkpoint, Reply, TestClient, anonymous, as_user, becomes_true, checkpoint, last_as_reply,
@@ -11,13 +12,22 @@ import ./state { sample_state }
 // the result, or fails as it would on the page. `post_call` returns the whole reply.
 pub fn joined(name: Str) -> TestClient {
   if not anyone_may_join { return invited(name).0 }
-  since = checkpoint()
-  _ = post_join(name, none)
-  as_user(name).with_login(post_join(name, mailed_code(name, since)))
+  as_user(name).with_login(post_join(name, code_for(name)))
 }
 
 fn post_join(name: Str, code: Text?) -> Reply {
-  anonymous().post_call(Server.account.join(name, "{name}@example.com", "a-password", code))
+  anonymous().post_call(joining_as(name, name, code))
+}
+
+// Has a code mailed to them, for `joining_as`.
+pub fn code_for(name: Str) -> Text {
+  since = checkpoint()
+  _ = post_join(name, none)
+  mailed_code(name, since)
+}
+
+pub fn joining_as(name: Str, full_name: UserName, code: Text?) -> ExportCall<()> {
+  Server.account.join(full_name, "{name}@example.com", "a-password", code)
 }
 
 // Returns the code in the newest mail to them, which starts with that or with a link that ends in
