@@ -1,6 +1,9 @@
-// Makes a name fit to show. That's done as it's read, so it also covers names that were saved long
-// ago, which nobody can change.
+// Makes a name fit to show, and to compare. That's done as it's read, so it also covers names that
+// were saved long ago, which nobody can change.
 import unicode
+
+// Everyone whom ADMIN_EMAIL adds has this name, and nobody else may take it.
+pub const admin = "Admin"
 
 // Leaves out whatever would hide the name's start, or rearrange the sentence that it's in.
 pub fn readable(typed: Str) -> Text {
@@ -13,6 +16,16 @@ pub fn readable(typed: Str) -> Text {
   words = unicode.words(safe).map(word => Text(unicode.split_prefix_where(word, is_invisible).1))
   name = words.filter(word => not word.is_empty()).join(" ")
   if name.is_empty() { "Unnamed" } else { name }
+}
+
+// Two names count as the same if they have the same key.
+pub fn key(typed: Str) -> Text {
+  var visible = ""
+  for c in readable(typed).chars {
+    if not is_invisible(c) { visible.push_char(c) }
+  }
+
+  unicode.name_key(visible)
 }
 
 const blank_braille: Char = '\u{2800}'

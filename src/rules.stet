@@ -20,6 +20,12 @@ pub State is saved_state.Stored {
     // This isn't proved, since a proof doesn't know what the sign-in library does to an account.
     tx.guard_rule("a name is fixed once its owner has joined", names_are_fixed(before, after, tx))
 
+    kept_apart = tx.keeps_rule(
+      "nobody is given a name that another account has",
+      new_names_are_free(before, after, tx),
+    )
+    proved require kept_apart
+
     kept_order = tx.keeps_rule(
       "a post goes at the end, with its true author and time",
       posts_are_appended(before, after, tx),
@@ -110,6 +116,16 @@ fn names_are_fixed(before: State, after: State, tx: Tx) -> Bool {
   after.names.all_changes(before.names, (id, old_name, new_name) => {
     if old_name is none { return true }
     if tx.members.get(id) is some(member) { member.invited } else { new_name is none }
+  })
+}
+
+// Only ADMIN_EMAIL makes someone an admin in the change in which they give their own name.
+fn new_names_are_free(before: State, after: State, tx: Tx) -> Bool {
+  after.names.all_changes(before.names, (id, _, new_name) => {
+    name = new_name else return true
+    if name == names.admin and id == tx.user_id and tx.role >= Role.admin.rank() { return true }
+    names.key(name) != names.key(names.admin)
+      and after.names.count_by(it => it.name_key, names.key(name)) == 1
   })
 }
 

@@ -12,11 +12,19 @@ import server/private_rows { Private }
 import server/saved_state { Tx }
 import server/store
 import ../share/pace { Share, Turn }
+import ./names
 import ./roles { Role }
 
 // A form shows the message that follows each `where`.
 pub type UserName = Text
   where not it.is_blank() and it.char_count() <= 100, "Enter a name of up to 100 characters."
+
+// This isn't a unique index, since admins and some older accounts share a name.
+pub data NameIndexes { name_key: store.Index<Text> }
+
+pub NameIndexes is store.Indexes<Text, UserName> {
+  fn add_keys(edit self, _id: Text, name: UserName) { @name_key.add(names.key(name)) }
+}
 
 pub type Title = Text
   where not unicode.trim(it).is_empty() and it.char_count() <= 120,
@@ -96,7 +104,7 @@ pub data Bookmark { last_read: Int }
 
 pub type State {
   // By user id. Show these to others, and not email addresses.
-  pub names: store.Table<Text, UserName> = store.Table(),
+  pub names: store.Table<Text, UserName, store.InMemory, NameIndexes> = store.Table(),
   pub threads: store.Table<Text, Thread, store.InMemory, ThreadIndexes> = store.Table(),  // by id
   pub posts: store.Table<InThread, Post, store.InMemory, PostIndexes> = store.Table(),
   pub log: store.Table<InThread, LogEntry, store.InMemory, LogIndexes> = store.Table(),

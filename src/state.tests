@@ -59,6 +59,29 @@ test "nobody changes their own name" {
     == fixed_name
 }
 
+const free_name = "nobody is given a name that another account has"
+
+test "nobody is given a name that another account has" {
+  var before = sample_state()
+  before.names.insert("ann", "Ann")
+  (user_id, role) = each(("bo", Role.member), ("bo", Role.admin), ("mo", Role.admin))
+  expect broken_by(user_id, role: role, before: before, db => db.names.put("bo", "Bo")) is none
+  expect broken_by(user_id, role: role, before: before, db => db.names.put("bo", "ANN")) == free_name
+  expect broken_by("mo", role: :admin, db => {
+    for id in ["bo", "cy"] { db.names.put(id, "Bo") }
+  }) == free_name
+}
+
+test "only an admin who is being added is called Admin" {
+  var before = sample_state()
+  if each(true, false) { before.names.insert("first", "Admin") }
+  (id, role) = each(("bo", Role.member), ("bo", Role.moderator), ("bo", Role.admin), ("cy", Role.admin))
+  name: UserName = each("Admin", "admin")
+  broken = broken_by("bo", role: role, before: before, db => db.names.put(id, name))
+  is_added = id == "bo" and role is :admin and name == "Admin"
+  expect if is_added { broken is none } else { broken == free_name }
+}
+
 fn chosen_password() -> members.PasswordHash {
   with saved_state.Store = database.open(store_options) {
     members.hash_password("a-password", database)
