@@ -8,6 +8,8 @@ A discussion forum that holds back only the people who are filling a thread. Onc
 
 Open http://127.0.0.1:8081 and sign in, or join with the code that the command prints in place of a mail. It needs Node 22.15 or later. The two settings are optional, but only an admin can make moderators, which they do under People. Admins can demote or disable each other. Anyone can join, unless share/joining.stet says otherwise.
 
+Nobody can join or be invited under a name that another account has, whatever its case or invisible characters. Look-alike letters still get through, such as a Cyrillic "А" in "Аnn Lee", and so does a blank Braille cell in place of a space.
+
 ## What's proved
 `stet prove` shows these for every input. It takes the store and the sign-in library on trust, including that they tell an export who is really calling. It says nothing about a call that panics, or that's turned away before it reaches the app's code, and it stops at what the server returns.
 
@@ -18,6 +20,7 @@ Of every mutation, and also checked on each change as the server runs (src/rules
 - Only its author withdraws a post, and only a moderator removes one. It loses its words once, and nothing else about it ever changes.
 - Only a moderator changes a thread's share, exemptions or title. Each such change adds one entry to the end of the thread's log, which says just what changed. Nothing else is added there, and nobody alters it, or the name of anyone in it. Finding whom it names is only tested.
 - A member gives their own name once, and can't change it or give anyone else's.
+- Nobody is given a name that another account has, or "Admin", apart from an admin who gets that one as they're added. Which spellings count as the same name is only tested.
 - Nobody moves another's bookmark.
 
 Of every mutation too, and also checked on the rows that a new release starts with (src/invariants.stet):
@@ -25,6 +28,7 @@ Of every mutation too, and also checked on the rows that a new release starts wi
 
 Of what's accepted:
 - A reply is refused only if its author has to wait or has reached that daily limit, or there's no such thread or answered post. Otherwise it's saved as it was written. Starting a thread is refused only at the daily limit. That it takes the full 1,000 posts to reach that is only tested.
+- The check on a name refuses it only if it's "Admin" or another account has it.
 - An author can always withdraw a post, and a moderator can always remove someone else's. That post then has no words, and no other has changed.
 - A moderator's request has the effect that it asks for. It's refused only if there's no such thread or member, or the setting has changed since they saw it.
 - Every thread's heading, strip, pages and row in the list can be made without a refusal. Which posts are on a page, and which threads are in the list, is only tested.
@@ -54,7 +58,7 @@ Of what a thread's screen is sent (src/room.stet and src/promises.stet):
 - Which name is shown for an account, and that an odd one can't pass for the reader or garble a line. One of those tests needs Chromium.
 - No reply gives away a withdrawn or removed post's words or what someone else has read, or shows a member another's email address.
 - A visitor is refused everything but joining, signing in and resetting a password.
-- Joining, signing in and giving out roles.
+- Joining, signing in and giving out roles. That includes two people who ask for a name at once, and that a visitor needs the right code to learn that one is taken.
 
 ## The code
 - share/pace.stet is slow mode itself, and the place to start reading.

@@ -96,7 +96,7 @@ test "nobody can tell whether someone has read a thread" with scenarios {
 fn set_passwords(admin: TestClient, outsiders: [TestClient]) {
   for i, outsider in outsiders {
     since = checkpoint()
-    admin.send(Server.people.invite("Guest", "guest{i}@example.com", :member))
+    admin.send(Server.people.invite("Guest {i}", "guest{i}@example.com", :member))
     outsider.send(Server.reset.set_password(mailed_code("guest{i}", since), "a-password"))
   }
 }

@@ -1,5 +1,6 @@
 // Joining, signing in, and a user's own account.
 import calls
+import error
 import server/backend { Password, Session, User }
 import ../share/joining { anyone_may_join }
 import ./account_mail
@@ -12,6 +13,23 @@ pub type UserName = state.UserName
 // A name is only missing if an older release withdrew the invitation of someone who's in a log.
 pub fn name_of(db: State, user_id: Str) -> Text {
   names.readable(db.names.get(user_id) else "a former member")
+}
+
+// Call this in the change that saves the name. Changes take effect one at a time, so of two who ask
+// for a name at once, the second is refused.
+pub fn check_name_is_free(db: State, user_id: Str, name: Str) {
+  // The rules would all hold if every name were refused, so this says just when one is.
+  claim fails
+    == (names.key(name) == names.key("Admin") or any id: Text {
+      id != user_id and db.names.row(id) is some(held) and names.key(held) == names.key(name)
+    })
+
+  wanted = names.key(name)
+  holder_ids = db.names.all_with_key(it => it.name_key, wanted).keys()
+  if wanted == names.key(names.admin) or holder_ids.any(id => id != user_id) {
+    // A sign-up's change can't fail with `calls.invalid`, but the page gets the same from this.
+    fail error.with_field(error.bad_request("Someone here already has that name."), "name")
+  }
 }
 
 export query my_name(user: User, db: State) -> Text { name_of(db, user.id) }
@@ -35,6 +53,7 @@ export mutation join(
   if not anyone_may_join { fail calls.forbidden("You need an invitation to join.") }
   account_mail.check_can_send()
   backend.sign_up_with_code(edit session, email, password, code, database, (draft, _) => {
+    check_name_is_free(draft.state, draft.tx.user_id, name)
     draft.state.names.insert(draft.tx.user_id, name)
   })
 }

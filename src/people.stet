@@ -25,7 +25,11 @@ pub fn add_first_admin() {
     "ADMIN_PASSWORD",
     database,
     Role.admin.rank(),
-    (draft, _) => { draft.state.names.insert(draft.tx.user_id, "Admin") },
+    (draft, _) => {
+      // The rules keep this name for admins, and a proof doesn't know the role that was given.
+      if draft.tx.role != Role.admin.rank() { panic("they were added as an admin") }
+      draft.state.names.insert(draft.tx.user_id, names.admin)
+    },
   )
 }
 
@@ -75,6 +79,7 @@ Invitation is backend.Change {
       check_name_can_go(db, member.id)
     }
 
+    account.check_name_is_free(db, member.id, @name)
     db.names.put(member.id, @name)
   }
 }

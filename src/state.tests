@@ -66,7 +66,8 @@ test "nobody is given a name that another account has" {
   before.names.insert("ann", "Ann")
   (user_id, role) = each(("bo", Role.member), ("bo", Role.admin), ("mo", Role.admin))
   expect broken_by(user_id, role: role, before: before, db => db.names.put("bo", "Bo")) is none
-  expect broken_by(user_id, role: role, before: before, db => db.names.put("bo", "ANN")) == free_name
+  expect broken_by(user_id, role: role, before: before, db => db.names.put("bo", "ANN"))
+    == free_name
   expect broken_by("mo", role: :admin, db => {
     for id in ["bo", "cy"] { db.names.put(id, "Bo") }
   }) == free_name
@@ -75,7 +76,8 @@ test "nobody is given a name that another account has" {
 test "only an admin who is being added is called Admin" {
   var before = sample_state()
   if each(true, false) { before.names.insert("first", "Admin") }
-  (id, role) = each(("bo", Role.member), ("bo", Role.moderator), ("bo", Role.admin), ("cy", Role.admin))
+  (id, role) =
+    each(("bo", Role.member), ("bo", Role.moderator), ("bo", Role.admin), ("cy", Role.admin))
   name: UserName = each("Admin", "admin")
   broken = broken_by("bo", role: role, before: before, db => db.names.put(id, name))
   is_added = id == "bo" and role is :admin and name == "Admin"

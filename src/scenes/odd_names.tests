@@ -1,5 +1,5 @@
 import test_tabs { css }
-import server/scenarios { wait }
+import server/scenarios { start, wait }
 import ../account { joined, signed_in }
 import ../main { play }
 import ../moderation
@@ -31,10 +31,19 @@ test "the strip doesn't show You Chen's posts as the reader's own" {
 
 test "only the reader's tiles are outlined, whatever anyone else is called" {
   play(() => {
-    name = each("You", "Y\u{43e}u", "Y\u{200d}ou", "ann", "ann (you)")
+    name = each("You", "Y\u{43e}u", "Y\u{200d}ou", "\u{430}nn", "ann (you)")
     (ann, (other, _)) = (joined("ann"), invited("other", full_name: name))
     tab = ann.open_tab("/threads/{thread_by([other, ann, other])}")
     expect tab.count(css(".tile.mine")) == 1 and tab.name_of(css(".tile.mine")) == "Post 2 by ann"
+  })
+}
+
+test "only the reader's tiles are outlined, even if someone has the very same name" {
+  play(() => {
+    start(["ADMIN_EMAIL=other@example.com"])
+    (admin, other) = (signed_in("admin"), signed_in("other"))
+    tab = admin.open_tab("/threads/{thread_by([other, admin, other])}")
+    expect tab.count(css(".tile.mine")) == 1 and tab.name_of(css(".tile.mine")) == "Post 2 by Admin"
   })
 }
 

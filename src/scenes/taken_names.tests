@@ -1,10 +1,12 @@
 import random
-import test_tabs
-import server/scenarios { anonymous }
+import tasks
+import test_tabs { open_tab }
+import server/scenarios { anonymous, checkpoint, start, wait }
 import ../../share/joining { anyone_may_join }
-import ../account { UserName, code_for, joining_as, signed_in }
+import ../account { UserName, code_for, joining_as, mailed_code, signed_in }
 import ../main { play }
 import ../people { id_of, invited }
+import ../reset
 
 with scenarios, test_tabs
 
@@ -26,6 +28,99 @@ test "a stranger can't join as a member or as Admin, but can then join by anothe
     expect everyone() == ["Admin", "Ann Lee"]
     anonymous().send(joining_as("eve", "Ann Leeds", code))
     expect everyone() == ["Admin", "Ann Lee", "Ann Leeds"]
+  })
+}
+
+test "without the right code, a name that's taken gets the same answer as one that's free" {
+  play(() => {
+    _ = invited("ann", full_name: "Ann Lee")
+    code: Text? = each(none, "k7qm-2x9d-ht4b")
+    answers = ["Ann Leeds", "Ann Lee", "admin"].map(name => {
+      reply = anonymous().post_call(joining_as("eve", name, code))
+      (reply.status(), reply.body)
+    })
+
+    expect answers[1] == answers[0] and answers[2] == answers[0]
+  })
+}
+
+test "the form says that a name is taken once it has the code, and then takes another" {
+  if not anyone_may_join { return }
+  play(() => {
+    (tab, since) = (open_tab("/"), checkpoint())
+    tab.click("Create an account")
+    tab.type("Email", "eve@example.com")
+    tab.type("Name", "Admin")
+    tab.type("Password", "a-password")
+    tab.click("Join")
+    expect not tab.is_visible(taken)
+    tab.type("Code", mailed_code("eve", since))
+    tab.click("Join")
+    expect tab.is_visible(taken) and tab.is_focused("Name")
+    tab.type("Name", "Eve")
+    tab.click("Join")
+    expect tab.has_text("Account", "Eve")
+  })
+}
+
+test "of two who ask for a name at once, one gets it, and keeps it when they're disabled" {
+  if not anyone_may_join { return }
+  play(() => {
+    admin = signed_in("admin")
+    first = anonymous().new_call(joining_as("bo", "Bo", code_for("bo")))
+    second = if each(true, false) {
+      anonymous().new_call(joining_as("rob", "Bo", code_for("rob")))
+    } else {
+      admin.new_call(Server.people.invite("Bo", "rob@example.com", :member))
+    }
+
+    both = [first, second]
+    simulate(only: [], () => {
+      replies = tasks.map_index(2, i => both[i].send())
+      expect replies.count(it => it.status() == 200) == 1
+      expect replies.count(it => it.contains(taken)) == 1
+    })
+
+    [winner] = admin.send(Server.people.list()).filter(it => it.name == "Bo") else never
+    admin.send(Server.people.set_disabled(winner.id, true))
+    expect admin.send(Server.people.invite("Bo", "cy@example.com", :member)) fails e
+      and e.message == taken
+    expect everyone() == ["Admin", "Bo"]
+  })
+}
+
+test "an invitation keeps its name until it's withdrawn, and can be sent again" {
+  if not anyone_may_join { return }
+  play(() => {
+    admin = signed_in("admin")
+    links = List.filled_by(2, _ => {
+      wait(15m)
+      since = checkpoint()
+      admin.send(Server.people.invite("Cy", "cy@example.com", :member))
+      mailed_code("cy", since)
+    })
+
+    expect links[0] != links[1]
+    as_cy = joining_as("eve", "Cy", code_for("eve"))
+    expect anonymous().send(as_cy) fails e and e.message == taken
+    admin.send(Server.people.withdraw(id_of(admin, "cy")))
+    anonymous().send(as_cy)
+    expect signed_in("eve").send(Server.account.my_name()) == "Cy"
+  })
+}
+
+test "correcting an invitation to a name that's taken leaves its name and its link as they were" {
+  play(() => {
+    (admin, _, since) = (signed_in("admin"), invited("bo"), checkpoint())
+    admin.send(Server.people.invite("Cy", "cy@example.com", :member))
+    accepting = Server.reset.set_password(mailed_code("cy", since), "a-password")
+    tab = admin.open_tab("/people")
+    tab.type("Their name", "Bo")
+    tab.type("Their email", "cy@example.com")
+    tab.click("Invite")
+    expect tab.is_visible(taken)
+    anonymous().send(accepting)
+    expect everyone() == ["Admin", "Cy", "bo"]
   })
 }
 
