@@ -1,0 +1,48 @@
+#!/bin/sh
+# Starts the built server on old_data/, which the forum saved when names could be shared and removals
+# weren't recorded. In it, ann@ and lee@ have joined as "Ann Lee", and third@ is invited by that
+# name. Ann started a thread and read Lee's reply, and Admin exempted her and removed that reply.
+# A scene couldn't sign them in, since it doesn't use real password hashes.
+set -eu
+
+cp -R "$(dirname "$0")/old_data" data
+ADMIN_EMAIL=second@example.com ADMIN_PASSWORD=a-password SMTP=log "$PROGRAM" >server.log 2>&1 &
+server=$!
+trap 'kill "$server"; wait "$server" || true' EXIT
+curl -sS --retry 30 --retry-delay 1 --retry-connrefused -o /dev/null "$URL/healthz" 2>/dev/null
+
+# Takes who is calling, the route and its arguments.
+call() {
+  curl -sS --max-time 60 -H 'content-type: application/json' -b "$1.cookies" -c "$1.cookies" \
+    -d "$3" -o answer -w '%{http_code}' "$URL/_calls/$2" >status
+}
+
+# Prints each value that the last answer has for a field, with | between them.
+values() { grep -o "\"$1\":[^,}]*" answer | cut -d: -f2- | tr -d '"' | paste -sd '|' -; }
+
+expect() { [ "$1" = "$2" ] || { echo "got '$1' and not '$2', from $(cat answer)"; exit 1; }; }
+
+for person in ann lee second; do
+  call "$person" account/sign_in "{\"email\":\"$person@example.com\",\"password\":\"a-password\"}"
+  expect "$(cat status)" 200
+done
+
+call second people/list '{}'
+expect "$(values name)" 'Admin|Ann Lee|Ann Lee|Ann Lee|Admin'
+expect "$(values role)" 'admin|member|member|member|admin'
+call second people/invite '{"name":"Ann Lee","email":"third@example.com","role":"member"}'
+expect "$(cat status)" 200
+call second people/invite '{"name":"Ann Lee","email":"fourth@example.com","role":"member"}'
+expect "$(values message)" 'Someone here already has that name.'
+
+call ann threads/list '{"filter":"latest","search":"","before":""}'
+expect "$(values last_read)" 2
+thread="\"thread_id\":\"$(values id)\""
+for person in ann lee; do call "$person" posts/reply "{$thread,\"written\":{\"body\":\"Hello\"}}"; done
+call ann posts/page "{$thread,\"wanted\":1}"
+expect "$(values author)" 'Ann Lee|Ann Lee|Ann Lee|Ann Lee'
+
+call second posts/take_down "{$thread,\"number\":2,\"how\":\"remove\"}"
+expect "$(cat status)" 200
+call ann moderation/log "{$thread}"
+expect "$(values sentence)" 'Admin exempted Ann Lee to answer questions.'
