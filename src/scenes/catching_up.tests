@@ -1,7 +1,9 @@
 import test_tabs { css }
-import server/scenarios { wait }
-import ../account { joined }
+import server/scenarios { TestClient, wait }
+import ../account { joined, signed_in }
 import ../main { play }
+import ../moderation
+import ../people { id_of }
 import ../posts { replying }
 import ../reading
 import ../threads { thread_by }
@@ -68,5 +70,29 @@ test "a member's own reply isn't news to them" {
     expect tab.count(css(".post")) == 2 and tab.count(css(".new-line")) == 0
     tab.click("Threads")
     expect tab.count(css(".badge")) == 0
+  })
+}
+
+// Returns the id of a thread that the admin has filled, and is exempt in.
+fn long_thread(admin: TestClient, post_count: Int) -> Text {
+  id = thread_by([admin])
+  admin.send(Server.moderation.exempt(id, id_of(admin, "admin")))
+  for _ in 1..post_count { _ = admin.send(replying(id)) }
+  id
+}
+
+test "replying from a long thread's first page leaves the rest of it unread" {
+  play(() => {
+    id = long_thread(signed_in("admin"), 80)
+    tab = joined("bo").open_tab("/threads/{id}")
+    post_reply(tab, "Me too")
+    expect tab.address() == "/threads/{id}?page=4#post-81"
+
+    tab.visit("/?filter=unread")
+    expect tab.texts(css(".badge")) == ["56 new"]
+    tab.click("Bike lanes")
+    expect tab.address() == "/threads/{id}?page=2#post-26"
+    tab.visit("/?filter=unread")
+    expect tab.texts(css(".badge")) == ["31 new"]
   })
 }
