@@ -15,11 +15,15 @@ import server/saved_state
 import ./access
 import ./people
 import ./promises
+import ./reading
 import ./routes
 import ./state { database }
 
 // Only access.own can look inside a bookmark.
 claim never uses private_rows.read_as except [access.own]
+
+// Nothing else moves a bookmark, so reading.stet's claims say all that's ever marked as read.
+claim never uses state.State.set_bookmark except [reading.mark]
 
 fn main() {
   system.private_file_modes()  // so that this machine's other users can't read what it saves

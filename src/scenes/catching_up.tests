@@ -1,3 +1,4 @@
+import random
 import test_tabs { css }
 import server/scenarios { TestClient, wait }
 import ../account { joined, signed_in }
@@ -94,5 +95,44 @@ test "replying from a long thread's first page leaves the rest of it unread" {
     expect tab.address() == "/threads/{id}?page=2#post-26"
     tab.visit("/?filter=unread")
     expect tab.texts(css(".badge")) == ["31 new"]
+  })
+}
+
+test "however a member moves about, a page is read just if all before it were" (seed: u32) {
+  set_time_limit(2m)
+  play(() => {
+    (admin, bo) = (signed_in("admin"), joined("bo"))
+    var rng = random.new(seed), page = 1
+
+    // The thread begins just short of a new page. This says whether each of its posts is read.
+    var is_read = List.filled(25 * (1 + rng.below(3)) - rng.below(3), false)
+    id = long_thread(admin, is_read.size)
+    admin.send(Server.moderation.exempt(id, id_of(admin, "bo")))
+    tab = bo.open_tab("/")
+    for step in 0..12 {
+      match if step == 0 { 0 } else { rng.below(4) } {
+        0 | 1 => {
+          page = 1 + rng.below(is_read.size.ceil_div(25))
+          tab.visit("/threads/{id}?page={page}")
+        }
+        2 => {
+          post_reply(tab, "Me too")
+          is_read.push(false)
+          page = is_read.size.ceil_div(25)
+        }
+        else => {
+          _ = admin.send(replying(id))
+          is_read.push(false)
+        }
+      }
+
+      wait(3s)
+      first = (page - 1) * 25
+      if not is_read[..first].has(false) {
+        for i in first..min(first + 25, is_read.size) { is_read[i] = true }
+      }
+
+      expect bo.send(Server.reading.last_read(id)) == is_read.count(it => it)
+    }
   })
 }
