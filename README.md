@@ -31,6 +31,7 @@ Of what's accepted:
 - The check on a name refuses it only if it's "Admin" or another account has it.
 - An author can always withdraw a post, and a moderator can always remove someone else's. That post then has no words, and no other has changed.
 - A moderator's request has the effect that it asks for. It's refused only if there's no such thread or member, or the setting has changed since they saw it.
+- A request to mark a page as read marks nothing if a post on an earlier page is unread. Otherwise it marks as far as the post that it names, as "Mark all as read" always does. Which post the screen names, and when, is only tested.
 - Every thread's heading, strip, pages and row in the list can be made without a refusal. Which posts are on a page, and which threads are in the list, is only tested.
 
 Of a wait (share/pace.stet):
@@ -47,7 +48,7 @@ Of what a thread's screen is sent (src/room.stet and src/promises.stet):
 
 ## What's checked but not proved
 - As the server runs, it refuses a change in which a moderator or an admin alters the name of someone who has joined, including their own.
-- The compiler keeps the bookmarks' table inside the module src/state.stet, which only hands out the user's own.
+- The compiler keeps the bookmarks' table inside the module src/state.stet, which only hands out the user's own. It also checks that only the requests for opening a page and "Mark all as read" set one.
 
 ## What's only tested
 `stet test --scripts` tries these.

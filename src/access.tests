@@ -26,6 +26,7 @@ test "each route keeps users apart" with scenarios {
 
     // Anyone may keep a bookmark in any thread.
     :shared_input("POST /_calls/reading/mark", "thread_id"),
+    :shared_input("POST /_calls/reading/mark_all", "thread_id"),
   ])
 }
 

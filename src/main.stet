@@ -22,8 +22,8 @@ import ./state { database }
 // Only access.own can look inside a bookmark.
 claim never uses private_rows.read_as except [access.own]
 
-// Nothing else moves a bookmark, so reading.stet's claims say all that's ever marked as read.
-claim never uses state.State.set_bookmark except [reading.mark]
+// Only opening a page and "Mark all as read" move a bookmark.
+claim never uses state.State.set_bookmark except [reading.mark, reading.mark_all]
 
 fn main() {
   system.private_file_modes()  // so that this machine's other users can't read what it saves

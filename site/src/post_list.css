@@ -6,3 +6,5 @@
   font-size: .8rem;
   font-weight: 600;
 }
+
+.skipped { display: flex; flex-wrap: wrap; align-items: center; justify-content: space-between; gap: .5rem 1rem; margin-top: 1rem }

@@ -41,7 +41,8 @@ view ThreadScreen(id: Text, page: Int = 1) at "/threads/{id}" in Shell {
       <Strip thread_id={id} room={@room} class="pinned"/>
       <PostList
         thread_id={id}
-        posts={@shown.posts}
+        page={@shown}
+        post_count={@heading.post_count}
         places={@room.places}
         last_read={@last_read}
         on.answer={@picked = value}

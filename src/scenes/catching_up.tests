@@ -84,10 +84,13 @@ fn long_thread(admin: TestClient, post_count: Int) -> Text {
 
 test "replying from a long thread's first page leaves the rest of it unread" {
   play(() => {
-    id = long_thread(signed_in("admin"), 80)
+    admin = signed_in("admin")
+    id = long_thread(admin, 80)
     tab = joined("bo").open_tab("/threads/{id}")
     post_reply(tab, "Me too")
     expect tab.address() == "/threads/{id}?page=4#post-81"
+    expect tab.texts(css(".skipped p")) == ["50 earlier posts are unread. Go to post 26"]
+    expect tab.attribute("Go to post 26", "href") == "/threads/{id}?page=2#post-26"
 
     tab.visit("/?filter=unread")
     expect tab.texts(css(".badge")) == ["56 new"]
@@ -95,6 +98,45 @@ test "replying from a long thread's first page leaves the rest of it unread" {
     expect tab.address() == "/threads/{id}?page=2#post-26"
     tab.visit("/?filter=unread")
     expect tab.texts(css(".badge")) == ["31 new"]
+
+    tab.visit("/threads/{id}?page=4")
+    expect tab.texts(css(".skipped p")) == ["25 earlier posts are unread. Go to post 51"]
+    tab.click("Mark all as read")
+    expect tab.count(css(".skipped")) == 0
+    tab.visit("/?filter=unread")
+    expect tab.is_visible("You've read everything.")
+    _ = admin.send(replying(id))
+    wait(3s)
+    expect tab.texts(css(".badge")) == ["1 new"]
+  })
+}
+
+test "Mark all as read covers later pages, but not a post that comes while it's on its way" {
+  play(() => {
+    (admin, bo) = (signed_in("admin"), joined("bo"))
+    id = long_thread(admin, 60)
+    bo.send(Server.reading.mark(id, 24))
+    tab = bo.open_tab("/threads/{id}?page=2")
+    expect tab.texts(css(".skipped p")) == ["1 earlier post is unread. Go to post 25"]
+    tab.set_network(:offline)
+    tab.click("Mark all as read")
+    _ = admin.send(replying(id))
+    tab.set_network(:ok)
+    wait(20s)
+    expect bo.send(Server.reading.last_read(id)) == 60
+  })
+}
+
+test "a page that's open is read once those before it have been" {
+  play(() => {
+    bo = joined("bo")
+    id = long_thread(signed_in("admin"), 30)
+    tab = bo.open_tab("/threads/{id}?page=2")
+    bo.send(Server.reading.mark(id, 30))  // A tab that has an older release's page sends this.
+    expect bo.send(Server.reading.last_read(id)) == 0
+    bo.send(Server.reading.mark(id, 25))
+    wait(3s)
+    expect bo.send(Server.reading.last_read(id)) == 30 and tab.count(css(".skipped")) == 0
   })
 }
 
@@ -110,7 +152,7 @@ test "however a member moves about, a page is read just if all before it were" (
     admin.send(Server.moderation.exempt(id, id_of(admin, "bo")))
     tab = bo.open_tab("/")
     for step in 0..12 {
-      match if step == 0 { 0 } else { rng.below(4) } {
+      match if step == 0 { 0 } else { rng.below(5) } {
         0 | 1 => {
           page = 1 + rng.below(is_read.size.ceil_div(25))
           tab.visit("/threads/{id}?page={page}")
@@ -120,6 +162,10 @@ test "however a member moves about, a page is read just if all before it were" (
           is_read.push(false)
           page = is_read.size.ceil_div(25)
         }
+        3 if tab.is_visible("Mark all as read") => {
+          tab.click("Mark all as read")
+          is_read.fill(true)
+        }
         else => {
           _ = admin.send(replying(id))
           is_read.push(false)
@@ -128,7 +174,11 @@ test "however a member moves about, a page is read just if all before it were" (
 
       wait(3s)
       first = (page - 1) * 25
-      if not is_read[..first].has(false) {
+      skipped = is_read[..first].count(it => not it)
+      if skipped > 0 {
+        expect tab.texts(css(".skipped p"))[0].starts_with("{skipped} earlier post")
+      } else {
+        expect tab.count(css(".skipped")) == 0
         for i in first..min(first + 25, is_read.size) { is_read[i] = true }
       }
 
