@@ -18,7 +18,7 @@ Of every mutation, and also checked on each change as the server runs (src/rules
 - Nobody makes over 1,000 posts on one date in UTC. Counting them by date is only tested.
 - A post goes at the end of its thread, with its true author and time, and keeps all three. Withdrawn and removed posts are counted with the rest.
 - Only its author withdraws a post, and only a moderator removes one. It loses its words once, and nothing else about it ever changes.
-- Only a moderator changes a thread's share, exemptions or title. Each such change adds one entry to the end of the thread's log, which says just what changed. Nothing else is added there, and nobody alters it, or the name of anyone in it. Finding whom it names is only tested.
+- Only a moderator changes a thread's share, exemptions or title, or removes a post. Each such change adds one entry to the end of the thread's log, which says just what changed. Nothing else is added there, and nobody alters it, or the name of anyone in it. Finding whom it names is only tested.
 - A member gives their own name once, and can't change it or give anyone else's.
 - Nobody is given a name that another account has, or "Admin", apart from an admin who gets that one as they're added. Which spellings count as the same name is only tested.
 - Nobody moves another's bookmark.

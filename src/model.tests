@@ -11,7 +11,14 @@ import ./threads { thread_by }
 
 // A person is their place in the cast. Time passes in whole hours, and never just 24 of them.
 data ModelPost { author: Int, hour: Int, is_down: Bool = false }
-data ModelThread { id: Text, posts: List<ModelPost>, share: Int = 3, exempt: Set<Int> = Set() }
+
+data ModelThread {
+  id: Text,
+  posts: List<ModelPost>,
+  share: Int = 3,
+  exempt: Set<Int> = Set(),
+  record: List<Text> = [],
+}
 
 const names: List<Text> = ["mo", "ann", "bo", "cy"]
 const moderator = 0
@@ -56,6 +63,9 @@ fn compare(cast: [(TestClient, Text)], person: Int, thread: ModelThread, hour: I
     expect waiting.has(name) == (ModelThread { ..thread, share: 2 }).holds(other, hour)
   }
 
+  expect client.send(Server.moderation.log(thread.id)).map(it => it.sentence)
+    == thread.record.reversed()
+
   listed = client.send(Server.threads.list(:latest, "", "")).threads
   row = listed.first_where(it => it.id == thread.id) else panic("not listed")
   expect row.standing == shown.me.standing and row.places == shown.places
@@ -82,15 +92,18 @@ test "the server agrees with a plain model of slow mode" (seed: u32) with scenar
         0 => {
           share = 1 + rng.below(10)
           _ = mo.send(changing_share(thread.id, thread.share, share))
+          if share != thread.share { thread.record.push("mo set the share to {share} of 10.") }
           thread.share = share
         }
         1 if thread.exempt.has(person) => {
           mo.send(Server.moderation.end_exemption(thread.id, member_id))
           thread.exempt.swap_remove(person)
+          thread.record.push("mo ended the exemption for {names[person]}.")
         }
         1 => {
           mo.send(Server.moderation.exempt(thread.id, member_id))
           thread.exempt.add(person)
+          thread.record.push("mo exempted {names[person]} to answer questions.")
         }
         2 | 3 => {
           at = rng.below(thread.posts.size)
@@ -99,6 +112,9 @@ test "the server agrees with a plain model of slow mode" (seed: u32) with scenar
             cast[author].0.send(Server.posts.take_down(thread.id, at + 1, :withdraw))
           } else {
             mo.send(Server.posts.take_down(thread.id, at + 1, :remove))
+            if not thread.posts[at].is_down {
+              thread.record.push("mo removed post {at + 1} by {names[author]}.")
+            }
           }
 
           thread.posts[at].is_down = true

@@ -82,6 +82,10 @@ export mutation end_exemption(
 
 fn decide(edit db: State, tx: Tx, thread_id: Str, thread: Thread, decision: Decision) {
   db.threads.put(thread_id, thread.after(decision))
+  record(edit db, tx, thread_id, decision)
+}
+
+pub fn record(edit db: State, tx: Tx, thread_id: Str, decision: Decision) {
   entry = LogEntry { moderator_id: tx.user_id, at: tx.now, decision }
   db.log.insert((thread_id, db.log.count_under(thread_id) + 1), entry)
 }
@@ -103,5 +107,6 @@ fn describe(db: State, decision: Decision) -> Text {
     :exempt(id) => "exempted {account.name_of(db, id)} to answer questions"
     :end_exemption(id) => "ended the exemption for {account.name_of(db, id)}"
     :rename(title) => "renamed the thread “{title}”"
+    :remove_post(number, author_id) => "removed post {number} by {account.name_of(db, author_id)}"
   }
 }

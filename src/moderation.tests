@@ -92,6 +92,24 @@ test "of two moderators who change the share at once, one is told of the other" 
   })
 }
 
+test "a post that's removed from two windows is recorded once, and one that's withdrawn isn't" {
+  play(() => {
+    ((ann, _), bo) = (invited("ann", full_name: "Ann Lee"), joined("bo"))
+    windows = [signed_in("admin"), signed_in("admin")]
+    id = thread_by([ann, ann, ann, bo])
+    simulate(only: [], () => {
+      removing = Server.posts.take_down(id, 2, :remove)
+      expect tasks.map_index(2, i => windows[i].post_call(removing).status()) == [200, 200]
+    })
+
+    ann.send(Server.posts.take_down(id, 3, :withdraw))
+    windows[0].send(Server.posts.take_down(id, 3, :remove))
+    expect bo.send(Server.moderation.log(id)).map(entry => entry.sentence)
+      == ["Admin removed post 2 by Ann Lee."]
+    expect ann.send(replying(id)) fails e and e.message.contains("after 7 more posts")
+  })
+}
+
 test "changing an invitation doesn't change whom the record says was exempted" {
   play(() => {
     admin = signed_in("admin")

@@ -5,6 +5,7 @@ import ../share/pace
 import ../share/paging { posts_per_page }
 import ./access { Takedown }
 import ./account
+import ./moderation
 import ./roles { Role }
 import ./state { Body, Content, InThread, Post, State, Thread }
 
@@ -121,7 +122,14 @@ pub fn append(edit db: State, tx: Tx, thread_id: Str, thread: Thread, written: R
 
 // The row stays, so that the post still counts. Its words can't have changed since they were shown,
 // so its number is enough to say what the user decided on.
-export mutation take_down(user: User, edit db: State, thread_id: Text, number: Int, how: Takedown) {
+export mutation take_down(
+  user: User,
+  edit db: State,
+  edit tx: Tx,
+  thread_id: Text,
+  number: Int,
+  how: Takedown,
+) {
   // An author can always withdraw a post, and a moderator can always remove someone else's.
   claim succeeds
     == ((old db).posts.row((thread_id, number)) is some(saved)
@@ -144,4 +152,7 @@ export mutation take_down(user: User, edit db: State, thread_id: Text, number: I
   if post.content is not :written(_) { return }
   post.content = if how is :withdraw { :withdrawn } else { :removed }
   db.posts.put((thread_id, number), post)
+  if how is :remove {
+    moderation.record(edit db, tx, thread_id, :remove_post(number, post.author_id))
+  }
 }

@@ -62,6 +62,7 @@ pub fn the_warning_comes_true(
 pub fn a_takedown_buys_no_turn(
   user: User,
   edit db: State,
+  edit tx: Tx,
   now: Now,
   anyone: User,
   thread_id: Text,
@@ -71,7 +72,7 @@ pub fn a_takedown_buys_no_turn(
   claim result
 
   before = room.of(anyone, db, now, thread_id) catch _ { return true }
-  posts.take_down(user, edit db, thread_id, number, how) catch _ { return true }
+  posts.take_down(user, edit db, edit tx, thread_id, number, how) catch _ { return true }
   after = room.of(anyone, db, now, thread_id) catch _ { return false }
   after.me.standing == before.me.standing
 }

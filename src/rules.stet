@@ -58,6 +58,12 @@ pub State is saved_state.Stored {
     )
     proved require kept_settings
 
+    kept_removals = tx.keeps_rule(
+      "each removal of a post is in its thread's log",
+      removals_are_logged(before, after),
+    )
+    proved require kept_removals
+
     kept_log = tx.keeps_rule(
       "only a moderator adds to the log, at its end, and nobody alters it",
       log_is_appended(before, after, tx),
@@ -184,6 +190,15 @@ fn threads_follow_the_log(before: State, after: State) -> Bool {
   })
 }
 
+fn removals_are_logged(before: State, after: State) -> Bool {
+  after.posts.all_changes(before.posts, ((thread_id, number), _, new_post) => {
+    post = new_post else return true
+    if post.content is not :removed { return true }
+    entry = after.log.get((thread_id, before.log.count_under(thread_id) + 1)) else return false
+    entry.decision == :remove_post(number, post.author_id)
+  })
+}
+
 fn log_is_appended(before: State, after: State, tx: Tx) -> Bool {
   after.log.all_changes(before.log, ((thread_id, number), old_entry, new_entry) => {
     (none, some(entry)) = (old_entry, new_entry) else return false
@@ -204,6 +219,12 @@ fn logged_names_stay(before: State, after: State) -> Bool {
 fn log_is_true(before: State, after: State) -> Bool {
   after.log.all_changes(before.log, ((thread_id, _), _, new_entry) => {
     entry = new_entry else return false
+    if entry.decision is :remove_post(number, _) {
+      return before.posts.get((thread_id, number))?.content is some(:written(_))
+        and after.posts.get((thread_id, number))?.content is some(:removed)
+        and after.threads.get(thread_id) == before.threads.get(thread_id)
+    }
+
     was = before.threads.get(thread_id) else return false
     thread = after.threads.get(thread_id) else return false
     is_whole_difference(entry.decision, was, thread)
@@ -217,6 +238,7 @@ fn is_whole_difference(decision: Decision, was: Thread, thread: Thread) -> Bool 
     :rename(title) => title != was.title and thread == (Thread { ..was, title })
     :exempt(id) => differ_by_exemption(was, thread, id)
     :end_exemption(id) => differ_by_exemption(thread, was, id)
+    :remove_post(_, _) => false  // That changes a post, and not its thread's row.
   }
 }
 

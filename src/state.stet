@@ -48,7 +48,12 @@ pub ThreadIndexes is store.Indexes<Text, Thread> {
 }
 
 // What a moderator can do to a thread. An exemption has the member's id.
-pub type Decision = set_share(Share) | exempt(Text) | end_exemption(Text) | rename(Title)
+pub type Decision =
+  | set_share(Share)
+  | exempt(Text)
+  | end_exemption(Text)
+  | rename(Title)
+  | remove_post(number: Int, author_id: Text)
 
 pub data LogEntry { moderator_id: Text, at: Moment, decision: Decision }
 
@@ -59,7 +64,7 @@ pub LogIndexes is store.Indexes<InThread, LogEntry> {
   fn add_keys(edit self, _key: InThread, entry: LogEntry) {
     @member.add(entry.moderator_id)
     match entry.decision {
-      :exempt(id) | :end_exemption(id) => @member.add(id)
+      :exempt(id) | :end_exemption(id) | :remove_post(_, id) => @member.add(id)
       :set_share(_) | :rename(_) => {}
     }
   }
@@ -72,6 +77,7 @@ pub fn Thread.after(self, decision: Decision) -> Thread {
     :exempt(id) => thread.exempt_ids.push(id)
     :end_exemption(id) => thread.exempt_ids = @exempt_ids.filter(other => other != id)
     :rename(title) => thread.title = title
+    :remove_post(_, _) => {}
   }
 
   thread

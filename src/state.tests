@@ -170,7 +170,11 @@ test "a post is only withdrawn by its author or removed by a moderator, and neve
   (withdrawn, removed) = (post_by("ann", content: :withdrawn), post_by("ann", content: :removed))
   expect broken_by_post("ann", 1, withdrawn) is none
   expect broken_by_post("bo", 1, withdrawn, :admin) == only_taken_down
-  expect broken_by_post("bo", 1, removed, :moderator) is none
+  expect broken_by("bo", role: :moderator, db => {
+    db.posts.put(("t", 1), removed)
+    record(edit db, "bo", :remove_post(1, "ann"))
+  }) is none
+
   expect broken_by_post(each("ann", "bo"), 1, removed) == only_taken_down
 
   rewritten = post_by("ann", content: :written("Goodbye"))
@@ -297,9 +301,44 @@ test "a log entry says all that happened to its thread" {
   }
 }
 
-test "a name that's in a log never changes" {
-  id = each("mo", "eve", "cy")
+const removal_is_logged = "each removal of a post is in its thread's log"
+
+fn broken_by_removal(entries: [Decision]) -> Text? {
+  broken_by("mo", role: :moderator, db => {
+    db.posts.put(("t", 1), post_by("ann", content: :removed))
+    for i, decision in entries { record(edit db, "mo", decision, number: 2 + i) }
+  })
+}
+
+test "a removal is in the log just once, with the post's own number and author" {
+  right: Decision = :remove_post(1, "ann")
+  wrong: Decision = each(:remove_post(2, "ann"), :remove_post(1, "eve"), :set_share(9))
+  expect broken_by_removal([right]) is none
+  expect broken_by_removal([]) == removal_is_logged
+  expect broken_by_removal([wrong]) == removal_is_logged
+  expect broken_by_removal([right, right]) == log_grows
+}
+
+test "the log doesn't say that a post was removed if it's still there, or was already down" {
   var before = sample_state()
+  before.posts.put(("t", 1), post_by("ann", content: each(:written("Hi"), :withdrawn, :removed)))
+  decision: Decision = :remove_post(each(1, 3), "ann")
+  expect broken_by("mo", role: :admin, before: before, db => record(edit db, "mo", decision))
+    == log_is_right
+}
+
+test "a removal's entry doesn't cover a change to the thread's settings" {
+  expect broken_by("mo", role: :moderator, db => {
+    db.posts.put(("t", 1), post_by("ann", content: :removed))
+    apply(edit db, :set_share(9))
+    record(edit db, "mo", :remove_post(1, "ann"))
+  }) == log_is_right
+}
+
+test "a name that's in a log never changes" {
+  id = each("mo", "eve", "bo", "cy")
+  var before = sample_state()
+  record(edit before, "mo", :remove_post(3, "bo"))
   before.names.insert(id, "Name")
   broken = broken_by("ann", role: :admin, before: before, db => db.names.remove(id))
   expect if id == "cy" { broken is none } else { broken == "a name that's in a log never changes" }

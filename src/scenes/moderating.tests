@@ -73,10 +73,14 @@ test "a moderator renames a thread and removes a post" {
     tab.type("Thread title", "Cycle paths")
     tab.click("Rename")
     tab.click("Close")
+    wait(2h)
     tab.click("Remove post 1")
     tab.click(css("dialog button", text: "Remove"))
     expect tab.texts(css("h1")) == ["Cycle paths"]
     expect tab.texts(css(".words")) == ["Removed by a moderator. It still counts as a turn."]
+    expect tab.texts(css(".log span"))
+      == ["mo removed post 1 by ann.", "mo renamed the thread “Cycle paths”."]
+    expect tab.texts(css(".log time")) == ["Mar 1, 2027, 11:00 AM", "Mar 1, 2027, 9:00 AM"]
   })
 }
 
