@@ -1,6 +1,6 @@
 # Slow Mode for the Loudest
 
-A discussion forum that holds back only the people who are filling a thread. Once you have your share of its last ten posts, you wait until others have spoken or a day has passed, and you're shown exactly how many posts, and until when. A strip above each thread shows who has been taking up the room. Moderators set the share and exempt those who are there to answer questions, on a record that every member can read. NOTES.md has the rules in full.
+A discussion forum that holds back only the people who are filling a thread. Once you have your share of its last ten posts, you wait until others have spoken or a day has passed, and you're shown exactly how many posts, and until when. A strip above each thread shows who has been taking up the room. Moderators set the share, exempt those who are there to answer questions, remove posts and unlist threads, all on a record that every member can read. NOTES.md has the rules in full.
 
 ## Starting it
 
@@ -18,7 +18,7 @@ Of every mutation, and also checked on each change as the server runs (src/rules
 - Nobody makes over 1,000 posts on one date in UTC. Counting them by date is only tested.
 - A post goes at the end of its thread, with its true author and time, and keeps all three. Withdrawn and removed posts are counted with the rest.
 - Only its author withdraws a post, and only a moderator removes one. It loses its words once, and nothing else about it ever changes.
-- Only a moderator changes a thread's share, exemptions or title, or removes a post. Each such change adds one entry to the end of the thread's log, which says just what changed. Nothing else is added there, and nobody alters it, or the name of anyone in it. Finding whom it names is only tested.
+- Only a moderator changes a thread's share, exemptions or title, unlists it or lists it again, or removes a post. Each such change adds one entry to the end of the thread's log, which says just what changed. Nothing else is added there, and nobody alters it, or the name of anyone in it. Finding whom it names is only tested.
 - A member gives their own name once, and can't change it or give anyone else's.
 - Nobody is given a name that another account has, or "Admin", apart from an admin who gets that one as they're added. Which spellings count as the same name is only tested.
 - Nobody moves another's bookmark.
@@ -32,7 +32,7 @@ Of what's accepted:
 - An author can always withdraw a post, and a moderator can always remove someone else's. That post then has no words, and no other has changed.
 - A moderator's request has the effect that it asks for. It's refused only if there's no such thread or member, or the setting has changed since they saw it.
 - A request to mark a page as read marks nothing if a post on an earlier page is unread. Otherwise it marks as far as the post that it names, as "Mark all as read" always does. Which post the screen names, and when, is only tested.
-- Every thread's heading, strip, pages and row in the list can be made without a refusal. Which posts are on a page, and which threads are in the list, is only tested.
+- Every thread's heading, strip, pages and row in the list can be made without a refusal. Which posts are on a page, and which threads are under each filter, is only tested.
 
 Of a wait (share/pace.stet):
 - It holds back nobody else.
@@ -44,7 +44,7 @@ Of what a thread's screen is sent (src/room.stet and src/promises.stet):
 - It has your own wait in that thread, and says that you're waiting just when slow mode would refuse a reply. It doesn't show the daily limit.
 - The strip has the same posts that the wait counts, in order, and marks those that were taken down.
 - "After this reply you'll wait for N more posts" comes true, and if you weren't warned you don't wait. That holds however long you take to write, as long as nothing else changes meanwhile.
-- Taking a post down changes nobody's wait there.
+- Taking a post down changes nobody's wait there, and nor does unlisting the thread or listing it again.
 
 ## What's checked but not proved
 - As the server runs, it refuses a change in which a moderator or an admin alters the name of someone who has joined, including their own.

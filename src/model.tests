@@ -7,7 +7,7 @@ import ./moderation { changing_share }
 import ./people { invited }
 import ./posts { is_held, replying }
 import ./room { Standing }
-import ./threads { thread_by }
+import ./threads { Filter, filters_with, thread_by }
 
 // A person is their place in the cast. Time passes in whole hours, and never just 24 of them.
 data ModelPost { author: Int, hour: Int, is_down: Bool = false }
@@ -18,6 +18,7 @@ data ModelThread {
   share: Int = 3,
   exempt: Set<Int> = Set(),
   record: List<Text> = [],
+  is_unlisted: Bool = false,
 }
 
 const names: List<Text> = ["mo", "ann", "bo", "cy"]
@@ -66,7 +67,17 @@ fn compare(cast: [(TestClient, Text)], person: Int, thread: ModelThread, hour: I
   expect client.send(Server.moderation.log(thread.id)).map(it => it.sentence)
     == thread.record.reversed()
 
-  listed = client.send(Server.threads.list(:latest, "", "")).threads
+  // Nobody here opens a page, so every thread is unread.
+  filters: List<Filter> = if thread.is_unlisted {
+    [:unlisted]
+  } else if thread.posts.any(post => post.author == person) {
+    [:latest, :unread, :mine]
+  } else {
+    [:latest, :unread]
+  }
+
+  expect filters_with(client, thread.id) == filters
+  listed = client.send(Server.threads.list(filters[0], "", "")).threads
   row = listed.first_where(it => it.id == thread.id) else panic("not listed")
   expect row.standing == shown.me.standing and row.places == shown.places
   expect row.post_count == thread.posts.size
@@ -126,6 +137,17 @@ test "the server agrees with a plain model of slow mode" (seed: u32) with scenar
         5 if person == 0 => {
           kill()
           start([])
+        }
+        6 => {
+          is_unlisted = rng.below(2) == 0
+          mo.send(Server.moderation.set_unlisted(thread.id, is_unlisted))
+          match (thread.is_unlisted, is_unlisted) {
+            (false, true) => thread.record.push("mo unlisted the thread.")
+            (true, false) => thread.record.push("mo listed the thread again.")
+            else => {}
+          }
+
+          thread.is_unlisted = is_unlisted
         }
         else => if thread.holds(person, hour) {
           expect is_held(client, thread.id)

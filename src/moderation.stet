@@ -80,6 +80,21 @@ export mutation end_exemption(
   decide(edit db, tx, thread_id, thread, :end_exemption(member_id))
 }
 
+export mutation set_unlisted(
+  staff: Staff,
+  edit db: State,
+  edit tx: Tx,
+  thread_id: Text,
+  is_unlisted: Bool,
+) {
+  claim succeeds == (old db).threads.has(thread_id)
+  claim if succeeds { db.threads.row(thread_id)?.is_unlisted == is_unlisted }
+
+  thread = access.thread_to_moderate(db, staff, thread_id)
+  if thread.is_unlisted == is_unlisted { return }
+  decide(edit db, tx, thread_id, thread, :set_unlisted(is_unlisted))
+}
+
 fn decide(edit db: State, tx: Tx, thread_id: Str, thread: Thread, decision: Decision) {
   db.threads.put(thread_id, thread.after(decision))
   record(edit db, tx, thread_id, decision)
@@ -108,5 +123,7 @@ fn describe(db: State, decision: Decision) -> Text {
     :end_exemption(id) => "ended the exemption for {account.name_of(db, id)}"
     :rename(title) => "renamed the thread “{title}”"
     :remove_post(number, author_id) => "removed post {number} by {account.name_of(db, author_id)}"
+    :set_unlisted(true) => "unlisted the thread"
+    :set_unlisted(false) => "listed the thread again"
   }
 }

@@ -183,7 +183,11 @@ fn posts_are_only_taken_down(before: State, after: State, tx: Tx) -> Bool {
 fn threads_follow_the_log(before: State, after: State) -> Bool {
   after.threads.all_changes(before.threads, (id, old_thread, new_thread) => {
     thread = new_thread else return false
-    was = old_thread else return thread.share == pace.usual_share and thread.exempt_ids.is_empty()
+    was = old_thread
+      else return thread.share == pace.usual_share
+        and thread.exempt_ids.is_empty()
+        and not thread.is_unlisted
+
     if thread == (Thread { ..was, last_post_at: thread.last_post_at }) { return true }
     key = (id, before.log.count_under(id) + 1)
     not before.log.has(key) and after.log.has(key)
@@ -236,6 +240,8 @@ fn is_whole_difference(decision: Decision, was: Thread, thread: Thread) -> Bool 
   match decision {
     :set_share(share) => share != was.share and thread == (Thread { ..was, share })
     :rename(title) => title != was.title and thread == (Thread { ..was, title })
+    :set_unlisted(is_unlisted) =>
+      is_unlisted != was.is_unlisted and thread == (Thread { ..was, is_unlisted })
     :exempt(id) => differ_by_exemption(was, thread, id)
     :end_exemption(id) => differ_by_exemption(thread, was, id)
     :remove_post(_, _) => false  // That changes a post, and not its thread's row.

@@ -39,6 +39,7 @@ pub data Thread {
   share: Share = pace.usual_share,
   exempt_ids: List<Text> = [],
   last_post_at: Moment,
+  is_unlisted: Bool = false,
 }
 
 pub data ThreadIndexes { last_post_at: store.Index<Moment> }
@@ -54,6 +55,7 @@ pub type Decision =
   | end_exemption(Text)
   | rename(Title)
   | remove_post(number: Int, author_id: Text)
+  | set_unlisted(Bool)
 
 pub data LogEntry { moderator_id: Text, at: Moment, decision: Decision }
 
@@ -65,7 +67,7 @@ pub LogIndexes is store.Indexes<InThread, LogEntry> {
     @member.add(entry.moderator_id)
     match entry.decision {
       :exempt(id) | :end_exemption(id) | :remove_post(_, id) => @member.add(id)
-      :set_share(_) | :rename(_) => {}
+      :set_share(_) | :rename(_) | :set_unlisted(_) => {}
     }
   }
 }
@@ -78,6 +80,7 @@ pub fn Thread.after(self, decision: Decision) -> Thread {
     :end_exemption(id) => thread.exempt_ids = @exempt_ids.filter(other => other != id)
     :rename(title) => thread.title = title
     :remove_post(_, _) => {}
+    :set_unlisted(is_unlisted) => thread.is_unlisted = is_unlisted
   }
 
   thread

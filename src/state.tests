@@ -216,7 +216,8 @@ fn record(edit db: State, moderator_id: Str, decision: Decision, number: Int = 2
 }
 
 test "only a moderator changes a thread, and the log says what they did" {
-  decision: Decision = each(:set_share(9), :exempt("ann"), :end_exemption("eve"), :rename("Cars"))
+  decision: Decision =
+    each(:set_share(9), :exempt("ann"), :end_exemption("eve"), :rename("Cars"), :set_unlisted(true))
   (role, is_truthful) = (each(Role.member, Role.moderator), each(true, false))
   broken = broken_by("mo", role: role, db => {
     apply(edit db, decision)
@@ -242,7 +243,7 @@ fn add_thread(edit db: State, thread: Thread) {
 
 test "a thread begins with the usual settings, and is never removed" {
   usual = Thread { title: "Bees", last_post_at: start }
-  unusual = usual.after(each(:set_share(9), :exempt("bo")))
+  unusual = usual.after(each(:set_share(9), :exempt("bo"), :set_unlisted(true)))
   expect broken_by("bo", db => add_thread(edit db, usual)) is none
   expect broken_by("bo", db => add_thread(edit db, unusual)) == is_logged
   expect broken_by("mo", role: :admin, db => db.threads.remove("t")) == is_logged
@@ -270,9 +271,11 @@ test "a log entry goes at the end, with its true moderator and time" {
 
 test "the log has nothing that didn't happen" {
   already_so: List<Decision> = [
-    :set_share(1), :exempt("eve"), :end_exemption("ann"), :rename("Bikes"),
+    :set_share(1), :exempt("eve"), :end_exemption("ann"), :rename("Bikes"), :set_unlisted(false),
   ]
-  not_done: List<Decision> = [:set_share(9), :exempt("ann"), :end_exemption("eve"), :rename("Cars")]
+  not_done: List<Decision> = [
+    :set_share(9), :exempt("ann"), :end_exemption("eve"), :rename("Cars"), :set_unlisted(true),
+  ]
   for decision in already_so + not_done {
     entry = LogEntry { moderator_id: "mo", at: start, decision }
     expect broken_by("mo", role: :admin, db => db.log.put(("t", 2), entry)) == log_is_right
@@ -287,10 +290,18 @@ test "a log entry says all that happened to its thread" {
     (:rename("Cars"), Thread { ..was, title: "Cars" }),
     (:exempt("ann"), Thread { ..was, exempt_ids: ["eve", "ann"] }),
     (:end_exemption("eve"), Thread { ..was, exempt_ids: [] }),
+    (:set_unlisted(true), Thread { ..was, is_unlisted: true }),
   ]
 
   exempt_ids: List<Text> = each([], ["eve"], ["ann"], ["eve", "ann"], ["eve", "ann", "mo"])
-  thread = Thread { ..was, share: each(1, 9), title: each("Bikes", "Cars"), exempt_ids }
+  thread = Thread {
+    ..was,
+    share: each(1, 9),
+    title: each("Bikes", "Cars"),
+    exempt_ids,
+    is_unlisted: each(false, true),
+  }
+
   for (decision, effect) in effects {
     broken = broken_by("mo", role: :moderator, db => {
       db.threads.put("t", thread)

@@ -7,7 +7,7 @@ import ./posts
 import ./room { Place, Standing }
 import ./state { Body, State, Thread, Title }
 
-pub type Filter = latest | unread | mine
+pub type Filter = latest | unread | mine | unlisted
 
 pub data ListedThread {
   key id: Text,
@@ -39,16 +39,17 @@ export query list(
   folded = text_search.fold(search.first_bytes(max_search_bytes))
   words = folded.words().list()
   page = access.threads(db, user).page<ListedThread>(before, threads_per_page, (id, thread) => {
-    if not is_in(filter, db, user, id) or not has_words(thread.title, words) { return none }
+    if not is_in(filter, db, user, id, thread) or not has_words(thread.title, words) { return none }
     some(listed(db, user, now, id, thread))
   })
 
   ThreadPage { threads: page.items, next: page.next }
 }
 
-fn is_in(filter: Filter, db: State, user: User, thread_id: Str) -> Bool {
+fn is_in(filter: Filter, db: State, user: User, thread_id: Str, thread: Thread) -> Bool {
+  if thread.is_unlisted != (filter is :unlisted) { return false }
   match filter {
-    :latest => true
+    :latest | :unlisted => true
     :unread => access.last_read(db, user, thread_id) < db.post_count(thread_id)
     :mine => db.posts.count_by(it => it.author, (user.id, thread_id)) > 0
   }
@@ -80,16 +81,22 @@ fn listed(db: State, user: User, now: Moment, id: Str, thread: Thread) -> Listed
   }
 }
 
-pub data Heading { title: Title, starter: Text, started_at: Moment, post_count: Int }
+pub data Heading {
+  title: Title,
+  starter: Text,
+  started_at: Moment,
+  post_count: Int,
+  is_unlisted: Bool,
+}
 
 export query heading(user: User, db: State, id: Text) -> Heading {
   claim if db.is_valid() { succeeds == db.threads.has(id) }
 
   proof state.no_number_is_skipped(db, id)
-  title = access.thread(db, user, id).title
+  Thread { title, is_unlisted, .. } = access.thread(db, user, id)
   opening = access.post(db, user, id, 1)
   starter = account.name_of(db, opening.author_id)
-  Heading { title, starter, started_at: opening.at, post_count: db.post_count(id) }
+  Heading { title, starter, started_at: opening.at, post_count: db.post_count(id), is_unlisted }
 }
 
 pub data Opening { title: Title, body: Body }

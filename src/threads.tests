@@ -16,6 +16,13 @@ pub fn thread_by(authors: [TestClient], title: Title = "Bike lanes") -> Text {
   id
 }
 
+// Returns the filters whose first page has that thread.
+pub fn filters_with(member: TestClient, id: Str, search: Str = "") -> List<Filter> {
+  Filter.all.filter(filter => {
+    member.send(Server.threads.list(filter, search, "")).threads.any(it => it.id == id)
+  })
+}
+
 test "the thread with the latest post is listed first" with scenarios, test_tabs {
   play(() => {
     (ann, bo) = (joined("ann"), joined("bo"))

@@ -13,7 +13,7 @@ import ../../src/people { Person }
 import ../../src/room { Room, Voice }
 import ../../src/state { Title }
 
-pub view ModerateSheet(thread_id: Text, title: Title, room: Room, on.close) {
+pub view ModerateSheet(thread_id: Text, title: Title, is_unlisted: Bool, room: Room, on.close) {
   <dialog.Sheet side={:right} aria-label="Moderate this thread" on.close={on.close()}>
     <div class="tools">
       <div class="row">
@@ -25,6 +25,7 @@ pub view ModerateSheet(thread_id: Text, title: Title, room: Room, on.close) {
       <ShareForm thread_id={thread_id} share={room.share}/>
       <Exemptions thread_id={thread_id} exempt={room.exempt}/>
       <TitleForm thread_id={thread_id} title={title}/>
+      <Listing thread_id={thread_id} is_unlisted={is_unlisted}/>
       <p class="muted">"Every member can see what you change here."</p>
     </div>
   </dialog.Sheet>
@@ -79,7 +80,7 @@ view Exemptions(thread_id: Text, exempt: List<Voice>) {
   </div>
 }
 
-// Two people can have one name, so this shows their addresses too.
+// Two people's names can look the same, so this shows their addresses too.
 view MemberPicker(except_ids: List<Text>, on.pick: Person) {
   var typed = ""
   live everyone = Server.people.list()
@@ -122,4 +123,18 @@ view TitleForm(thread_id: Text, title: Title) {
     <div><input aria-label="Thread title" value={edit @draft} required/></div>
     <footer><button>"Rename"</button></footer>
   </form>
+}
+
+view Listing(thread_id: Text, is_unlisted: Bool) {
+  <div class="stack">
+    <h3>"Listing"</h3>
+    <p class="muted">
+      "An unlisted thread appears only under Unlisted. Its links and replies still work."
+    </p>
+    <div>
+      <button on.click={await Server.moderation.set_unlisted(thread_id, not is_unlisted)}>
+        if is_unlisted { "List thread again" } else { "Unlist thread" }
+      </button>
+    </div>
+  </div>
 }

@@ -38,6 +38,14 @@ view ThreadScreen(id: Text, page: Int = 1) at "/threads/{id}" in Shell {
       }
     </header>
     <div class="conversation">
+      if @heading.is_unlisted {
+        <p class="alert unlisted">
+          <span>
+            "This thread is unlisted. It appears only under "
+            <a href="/?filter=unlisted">"Unlisted"</a> "."
+          </span>
+        </p>
+      }
       <Strip thread_id={id} room={@room} class="pinned"/>
       <PostList
         thread_id={id}
@@ -65,6 +73,7 @@ view ThreadScreen(id: Text, page: Int = 1) at "/threads/{id}" in Shell {
     <ModerateSheet
       thread_id={id}
       title={@heading.title}
+      is_unlisted={@heading.is_unlisted}
       room={@room}
       on.close={@is_moderating = false}
     />

@@ -60,14 +60,16 @@ view ThreadsScreen(
 }
 
 table label_of(filter: Filter) -> Str {
-  :latest => "Latest"
-  :unread => "Unread"
-  :mine   => "Yours"
+  :latest   => "Latest"
+  :unread   => "Unread"
+  :mine     => "Yours"
+  :unlisted => "Unlisted"
 }
 
 table why_empty(filter: Filter, is_searching: Bool) -> Str {
-  _       | true  => "No title here has those words."
-  :latest | false => "Nobody has said anything yet. Start the first thread."
-  :unread | false => "You've read everything."
-  :mine   | false => "The threads that you post in will be listed here."
+  _         | true  => "No title here has those words."
+  :latest   | false => "Nobody has said anything yet. Start the first thread."
+  :unread   | false => "You've read everything."
+  :mine     | false => "The threads that you post in will be listed here."
+  :unlisted | false => "No thread is unlisted."
 }
