@@ -1,8 +1,9 @@
 // What a member can rely on from one call to the next. Each function makes the calls that a page
 // would, and is proved to return true for every State and every input. Nothing runs them.
-import server/backend { Now, Tx, User }
+import server/backend { Now, Staff, Tx, User }
 import ../share/pace
 import ./access { Takedown }
+import ./moderation
 import ./posts { Reply }
 import ./room
 import ./state { Body, State }
@@ -72,7 +73,27 @@ pub fn a_takedown_buys_no_turn(
   claim result
 
   before = room.of(anyone, db, now, thread_id) catch _ { return true }
+  spec was = db
   posts.take_down(user, edit db, edit tx, thread_id, number, how) catch _ { return true }
+  after = room.of(anyone, db, now, thread_id) catch _ { return false }
+  prove db.last_ten(thread_id) == was.last_ten(thread_id)
+  after.me.standing == before.me.standing
+}
+
+// Nor does unlisting a thread, or listing it again.
+pub fn unlisting_changes_no_wait(
+  staff: Staff,
+  edit db: State,
+  edit tx: Tx,
+  now: Now,
+  anyone: User,
+  thread_id: Text,
+  is_unlisted: Bool,
+) -> Bool fails nothing {
+  claim result
+
+  before = room.of(anyone, db, now, thread_id) catch _ { return true }
+  moderation.set_unlisted(staff, edit db, edit tx, thread_id, is_unlisted) catch _ { return true }
   after = room.of(anyone, db, now, thread_id) catch _ { return false }
   after.me.standing == before.me.standing
 }

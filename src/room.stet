@@ -89,7 +89,7 @@ export query who_would_wait(
 }
 
 pub fn places(db: State, user: User, thread_id: Str) -> List<Place> {
-  claim if db.is_valid() { succeeds }
+  claim if db.is_valid() or db.last_ten(thread_id) returns _ { succeeds }
   claim if succeeds and db.last_ten(thread_id) returns recent { are_last_ten(result, recent) }
   claim if succeeds {
     every i in 0..result.size {
