@@ -20,7 +20,7 @@ Of every mutation, and also checked on each change as the server runs (src/rules
 - Only its author withdraws a post, and only a moderator removes one. It loses its words once, and nothing else about it ever changes.
 - Only a moderator changes a thread's share, exemptions or title, unlists it or lists it again, or removes a post. Each such change adds one entry to the end of the thread's log, which says just what changed. Nothing else is added there, and nobody alters it, or the name of anyone in it. Finding whom it names is only tested.
 - A member gives their own name once, and can't change it or give anyone else's.
-- Nobody is given a name that another account has, or "Admin", apart from an admin who gets that one as they're added. Which spellings count as the same name is only tested.
+- Nobody is given a name that another account has, or "Admin", apart from an admin who has no name yet and takes that one. Which spellings count as the same name is only tested.
 - Nobody moves another's bookmark.
 
 Of every mutation too, and also checked on the rows that a new release starts with (src/invariants.stet):

@@ -127,9 +127,10 @@ fn names_are_fixed(before: State, after: State, tx: Tx) -> Bool {
 
 // Only ADMIN_EMAIL makes someone an admin in the change in which they give their own name.
 fn new_names_are_free(before: State, after: State, tx: Tx) -> Bool {
-  after.names.all_changes(before.names, (id, _, new_name) => {
+  after.names.all_changes(before.names, (id, old_name, new_name) => {
     name = new_name else return true
-    if name == names.admin and id == tx.user_id and tx.role >= Role.admin.rank() { return true }
+    is_new_admin = old_name is none and id == tx.user_id and tx.role >= Role.admin.rank()
+    if is_new_admin and name == names.admin { return true }
     names.key(name) != names.key(names.admin)
       and after.names.count_by(it => it.name_key, names.key(name)) == 1
   })
