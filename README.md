@@ -54,10 +54,11 @@ Of what a thread's screen is sent (src/room.stet and src/promises.stet):
 `stet test --scripts` tries these.
 - A reply is saved just once, through lost replies, crashes and restarts.
 - Windows that post at once get no extra turn, even while another withdraws a post. That rests on the store making one change at a time, so it's tried in a simulation, and racing replies are tried against the built server.
-- Other people's waits, and who would wait under another share. src/model.tests compares those and the rest of slow mode with a plain model, over long runs of random steps.
+- Other people's waits, and who would wait under another share. src/model.tests compares those, the rest of slow mode, the record and the filters with a plain model, over long runs of random steps.
 - How the screens and a refusal put the server's figures into words, including that a time is rounded up.
 - Which name is shown for an account, and that an odd one can't pass for the reader or garble a line. One of those tests needs Chromium.
 - No reply gives away a withdrawn or removed post's words or what someone else has read, or shows a member another's email address.
+- Older data still opens, with its shared names and its unrecorded removals.
 - A visitor is refused everything but joining, signing in and resetting a password.
 - Joining, signing in and giving out roles. That includes two people who ask for a name at once, and that a visitor needs the right code to learn that one is taken.
 
@@ -74,6 +75,14 @@ The page uses Stet's look, data table, pagination, dialogs, menus, tabs, toasts,
 
 ## Putting it online
 Stet's pages are experimental, and `stet doc KNOWN.pages` lists their known bugs.
+
+**While anyone may join, one person can have several accounts.** Each needs only another address, even ann+2@ in place of ann@. It has a share of its own, and its posts free the first account too. A moderator can disable it.
+
+**Those accounts can also fill the server,** and then nobody can post or join. Posts stay in memory for good, even in an unlisted thread, and 1,000 a day can come to about 20 MB. So 18 accounts in a day, or one in 18 days, could fill a server of 512 MB.
+
+To require invitations, set `anyone_may_join` to false in share/joining.stet before you build the release. Moderators and admins then invite people under People, and existing accounts stay.
+
+Back up the data before an upgrade. Once a removal or an unlisting is on a record, a release from before those were recorded won't start on it.
 
 For a hosting service, run `stet release --verify --target x86_64-linux-gnu` and then `stet deploy docker`, which adds a Dockerfile and out/backup. Ship everything in out/, and give it these settings. `stet doc DEPLOY BACKUPS` has the rest.
 - HOST=0.0.0.0 serves other machines, and PORT is 8080 by default. HOSTS lists the names that people call it by, separated by commas, such as notes.example.com or a router's nas.lan or nas.fritz.box. The server refuses any other, apart from an address or a local name such as localhost.
