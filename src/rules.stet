@@ -132,7 +132,7 @@ fn new_names_are_free(before: State, after: State, tx: Tx) -> Bool {
     is_new_admin = old_name is none and id == tx.user_id and tx.role >= Role.admin.rank()
     if is_new_admin and name == names.admin { return true }
     names.key(name) != names.key(names.admin)
-      and after.names.count_by(it => it.name_key, names.key(name)) == 1
+      and after.names.all_with_key(it => it.name_key, names.key(name)).keys().all(it => it == id)
   })
 }
 
