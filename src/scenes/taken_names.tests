@@ -16,9 +16,15 @@ fn everyone() -> List<Text> {
   signed_in("admin").send(Server.people.list()).map(it => it.name).sorted()
 }
 
+// This takes a scene's place where invitations are required, since a release needs each test to
+// check something.
+fn check_joining_is_closed() {
+  expect anonymous().send(joining_as("eve", "Admin", none)) fails e and e.kind is :forbidden
+}
+
 test "a stranger can't join as a member or as Admin, but can then join by another name" {
-  if not anyone_may_join { return }
   play(() => {
+    if not anyone_may_join { return check_joining_is_closed() }
     _ = invited("ann", full_name: "Ann Lee")
     code = code_for("eve")
     for name in ["ann  LEE", "A\u{200b}nn Lee", "admin"] {
@@ -45,8 +51,8 @@ test "without the right code, a name that's taken gets the same answer as one th
 }
 
 test "the form says that a name is taken once it has the code, and then takes another" {
-  if not anyone_may_join { return }
   play(() => {
+    if not anyone_may_join { return check_joining_is_closed() }
     (tab, since) = (open_tab("/"), checkpoint())
     tab.click("Create an account")
     tab.type("Email", "eve@example.com")
@@ -64,8 +70,8 @@ test "the form says that a name is taken once it has the code, and then takes an
 }
 
 test "of two who ask for a name at once, one gets it, and keeps it when they're disabled" {
-  if not anyone_may_join { return }
   play(() => {
+    if not anyone_may_join { return check_joining_is_closed() }
     admin = signed_in("admin")
     first = anonymous().new_call(joining_as("bo", "Bo", code_for("bo")))
     second = if each(true, false) {
@@ -90,8 +96,8 @@ test "of two who ask for a name at once, one gets it, and keeps it when they're 
 }
 
 test "an invitation keeps its name until it's withdrawn, and can be sent again" {
-  if not anyone_may_join { return }
   play(() => {
+    if not anyone_may_join { return check_joining_is_closed() }
     admin = signed_in("admin")
     links = List.filled_by(2, _ => {
       wait(15m)
