@@ -4,8 +4,8 @@
 
 Who may do what:
 - A **visitor** can join and sign in, and sees nothing of the forum.
-- A **member** reads every thread, starts threads, replies, and withdraws their own posts.
-- A **moderator** also sets a thread's share, exempts people in it, renames it, unlists it or lists it again, removes posts, and invites and disables members. Only moderators and admins see email addresses.
+- A **member** reads every thread, starts threads, replies, withdraws their own posts, asks for room and reports others' posts.
+- A **moderator** also sets a thread's share, exempts people in it, renames it, unlists it or lists it again, removes posts, answers requests, and invites and disables members. Only moderators and admins see email addresses.
 - An **admin** is a moderator who also gives out roles.
 
 Slow mode:
@@ -27,6 +27,15 @@ Posts and privacy:
 13. Nobody joins or is invited under a name that another account has, even if two try at once.
 14. A post is only marked as read if the member opened its page or chose "Mark all as read".
 
+Requests, which are asks for room and reports of posts:
+
+15. Only its sender and moderators can find out about a request. A post's author never finds out about a report on it, even as a moderator, and so can't see, count or answer one.
+16. Asking, reporting, declining and keeping change nobody's wait, and aren't on the record. A request isn't a post, so it never moves a thread, makes it unread or counts toward the 1,000.
+17. A request closes just once, and its state says what really happened, even if two moderators answer at once. Answering one that has closed is refused with "That request is already closed.", and changes nothing.
+18. Only someone who's waiting in a thread asks for room there, and not again until they've posted there again. An ask closes as soon as that wait ends. It's "Room given" if any change of share or exemption ended the wait, and "Wait ended" if posts or the day did. It never reopens, unless the server's clock is set back.
+19. A member reports only someone else's post that still has words, and only once. Taking a post down, from anywhere, closes all its open reports. Keep closes only those that the moderator's screen showed.
+20. Nobody makes over 20 requests in a day, from midnight UTC, of both kinds together. Refused ones don't count.
+
 ## Other rules that a user would notice
 - A wait starts once someone has their share, even if their next post would push one of their own out of the ten. Its day is 24 hours from their latest post there, and buys one post.
 - Two or three people who take even turns are slowed like anyone else.
@@ -44,7 +53,15 @@ Posts and privacy:
 - A reply can answer one earlier post, and then shows that post's start, without its quotes.
 - Threads are listed by their latest post, 20 to a page, and a search looks only at titles. A thread has 25 posts to a page.
 - An unlisted thread is in no list or search but those under Unlisted, which any member can open. Its screen says that it's unlisted. Its links, replies and slow mode work as in any other thread, and a reply doesn't list it again. Once it's listed again, it's placed by its latest post.
-- A moderator's request that changes nothing adds nothing to the record.
+- A moderator's decision that changes nothing adds nothing to the record.
+- When every thread is unlisted, Latest says so, unless it's being searched.
+- When the last ten posts have two or more authors and all of them are waiting, their notice is headed "Everyone here is waiting". An ask from that thread says so in the queue, for as long as it's true.
+- An ask's note is optional, and a report's reason can't be blank. Each has up to 300 characters. A request can't be changed or taken back.
+- A moderator answers an ask by setting a share that would free the asker, exempting them or declining. They may answer their own ask, or a report that they sent. As under Moderate, a share is refused if someone has changed it since the screen showed it.
+- Until the asker posts there again, their waiting notice says that they've asked, or "A moderator declined your request." if one did. That holds even if they're freed and then held again by a lower share.
+- Keep and Remove in the queue are refused once every report that the screen showed has closed, even if a newer one is open.
+- The queue has 20 items to a page, in the order that they arrived, including those in unlisted threads or from disabled accounts. A post's open reports are one item, placed by the oldest of them. The Queue link has the number of items, unless that's zero.
+- Your requests has 20 to a page, newest first, each with its date, a link and its state, but no note, reason or post's words. An ask links to the asker's last post before it.
 - Opening a page of a thread marks it as read only if every post before that page has been read. Otherwise nothing is marked, not even the member's own reply, and the page says how many earlier posts are unread, with a link to the first and a "Mark all as read" button.
 - "Mark all as read" covers the whole thread, including later pages, but not a post that arrived too late for the screen to count it.
 - A name is shown without control characters, or invisible ones at the start of a word. If that leaves nothing, it's "Unnamed".
