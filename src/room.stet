@@ -20,6 +20,7 @@ pub data Room {
   exempt: List<Voice>,
   me: Voice,
   wait_after_reply: Int?,  // How many posts the user would wait for, if they replied now.
+  is_everyone_waiting: Bool,
 }
 
 // A page runs a query that takes `now` every few seconds, so it sees a day's wait end by itself.
@@ -48,7 +49,14 @@ export query of(user: User, db: State, now: Now, thread_id: Text) -> Room {
     exempt: thread.exempt_ids.map(id => voice(db, thread, recent, id, now)),
     me: voice(db, thread, recent, user.id, now),
     wait_after_reply: wait_after_reply(thread, recent, user.id, now),
+    is_everyone_waiting: is_everyone_waiting(thread, recent, now),
   }
+}
+
+// Someone who has a thread to themselves isn't "everyone", so this takes two authors.
+pub fn is_everyone_waiting(thread: Thread, recent: [Turn], now: Moment) -> Bool {
+  recent.any(turn => turn.author_id != recent[0].author_id)
+    and recent.all(turn => access.wait_in(thread, recent, turn.author_id, now) is not none)
 }
 
 pub fn wait_after_reply(thread: Thread, recent: [Turn], id: Str, now: Moment) -> Int? {

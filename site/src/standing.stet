@@ -20,7 +20,9 @@ pub view YourStanding(room: Room) {
         }
       </p>
       :waiting(wait) => <div class="waiting">
-        <h2>"Time to let others speak"</h2>
+        <h2>
+          if room.is_everyone_waiting { "Everyone here is waiting" } else { "Time to let others speak" }
+        </h2>
         <p>"{@so_far} You can post again as soon as either of these happens."</p>
         <WaysOut wait={wait}/>
       </div>

@@ -91,3 +91,20 @@ test "a withdrawn post loses its words, but stays in the strip and buys no turn"
     expect tab.is_visible("8 more posts from others") and tab.is_disabled("Post reply")
   })
 }
+
+test "people are told when everyone in the strip is waiting, if there are two or more of them" {
+  play(() => {
+    (ann, bo) = (joined("ann"), joined("bo"))
+    id = thread_by([ann, ann, ann])
+    tab = ann.open_tab("/threads/{id}")
+    for _ in 0..3 {
+      expect tab.texts(css(".waiting h2")) == ["Time to let others speak"]
+      _ = bo.send(replying(id))
+      wait(3s)
+    }
+
+    expect tab.texts(css(".waiting h2")) == ["Everyone here is waiting"]
+    _ = joined("cy").send(replying(id))
+    expect becomes_true(3s, () => tab.texts(css(".waiting h2")) == ["Time to let others speak"])
+  })
+}
