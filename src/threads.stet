@@ -21,7 +21,7 @@ pub data ListedThread {
 }
 
 // `next` is what to pass as `before` for the following page, if there is one.
-pub data ThreadPage { threads: List<ListedThread>, next: Text? }
+pub data ThreadPage { threads: List<ListedThread>, next: Text?, are_all_unlisted: Bool }
 
 const threads_per_page = 20
 
@@ -43,7 +43,16 @@ export query list(
     some(listed(db, user, now, id, thread))
   })
 
-  ThreadPage { threads: page.items, next: page.next }
+  are_all_unlisted = filter is :latest and page.items.is_empty() and has_only_unlisted(db, user)
+  ThreadPage { threads: page.items, next: page.next, are_all_unlisted }
+}
+
+fn has_only_unlisted(db: State, user: User) -> Bool {
+  for row in access.threads(db, user) {
+    if not row.value().is_unlisted { return false }
+  }
+
+  db.threads.size() > 0
 }
 
 fn is_in(filter: Filter, db: State, user: User, thread_id: Str, thread: Thread) -> Bool {

@@ -40,7 +40,7 @@ view ThreadsScreen(
     </div>
     <tabs.Panel id="filters">
       if @page.threads.is_empty() {
-        <p class="empty">{why_empty(@filter, is_searching: not @search.is_blank())}</p>
+        <p class="empty">{why_empty(@filter, not @search.is_blank(), @page.are_all_unlisted)}</p>
       }
       <ul class="threads">
         for thread in @page.threads { <ThreadRow thread={thread}/> }
@@ -66,10 +66,11 @@ table label_of(filter: Filter) -> Str {
   :unlisted => "Unlisted"
 }
 
-table why_empty(filter: Filter, is_searching: Bool) -> Str {
-  _         | true  => "No title here has those words."
-  :latest   | false => "Nobody has said anything yet. Start the first thread."
-  :unread   | false => "You've read everything."
-  :mine     | false => "The threads that you post in will be listed here."
-  :unlisted | false => "No thread is unlisted."
+table why_empty(filter: Filter, is_searching: Bool, are_all_unlisted: Bool) -> Str {
+  _         | true  | _ => "No title here has those words."
+  :latest | false | true => "Every thread is unlisted."
+  :latest   | false | false => "Nobody has said anything yet. Start the first thread."
+  :unread   | false | _ => "You've read everything."
+  :mine     | false | _ => "The threads that you post in will be listed here."
+  :unlisted | false | _ => "No thread is unlisted."
 }

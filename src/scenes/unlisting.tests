@@ -96,3 +96,21 @@ test "unlisted threads leave no gaps in Latest's pages, and have pages of their 
     expect not tab.is_visible("Older threads")
   })
 }
+
+test "Latest says that every thread is unlisted just while that's so" {
+  play(() => {
+    admin = signed_in("admin")
+    ids = List.filled_by(21, _ => thread_by([admin]))
+    tab = joined("bo").open_tab("/")
+    tab.click("Older threads")
+    for id in ids[..20] { admin.send(Server.moderation.set_unlisted(id, true)) }
+    wait(3s)
+    expect tab.count(css(".empty")) == 1 and not tab.is_visible("Every thread is unlisted.")
+
+    admin.send(Server.moderation.set_unlisted(ids[20], true))
+    tab.visit("/")
+    expect tab.texts(css(".empty")) == ["Every thread is unlisted."]
+    tab.type("Search titles", "bike")
+    expect tab.texts(css(".empty")) == ["No title here has those words."]
+  })
+}
