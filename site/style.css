@@ -37,7 +37,8 @@ fieldset[name=code] { display: contents }
   --voice: light-dark(oklch(.84 .09 var(--voice-hue)), oklch(.47 .1 var(--voice-hue)));
   --voice-ink: light-dark(oklch(.28 .06 var(--voice-hue)), oklch(.97 .02 var(--voice-hue)));
 }
-.voice-0 { --voice-hue: 20 }
+/* Hue alone doesn't tell this salmon from the pink of voice-9, so it's deeper too. */
+.voice-0 { --voice-hue: 32; --voice: light-dark(oklch(.73 .15 32), oklch(.55 .17 32)) }
 .voice-1 { --voice-hue: 58 }
 .voice-2 { --voice-hue: 94 }
 .voice-3 { --voice-hue: 128 }
