@@ -101,11 +101,12 @@ pub fn check_daily_limit(db: State, member_id: Str, now: Moment) {
   claim fails == db.is_at_daily_limit(member_id, now)
 
   if not db.is_at_daily_limit(member_id, now) { return }
-  until_midnight = 24h - Duration.from_ms(now.ms().floor_mod(24h.ms()))
   fail calls.invalid(
-    "That wasn't posted, since you've reached the limit of {state.max_posts_a_day.with_commas()} posts a day. It starts again in {time_left(until_midnight)}."
+    "That wasn't posted, since you've reached the limit of {state.max_posts_a_day.with_commas()} posts a day. It starts again in {time_left(until_midnight(now))}."
   )
 }
+
+fn until_midnight(now: Moment) -> Duration { 24h - Duration.from_ms(now.ms().floor_mod(24h.ms())) }
 
 // The server doesn't know the member's time zone, so a refusal gives a length of time. That's
 // rounded up, so that it's always enough.
@@ -119,3 +120,30 @@ fn time_left(left: Duration) -> Text {
 expect time_left(1ms) == "1 minute"
 expect time_left(61m + 1s) == "1 hour and 2 minutes"
 expect time_left(24h - 1s) == "24 hours"
+
+// ## Requests
+
+pub fn check_request_limit(db: State, member_id: Str, now: Moment) {
+  if not db.is_out_of_requests(member_id, now) { return }
+  fail calls.invalid(
+    "That wasn't sent, since you've reached the limit of {state.max_requests_a_day} requests a day. It starts again in {time_left(until_midnight(now))}."
+  )
+}
+
+pub type Reporting = allowed | already_sent | own_post | taken_down
+
+// Says whether the user may report this post. Nobody else's reports come into it.
+pub fn reporting(db: State, user: User, thread_id: Str, number: Int, saved: Post) -> Reporting {
+  if saved.author_id == user.id { return :own_post }
+  if saved.content is not :written(_) { return :taken_down }
+  if db.requests.has((thread_id, number, user.id)) { :already_sent } else { :allowed }
+}
+
+pub fn check_may_report(db: State, user: User, thread_id: Str, number: Int) {
+  match reporting(db, user, thread_id, number, post(db, user, thread_id, number)) {
+    :allowed => {}
+    :already_sent => fail calls.invalid("You've already reported that post.")
+    :own_post => fail calls.forbidden("You can't report your own post.")
+    :taken_down => fail calls.invalid("That post has already been taken down.")
+  }
+}

@@ -6,6 +6,7 @@ import ./main { play }
 import ./people { invited }
 import ./posts { replying }
 import ./reading
+import ./requests
 import ./threads { thread_by }
 import ./reset
 
@@ -23,6 +24,9 @@ test "each route keeps users apart" with scenarios {
     :shared("/_calls/posts/reply"),
     :shared("/_calls/room/of"),
     :shared("/_calls/moderation/log"),
+
+    // Anyone may report any post.
+    :shared_input("POST /_calls/requests/report", "thread_id"),
 
     // Anyone may keep a bookmark in any thread.
     :shared_input("POST /_calls/reading/mark", "thread_id"),
@@ -123,6 +127,7 @@ fn set_up_users(name: Str) -> Customer {
   thread_id = thread_by([user, user])
   user.send(Server.posts.take_down(thread_id, 1, :withdraw))
   moderator.send(Server.posts.take_down(thread_id, 2, :remove))
+  user.send(Server.requests.report(thread_by([moderator]), 1, "{name} objects."))
   Customer {
     people: [user],
     staff: [copy admin, copy moderator],  // They may see every user's data.

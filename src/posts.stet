@@ -3,9 +3,10 @@ import server/backend { Tx, User }
 import ../share/formatting
 import ../share/pace
 import ../share/paging { posts_per_page }
-import ./access { Takedown }
+import ./access { Reporting, Takedown }
 import ./account
 import ./moderation
+import ./requests
 import ./roles { Role }
 import ./state { Body, Content, InThread, Post, State, Thread }
 
@@ -18,6 +19,7 @@ pub data ShownPost {
   content: Content,
   answers: Excerpt?,
   takedown: Takedown?,
+  reporting: Reporting,
 }
 
 pub data PostPage { number: Size, page_count: Size, posts: List<ShownPost> }
@@ -50,6 +52,7 @@ fn shown(db: State, user: User, thread_id: Str, number: Int) -> ShownPost {
     content: saved.content,
     answers: saved.answers.map(earlier => excerpt_of(db, user, thread_id, earlier)),
     takedown: if saved.content is :written(_) { access.takedown_for(user, saved) } else { none },
+    reporting: access.reporting(db, user, thread_id, number, saved),
   }
 }
 
@@ -152,6 +155,8 @@ export mutation take_down(
   if post.content is not :written(_) { return }
   post.content = if how is :withdraw { :withdrawn } else { :removed }
   db.posts.put((thread_id, number), post)
+  reports = db.open_reports(thread_id, number)
+  requests.close(edit db, reports, if how is :withdraw { :withdrawn } else { :removed })
   if how is :remove {
     moderation.record(edit db, tx, thread_id, :remove_post(number, post.author_id))
   }

@@ -7,6 +7,7 @@ import ./moderation
 import ./people
 import ./posts
 import ./reading
+import ./requests
 import ./reset
 import ./room
 import ./state { database }
@@ -26,6 +27,7 @@ pub fn add(edit router: backend.Router) {
   people.add_routes(edit router)
   posts.add_routes(edit router)
   reading.add_routes(edit router)
+  requests.add_routes(edit router)
   reset.add_routes(edit router)
   room.add_routes(edit router)
   threads.add_routes(edit router)

@@ -9,7 +9,7 @@ pub State is saved_state.Stored {
 
   fn rules(before: State, after: State, edit tx: Tx) {
     // A new table won't compile until it's listed here, as a reminder to give it a rule.
-    State { names: _, threads: _, posts: _, log: _, bookmarks } = after
+    State { names: _, threads: _, posts: _, log: _, requests: _, bookmarks } = after
 
     kept_names = tx.keeps_rule(
       "a member gives their own name once, and nobody else's",
@@ -82,6 +82,34 @@ pub State is saved_state.Stored {
       bookmarks.all_changes(before.bookmarks, ((owner_id, _), _, _) => owner_id == tx.user_id)
     kept_bookmarks = tx.keeps_rule("nobody moves another's bookmark", are_own)
     proved require kept_bookmarks
+
+    kept_senders = tx.keeps_rule(
+      "a request begins open, from someone who may send it",
+      requests_are_sent_fairly(before, after, tx),
+    )
+    proved require kept_senders
+
+    kept_request_limit = tx.keeps_rule(
+      "nobody makes over 20 requests in a day",
+      requests_are_within_limit(before, after),
+    )
+    proved require kept_request_limit
+
+    kept_closed = tx.keeps_rule(
+      "a request closes just once, and is never rewritten",
+      requests_close_once(before, after),
+    )
+    proved require kept_closed
+
+    kept_states = tx.keeps_rule(
+      "a request's state says what happened",
+      request_states_are_true(before, after, tx),
+    )
+    proved require kept_states
+
+    kept_reports =
+      tx.keeps_rule("taking a post down closes its reports", takedowns_close_reports(before, after))
+    proved require kept_reports
   }
 
   // These also run on all the rows that a new release starts with.

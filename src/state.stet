@@ -1,7 +1,8 @@
 // What the server saves. Rows are held in memory, and each change is synced to a log on disk before
-// the reply is sent. rules.stet has what every change has to follow, and invariants.stet how the
-// rows agree with one another.
+// the reply is sent. rules.stet and request_rules.stet have what every change has to follow, and
+// invariants.stet how the rows agree with one another.
 part invariants
+part request_rules
 part rules
 
 import time
@@ -109,6 +110,37 @@ pub PostIndexes is store.Indexes<InThread, Post> {
 // every half minute for eight hours, so a person shouldn't meet it.
 pub const max_posts_a_day = 1_000
 
+pub type Reason = Text
+  where not unicode.trim(it).is_empty() and it.char_count() <= 300,
+    "Give a reason, in up to 300 characters."
+
+// What a member wants of the moderators.
+pub type Matter = report(reason: Reason)
+
+pub type Status = open | kept | removed | withdrawn
+
+// `serial` is its place among everyone's requests. That's never sent, since a gap would give away
+// one that the reader mustn't know of.
+pub data Request { serial: Int, at: Moment, matter: Matter, status: Status = :open }
+
+// The post that a request is about, as a thread's id and a number, and then its sender's id.
+pub type RequestKey = (Text, Int, Text)
+
+pub data RequestIndexes {
+  date: store.Index<(Text, time.Date)>,  // by sender, and then by a date in UTC
+  open_on_post: store.Index<InThread>,   // open reports
+}
+
+pub RequestIndexes is store.Indexes<RequestKey, Request> {
+  fn add_keys(edit self, key: RequestKey, request: Request) {
+    (thread_id, number, sender_id) = key
+    @date.add((sender_id, time.date(request.at)))
+    if request.status is :open { @open_on_post.add((thread_id, number)) }
+  }
+}
+
+pub const max_requests_a_day = 20
+
 pub data Bookmark { last_read: Int }
 
 pub type State {
@@ -117,6 +149,7 @@ pub type State {
   pub threads: store.Table<Text, Thread, store.InMemory, ThreadIndexes> = store.Table(),  // by id
   pub posts: store.Table<InThread, Post, store.InMemory, PostIndexes> = store.Table(),
   pub log: store.Table<InThread, LogEntry, store.InMemory, LogIndexes> = store.Table(),
+  pub requests: store.Table<RequestKey, Request, store.InMemory, RequestIndexes> = store.Table(),
 
   // By user id, and then thread id. Its keys alone would say who has opened what, so other modules
   // can only reach it through `bookmark` and `set_bookmark`.
@@ -154,6 +187,14 @@ pub fn State.post_count(self, thread_id: Str) -> Int { @posts.count_under(thread
 // This counts their posts in every thread, including those that have been taken down.
 pub fn State.is_at_daily_limit(self, member_id: Str, now: Moment) -> Bool {
   @posts.count_by(it => it.date, (member_id, time.date(now))) >= max_posts_a_day
+}
+
+pub fn State.is_out_of_requests(self, member_id: Str, now: Moment) -> Bool {
+  @requests.count_by(it => it.date, (member_id, time.date(now))) >= max_requests_a_day
+}
+
+pub fn State.open_reports(self, thread_id: Str, number: Int) -> List<RequestKey> {
+  @requests.all_with_key(it => it.open_on_post, (thread_id, number)).keys()
 }
 
 // Returns who wrote a thread's last ten posts and when, oldest first.

@@ -364,6 +364,94 @@ test "nobody moves another's bookmark" {
   expect broken_by("mo", role: :admin, db => db.bookmarks.put(("ann", "t"), bookmark)) == rule
 }
 
+// ## Requests
+
+const fairly_sent = "a request begins open, from someone who may send it"
+const closes_once = "a request closes just once, and is never rewritten"
+const true_state = "a request's state says what happened"
+
+const sample_report = Request { serial: 1, at: start, matter: :report("Rude") }
+
+fn with_request(key: RequestKey, request: Request) -> State {
+  var sample = sample_state()
+  sample.requests.insert(key, request)
+  sample
+}
+
+fn set_status(edit db: State, key: RequestKey, status: Status) {
+  _ = db.requests.update(key, request => { request.status = status })
+}
+
+test "a report begins open, in its sender's name, on another's post that has words" {
+  (user_id, sender_id, number) = (each("ann", "bo"), each("ann", "bo"), each(1..=3))
+  request = each(
+    sample_report,
+    Request { ..sample_report, serial: 2 },
+    Request { ..sample_report, at: start - 24h },
+    Request { ..sample_report, status: :kept },
+  )
+
+  broken = broken_by(user_id, db => db.requests.put(("t", number, sender_id), request))
+  is_fair = (user_id, sender_id, number) == ("bo", "bo", 1) and request == sample_report
+  expect if is_fair { broken is none } else { broken == fairly_sent }
+}
+
+test "nobody makes over 20 requests in a day" {
+  (earlier, now) = (each(19, 20), start + each(24h - 1ms, 24h))
+  var before = sample_state()
+  for number in 1..=earlier {
+    before.requests.insert(("other", number, "bo"), sample_report)
+  }
+
+  request = Request { ..sample_report, serial: earlier + 1, at: now }
+  broken = broken_by("bo", now: now, before: before, db => db.requests.put(("t", 1, "bo"), request))
+  is_over = earlier == 20 and now < start + 24h
+  expect if is_over { broken == "nobody makes over 20 requests in a day" } else { broken is none }
+}
+
+test "a request closes just once, and is never rewritten" {
+  key: RequestKey = ("t", 1, "bo")
+  kept = Request { ..sample_report, status: :kept }
+  (was, request) = each(
+    (kept, sample_report),
+    (kept, Request { ..kept, status: :removed }),
+    (sample_report, Request { ..kept, matter: :report("Fine") }),
+    (sample_report, Request { ..kept, at: start - 24h }),
+  )
+
+  before = with_request(key, was)
+  expect broken_by("mo", role: :admin, before: before, db => db.requests.put(key, request))
+    == closes_once
+  expect broken_by("mo", role: :admin, before: before, db => db.requests.remove(key)) == closes_once
+}
+
+test "a report is kept only by a moderator who didn't write the post" {
+  key: RequestKey = ("t", 1, "bo")
+  (user_id, role, status) =
+    (each("ann", "bo"), each(Role.member, Role.moderator), each(Status.all[1..]))
+  before = with_request(key, sample_report)
+  broken = broken_by(user_id, role: role, before: before, db => set_status(edit db, key, status))
+  is_true = user_id == "bo" and role is :moderator and status is :kept
+  expect if is_true { broken is none } else { broken == true_state }
+}
+
+test "taking a post down closes its reports, and they say how it went" {
+  key: RequestKey = ("t", 1, "bo")
+  (is_removed, status) = (each(true, false), each(Status.all))
+  user_id = if is_removed { "mo" } else { "ann" }
+  broken = broken_by(user_id, role: :admin, before: with_request(key, sample_report), db => {
+    db.posts.put(("t", 1), post_by("ann", content: if is_removed { :removed } else { :withdrawn }))
+    if is_removed { record(edit db, "mo", :remove_post(1, "ann")) }
+    set_status(edit db, key, status)
+  })
+
+  match (is_removed, status) {
+    (true, :removed) | (false, :withdrawn) => expect broken is none
+    (_, :open) => expect broken == "taking a post down closes its reports"
+    else => expect broken == true_state
+  }
+}
+
 // ## Invariants
 
 const times_agree = "a thread has posts, and the time of its last one"

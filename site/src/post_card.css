@@ -16,7 +16,7 @@ header { display: flex; flex-wrap: wrap; align-items: center; gap: 0 .5rem }
 .words > :global(*) { margin: 0 }
 .words :global(blockquote) { padding-inline-start: .75rem; border-inline-start: 3px solid var(--accent) }
 .gone { color: var(--muted-foreground); font-style: italic }
-.actions { display: flex; margin-inline-start: auto }
+.actions { display: flex; align-items: center; margin-inline-start: auto }
 .actions button { color: var(--muted-foreground) }
 
 .post .excerpt { grid-column: 2 }

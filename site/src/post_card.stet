@@ -4,13 +4,18 @@ import icons { Icon }
 import locale
 import widgets/dialog
 import widgets/relative_time { RelativeTime }
+import widgets/toasts
 import ../../src/access { Takedown }
 import ../../src/posts { Excerpt, ShownPost }
+import ../../src/requests
 import ./links
 import ./post_body { PostBody }
+import ./request_dialog { RequestDialog }
 
 // Only those who are in the strip have a color.
 pub view PostCard(thread_id: Text, post: ShownPost, color: Int?, on.answer) {
+  var is_reporting = false
+
   <article id="post-{post.number}" class="post" tabindex="-1">
     <Avatar name={post.author} class={if color is some(number) { "voice-{number}" }}/>
     <header>
@@ -29,6 +34,12 @@ pub view PostCard(thread_id: Text, post: ShownPost, color: Int?, on.answer) {
             <Icon name={icons.reply}/><span class="wide-only">"Answer"</span>
           </button>
         }
+        if post.reporting is :allowed {
+          <button class="ghost small" aria-label="Report post {post.number}" on.click={@is_reporting = true}>
+            <Icon name={icons.flag}/><span class="wide-only">"Report"</span>
+          </button>
+        }
+        if post.reporting is :already_sent { <span class="badge">"You reported this"</span> }
         if post.takedown is some(how) {
           <TakedownButton thread_id={thread_id} number={post.number} how={how}/>
         }
@@ -43,6 +54,24 @@ pub view PostCard(thread_id: Text, post: ShownPost, color: Int?, on.answer) {
       }
     </div>
   </article>
+  if @is_reporting {
+    <ReportDialog thread_id={thread_id} number={post.number} on.close={@is_reporting = false}/>
+  }
+}
+
+view ReportDialog(thread_id: Text, number: Int, on.close) {
+  <RequestDialog
+    title="Report post {number}"
+    on.close={on.close()}
+    on.submit={
+      await Server.requests.report(thread_id, number, form)
+      toasts.show("Your report is with the moderators.", kind: :success)
+      await on.close()
+    }
+  >
+    <div><label>"Reason" <textarea name="reason" required></textarea></label></div>
+    <p class="muted">"Up to 300 characters. Moderators will see your name, but its author won't be told."</p>
+  </RequestDialog>
 }
 
 pub view ExcerptLink(thread_id: Text, excerpt: Excerpt) {
