@@ -7,7 +7,7 @@ import server/private_rows
 import server/store
 import ../share/pace { Turn, Wait }
 import ./roles { Role }
-import ./state { InThread, LogEntry, Post, State, Thread }
+import ./state { InThread, LogEntry, Post, RequestKey, State, Thread }
 
 // The thread with the latest post is first.
 pub fn threads(
@@ -122,6 +122,11 @@ expect time_left(61m + 1s) == "1 hour and 2 minutes"
 expect time_left(24h - 1s) == "24 hours"
 
 // ## Requests
+
+// The newest is first.
+pub fn own_requests(db: State, user: User) -> List<RequestKey> {
+  db.requests.all_by(it => it.sender).under(user.id).reversed().keys()
+}
 
 pub fn check_request_limit(db: State, member_id: Str, now: Moment) {
   if not db.is_out_of_requests(member_id, now) { return }

@@ -127,6 +127,7 @@ pub data Request { serial: Int, at: Moment, matter: Matter, status: Status = :op
 pub type RequestKey = (Text, Int, Text)
 
 pub data RequestIndexes {
+  sender: store.Index<(Text, Int)>,  // and then by serial
   date: store.Index<(Text, time.Date)>,  // by sender, and then by a date in UTC
   open_on_post: store.Index<InThread>,   // open reports
 }
@@ -134,6 +135,7 @@ pub data RequestIndexes {
 pub RequestIndexes is store.Indexes<RequestKey, Request> {
   fn add_keys(edit self, key: RequestKey, request: Request) {
     (thread_id, number, sender_id) = key
+    @sender.add((sender_id, request.serial))
     @date.add((sender_id, time.date(request.at)))
     if request.status is :open { @open_on_post.add((thread_id, number)) }
   }

@@ -40,6 +40,9 @@ pub view Shell(children: view()) in Layout {
         <a href="/how-it-works" aria-current={if @section == "how-it-works" { "page" }}>
           <Icon name={icons.hourglass}/>"How it works"
         </a>
+        <a href="/requests" aria-current={if @section == "requests" { "page" }}>
+          <Icon name={icons.hand}/>"Your requests"
+        </a>
         if @is_moderator {
           <a href="/people" aria-current={if @section == "people" { "page" }}>
             <Icon name={icons.users}/>"People"
