@@ -152,3 +152,37 @@ pub fn check_may_report(db: State, user: User, thread_id: Str, number: Int) {
     :taken_down => fail calls.invalid("That post has already been taken down.")
   }
 }
+
+// Returns the oldest open report on each post, apart from the moderator's own posts.
+pub fn reports_in_queue(db: State, staff: Staff) -> List<RequestKey> {
+  var found = List<RequestKey>(), seen = Set<InThread>()
+  for key in db.requests.all_by(it => it.open_report).keys() {
+    place: InThread = (key.0, key.1)
+    if seen.has(place) { continue }
+    seen.add(place)
+    if db.posts.read(place, it => it.author_id == staff.id) == false { found.push(key) }
+  }
+
+  found
+}
+
+const already_closed = "That request is already closed."
+
+// Returns those of these members' reports on a post that are still open, and refuses if none is.
+pub fn reports_to_answer(
+  db: State,
+  staff: Staff,
+  thread_id: Str,
+  number: Int,
+  reporter_ids: [Text],
+) -> List<RequestKey> {
+  // This comes first, so that its author is told the same whether or not it has been reported.
+  if post(db, User.of_staff(staff), thread_id, number).author_id == staff.id {
+    fail calls.forbidden("Only another moderator can answer reports on your posts.")
+  }
+
+  shown_ids = Set.of(reporter_ids)
+  keys = db.open_reports(thread_id, number).filter(key => shown_ids.has(key.2))
+  if keys.is_empty() { fail calls.invalid(already_closed) }
+  keys
+}

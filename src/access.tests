@@ -134,6 +134,7 @@ fn set_up_users(name: Str) -> Customer {
     staff_only: [
       "/_calls/people/*",
       "/_calls/moderation/* except /_calls/moderation/log",
+      "/_calls/queue/*",
       "/_calls/room/who_would_wait",
     ],
     refused: [

@@ -46,7 +46,7 @@ export query mine(user: User, db: State, wanted: Int) -> OwnPage {
 }
 
 fn shown(db: State, user: User, key: RequestKey, position: Int) -> OwnRequest {
-  request = db.requests.get(key) else panic("an index has only saved rows")
+  request = db.request(key)
   (thread_id, number, _) = key
   title = access.thread(db, user, thread_id).title
   OwnRequest { position, at: request.at, thread_id, title, number, status: request.status }

@@ -6,6 +6,7 @@ import ./account_mail
 import ./moderation
 import ./people
 import ./posts
+import ./queue
 import ./reading
 import ./requests
 import ./reset
@@ -26,6 +27,7 @@ pub fn add(edit router: backend.Router) {
   moderation.add_routes(edit router)
   people.add_routes(edit router)
   posts.add_routes(edit router)
+  queue.add_routes(edit router)
   reading.add_routes(edit router)
   requests.add_routes(edit router)
   reset.add_routes(edit router)

@@ -129,7 +129,8 @@ pub type RequestKey = (Text, Int, Text)
 pub data RequestIndexes {
   sender: store.Index<(Text, Int)>,  // and then by serial
   date: store.Index<(Text, time.Date)>,  // by sender, and then by a date in UTC
-  open_on_post: store.Index<InThread>,   // open reports
+  open_report: store.Index<Int>,  // by serial
+  open_report_on: store.Index<InThread>,
 }
 
 pub RequestIndexes is store.Indexes<RequestKey, Request> {
@@ -137,7 +138,9 @@ pub RequestIndexes is store.Indexes<RequestKey, Request> {
     (thread_id, number, sender_id) = key
     @sender.add((sender_id, request.serial))
     @date.add((sender_id, time.date(request.at)))
-    if request.status is :open { @open_on_post.add((thread_id, number)) }
+    if request.status is not :open { return }
+    @open_report.add(request.serial)
+    @open_report_on.add((thread_id, number))
   }
 }
 
@@ -195,8 +198,12 @@ pub fn State.is_out_of_requests(self, member_id: Str, now: Moment) -> Bool {
   @requests.count_by(it => it.date, (member_id, time.date(now))) >= max_requests_a_day
 }
 
+pub fn State.request(self, key: RequestKey) -> Request {
+  @requests.get(key) else panic("the key came from an index")
+}
+
 pub fn State.open_reports(self, thread_id: Str, number: Int) -> List<RequestKey> {
-  @requests.all_with_key(it => it.open_on_post, (thread_id, number)).keys()
+  @requests.all_with_key(it => it.open_report_on, (thread_id, number)).keys()
 }
 
 // Returns who wrote a thread's last ten posts and when, oldest first.

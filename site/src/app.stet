@@ -7,6 +7,7 @@ import ./account_screen
 import ./how_screen
 import ./new_thread_screen
 import ./people_screen
+import ./queue_screen
 import ./requests_screen
 import ./reset_screens
 import ./thread_screen

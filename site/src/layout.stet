@@ -8,6 +8,7 @@ import widgets/menus
 import widgets/toasts
 import widgets/tooltips
 import ../../src/account
+import ../../src/queue
 import ./sign_in { SignInAgain }
 
 // Goes around every screen, including those for visitors.
@@ -44,6 +45,7 @@ pub view Shell(children: view()) in Layout {
           <Icon name={icons.hand}/>"Your requests"
         </a>
         if @is_moderator {
+          <QueueLink aria-current={if @section == "queue" { "page" }}/>
           <a href="/people" aria-current={if @section == "people" { "page" }}>
             <Icon name={icons.users}/>"People"
           </a>
@@ -57,6 +59,15 @@ pub view Shell(children: view()) in Layout {
   <dialog.ConfirmDialog/>
   <toasts.ToastList/>
   <tooltips.Tooltips/>
+}
+
+view QueueLink(...a) {
+  live size = Server.queue.size()
+
+  <a href="/queue" ...>
+    <Icon name={icons.inbox}/>"Queue"
+    if @size is some(size) and size > 0 { " " <span class="badge primary">{size.with_commas()}</span> }
+  </a>
 }
 
 view AccountMenu(name: Str) {

@@ -88,15 +88,18 @@ view TakedownButton(thread_id: Text, number: Int, how: Takedown) {
     class="ghost small"
     aria-label="{@verb} post {number}"
     on.click={
-      is_sure = await dialog.confirm(
-        "{@verb} post {number}?",
-        detail: "Its words can't be brought back, and it still counts as a turn.",
-        accept: @verb,
-        is_destructive: true,
-      )
-      if is_sure { await Server.posts.take_down(thread_id, number, how) }
+      if await confirm_takedown(@verb, number) { await Server.posts.take_down(thread_id, number, how) }
     }
   >
     <Icon name={icons.eraser}/><span class="wide-only">{@verb}</span>
   </button>
+}
+
+pub fn confirm_takedown(verb: Str, number: Int) -> Bool {
+  await dialog.confirm(
+    "{verb} post {number}?",
+    detail: "Its words can't be brought back, and it still counts as a turn.",
+    accept: verb,
+    is_destructive: true,
+  )
 }

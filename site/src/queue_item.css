@@ -1,0 +1,8 @@
+.item { grid-template-columns: minmax(0, 1fr); overflow-wrap: anywhere }
+h2 { font-size: 1.1rem }
+hgroup p { font-size: .85rem }
+
+.words { display: grid; gap: .6rem; padding: .75rem; border-radius: 8px; background: var(--secondary); white-space: pre-wrap }
+.words > :global(*) { margin: 0 }
+.words :global(blockquote) { padding-inline-start: .75rem; border-inline-start: 3px solid var(--input) }
+.reasons { margin: 0; padding: 0; list-style: none }
