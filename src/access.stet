@@ -7,7 +7,7 @@ import server/private_rows
 import server/store
 import ../share/pace { Turn, Wait }
 import ./roles { Role }
-import ./state { InThread, LogEntry, Post, RequestKey, State, Thread }
+import ./state { InThread, LogEntry, Post, RequestKey, State, Status, Thread }
 
 // The thread with the latest post is first.
 pub fn threads(
@@ -133,6 +133,32 @@ pub fn check_request_limit(db: State, member_id: Str, now: Moment) {
   fail calls.invalid(
     "That wasn't sent, since you've reached the limit of {state.max_requests_a_day} requests a day. It starts again in {time_left(until_midnight(now))}."
   )
+}
+
+// Returns the number of the member's latest post among `recent`, which is that thread's last ten.
+fn latest_post(db: State, thread_id: Str, recent: [Turn], member_id: Str) -> Int? {
+  at = try recent.find_last_where(turn => turn.author_id == member_id)
+  db.post_count(thread_id) - recent.size + 1 + at
+}
+
+// Returns what became of the ask that the user has made since their latest post there, if any.
+pub fn own_ask(db: State, user: User, thread_id: Str, recent: [Turn], now: Moment) -> Status? {
+  number = try latest_post(db, thread_id, recent, user.id)
+  ask = try db.requests.get((thread_id, number, user.id))
+  ask.status_at(now)
+}
+
+// Returns the number of the post that the user's ask would be about, and the wait that it's for.
+pub fn wait_to_ask_about(db: State, user: User, thread_id: Str, now: Moment) -> (Int, Wait) {
+  (saved, recent) = (thread(db, user, thread_id), db.last_ten(thread_id))
+  wait = wait_in(saved, recent, user.id, now)
+    else fail calls.invalid("You aren't waiting in this thread.")
+  number = latest_post(db, thread_id, recent, user.id) else panic("whoever waits has a post there")
+  if db.requests.has((thread_id, number, user.id)) {
+    fail calls.invalid("You've already asked, and can't again until you've posted here again.")
+  }
+
+  (number, wait)
 }
 
 pub type Reporting = allowed | already_sent | own_post | taken_down

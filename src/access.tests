@@ -128,6 +128,7 @@ fn set_up_users(name: Str) -> Customer {
   user.send(Server.posts.take_down(thread_id, 1, :withdraw))
   moderator.send(Server.posts.take_down(thread_id, 2, :remove))
   user.send(Server.requests.report(thread_by([moderator]), 1, "{name} objects."))
+  user.send(Server.requests.ask(thread_by([user, user, user]), "{name} has more to say."))
   Customer {
     people: [user],
     staff: [copy admin, copy moderator],  // They may see every user's data.

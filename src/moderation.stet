@@ -5,6 +5,7 @@ import server/backend { Staff, Tx, User }
 import ../share/pace { Share }
 import ./access
 import ./account
+import ./requests
 import ./state { Decision, LogEntry, State, Thread, Title }
 
 export mutation set_share(
@@ -96,8 +97,10 @@ export mutation set_unlisted(
 }
 
 fn decide(edit db: State, tx: Tx, thread_id: Str, thread: Thread, decision: Decision) {
-  db.threads.put(thread_id, thread.after(decision))
+  changed = thread.after(decision)
+  db.threads.put(thread_id, changed)
   record(edit db, tx, thread_id, decision)
+  requests.review_asks(edit db, thread_id, changed, tx.now, :room_given)
 }
 
 pub fn record(edit db: State, tx: Tx, thread_id: Str, decision: Decision) {

@@ -120,6 +120,7 @@ pub fn append(edit db: State, tx: Tx, thread_id: Str, thread: Thread, written: R
   post = Post { author_id: tx.user_id, at: tx.now, content: :written(body), answers }
   db.posts.insert((thread_id, number), post)
   db.threads.put(thread_id, Thread { ..thread, last_post_at: tx.now })
+  requests.review_asks(edit db, thread_id, thread, tx.now, :wait_ended)
   number
 }
 

@@ -54,7 +54,7 @@ fn reported_post(db: State, user: User, thread_id: Str, number: Int) -> Reported
   :written(words) = post.content else panic("taking a post down closes its reports")
   keys = db.open_reports(thread_id, number).sorted_by(key => db.request(key).serial)
   reports = keys.map(key => {
-    :report(reason) = db.request(key).matter
+    :report(reason) = db.request(key).matter else panic("that index has only reports")
     ShownReport { reporter_id: key.2, reporter: account.name_of(db, key.2), reason }
   })
 

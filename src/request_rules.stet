@@ -8,16 +8,36 @@ fn requests_are_sent_fairly(before: State, after: State, tx: Tx) -> Bool {
       and request.at == tx.now
       and request.serial == before.requests.size() + 1
       and request.status is :open
-      and may_send(after, key, request.matter)
+      and may_send(after, key, request.matter, tx.now)
   })
 }
 
-fn may_send(db: State, key: RequestKey, matter: Matter) -> Bool {
+fn may_send(db: State, key: RequestKey, matter: Matter, now: Moment) -> Bool {
   (thread_id, number, sender_id) = key
   post = db.posts.get((thread_id, number)) else return false
   match matter {
+    :ask(_, until) =>
+      wait_of(db, key, now)?.until == until and is_latest_by(db, thread_id, number, sender_id)
     :report(_) => post.author_id != sender_id and post.content is :written(_)
   }
+}
+
+fn is_latest_by(db: State, thread_id: Str, number: Int, member_id: Str) -> Bool {
+  for later in number..=db.post_count(thread_id) {
+    if (db.posts.get((thread_id, later))?.author_id == member_id) != (later == number) {
+      return false
+    }
+  }
+
+  db.posts.get((thread_id, number))?.author_id == member_id
+}
+
+// Returns the wait of a request's sender, in its thread.
+fn wait_of(db: State, key: RequestKey, now: Moment) -> pace.Wait? {
+  (thread_id, _, sender_id) = key
+  thread = try db.threads.get(thread_id)
+  if thread.exempt_ids.has(sender_id) { return none }
+  pace.wait_for(db.last_ten(thread_id), sender_id, thread.share, now)
 }
 
 fn requests_are_within_limit(before: State, after: State) -> Bool {
@@ -32,7 +52,12 @@ fn requests_close_once(before: State, after: State) -> Bool {
   after.requests.all_changes(before.requests, (_, old_request, new_request) => {
     was = old_request else return true
     request = new_request else return false
-    was.status is :open and request == (Request { ..was, status: request.status })
+    was.status is :open
+      and (request.serial, request.at) == (was.serial, was.at)
+      and match (was.matter, request.matter) {
+        (:ask(old_note, _), :ask(note, _)) => note == old_note
+        else => request.matter == was.matter
+      }
   })
 }
 
@@ -40,9 +65,25 @@ fn request_states_are_true(before: State, after: State, tx: Tx) -> Bool {
   after.requests.all_changes(before.requests, (key, old_request, new_request) => {
     (some(was), some(request)) = (old_request, new_request) else return true
     match was.matter {
+      :ask(_, until) if tx.now >= until => request.status is :wait_ended
+      :ask(_, _) => is_true_of_ask(request, before, after, key, tx)
       :report(_) => is_true_of_report(request.status, after, key, tx)
     }
   })
+}
+
+// This is for an ask whose day hadn't run out.
+fn is_true_of_ask(ask: Request, before: State, after: State, key: RequestKey, tx: Tx) -> Bool {
+  is_free = wait_of(after, key, tx.now) is none
+  has_new_post = after.post_count(key.0) > before.post_count(key.0)
+  has_new_settings = after.threads.get(key.0) != before.threads.get(key.0) and not has_new_post
+  match ask.status {
+    :open => follows_wait(ask, after, key, tx.now)
+    :room_given => is_free and has_new_settings
+    :wait_ended => is_free and has_new_post
+    :declined => is_moderator(tx) and not has_new_settings and not has_new_post
+    :kept | :removed | :withdrawn => false
+  }
 }
 
 fn is_true_of_report(status: Status, after: State, key: RequestKey, tx: Tx) -> Bool {
@@ -51,7 +92,7 @@ fn is_true_of_report(status: Status, after: State, key: RequestKey, tx: Tx) -> B
     :kept => is_moderator(tx) and post.author_id != tx.user_id and post.content is :written(_)
     :removed => post.content is :removed
     :withdrawn => post.content is :withdrawn
-    :open => false
+    :open | :room_given | :declined | :wait_ended => false
   }
 }
 
@@ -59,4 +100,22 @@ fn takedowns_close_reports(before: State, after: State) -> Bool {
   after.posts.all_changes(before.posts, ((thread_id, number), _, new_post) => {
     new_post?.content is some(:written(_)) or after.open_reports(thread_id, number).is_empty()
   })
+}
+
+// Only a thread's settings and a new post can end a wait before its time, or move that time.
+fn open_asks_follow_waits(before: State, after: State, tx: Tx) -> Bool {
+  after.threads.all_changes(before.threads, (id, _, _) => asks_follow_waits_in(after, id, tx.now))
+    and after.posts.all_changes(before.posts, ((thread_id, _), old_post, _) => {
+      old_post is not none or asks_follow_waits_in(after, thread_id, tx.now)
+    })
+}
+
+fn asks_follow_waits_in(db: State, thread_id: Str, now: Moment) -> Bool {
+  db.asks_saved_as_open(thread_id).all(key => {
+    db.requests.get(key) is some(ask) and follows_wait(ask, db, key, now)
+  })
+}
+
+fn follows_wait(ask: Request, db: State, key: RequestKey, now: Moment) -> Bool {
+  ask.matter is :ask(_, until) and wait_of(db, key, now)?.until == until
 }

@@ -1,9 +1,15 @@
 // What members ask of the moderators, and how that closes when events overtake it.
 import fields
-import server/backend { Tx, User }
+import server/backend { Now, Tx, User }
+import ../share/pace { Wait }
 import ../share/paging
 import ./access
-import ./state { Matter, Reason, Request, RequestKey, State, Status }
+import ./state { Matter, Note, Reason, Request, RequestKey, State, Status, Thread }
+
+export mutation ask(user: User, edit db: State, edit tx: Tx, thread_id: Text, note: Note) {
+  (number, wait) = access.wait_to_ask_about(db, user, thread_id, tx.now)
+  send(edit db, tx, thread_id, number, :ask(note, wait.until))
+}
 
 export mutation report(
   user: User,
@@ -26,6 +32,7 @@ fn send(edit db: State, tx: Tx, thread_id: Str, number: Int, matter: Matter) {
 // `position` counts only the sender's own requests, from the newest.
 pub data OwnRequest {
   position: Int,
+  is_ask: Bool,
   at: Moment,
   thread_id: Text,
   title: Text,
@@ -38,22 +45,44 @@ pub OwnRequest is fields.Fields
 
 pub data OwnPage { number: Size, page_count: Size, requests: List<OwnRequest> }
 
-export query mine(user: User, db: State, wanted: Int) -> OwnPage {
+export query mine(user: User, db: State, now: Now, wanted: Int) -> OwnPage {
   keys = access.own_requests(db, user)
   paging.Span { number, page_count, from, to } = paging.span_of_requests(keys.size, wanted)
-  requests = List.filled_by(to - from, i => shown(db, user, keys[from + i], from + i))
+  requests = List.filled_by(to - from, i => shown(db, user, now, keys[from + i], from + i))
   OwnPage { number, page_count, requests }
 }
 
-fn shown(db: State, user: User, key: RequestKey, position: Int) -> OwnRequest {
+fn shown(db: State, user: User, now: Moment, key: RequestKey, position: Int) -> OwnRequest {
   request = db.request(key)
   (thread_id, number, _) = key
   title = access.thread(db, user, thread_id).title
-  OwnRequest { position, at: request.at, thread_id, title, number, status: request.status }
+  is_ask = request.matter is :ask(_, _)
+  OwnRequest { position, is_ask, at: request.at, thread_id, title, number, status: request.status_at(now) }
 }
 
 pub fn close(edit db: State, keys: [RequestKey], status: Status) {
   for key in keys {
     _ = db.requests.update(key, request => { request.status = status })
   }
+}
+
+// Call this after each new post or decision in a thread. `if_freed` is what to say of an ask whose
+// wait that has ended.
+pub fn review_asks(edit db: State, thread_id: Str, thread: Thread, now: Moment, if_freed: Status) {
+  for key in db.asks_saved_as_open(thread_id) {
+    was = db.request(key)
+    request = reviewed(was, access.wait_in(thread, db.last_ten(thread_id), key.2, now), now, if_freed)
+    if request != was { db.requests.put(key, request) }
+  }
+}
+
+fn reviewed(request: Request, wait: Wait?, now: Moment, if_freed: Status) -> Request {
+  :ask(note, until) = request.matter else panic("that index has only asks")
+
+  // The day came first, so this change didn't free them, and any wait that they have is a new one.
+  if now >= until { return Request { ..request, status: :wait_ended } }
+  left = wait else return Request { ..request, status: if_freed }
+
+  // If the clock has been set back, a post can push out the one that the day was counted from.
+  Request { ..request, matter: :ask(note, left.until) }
 }

@@ -3,7 +3,7 @@ import server/backend { Now, Staff, User }
 import ../share/pace { Share, Turn, Wait }
 import ./access
 import ./account
-import ./state { State, Thread }
+import ./state { State, Status, Thread }
 
 // One of a thread's last ten posts.
 pub data Place { key number: Int, author_id: Text, author: Text, is_taken_down: Bool }
@@ -21,6 +21,7 @@ pub data Room {
   me: Voice,
   wait_after_reply: Int?,  // How many posts the user would wait for, if they replied now.
   is_everyone_waiting: Bool,
+  my_ask: Status?,  // This is none unless they've asked for room since their latest post.
 }
 
 // A page runs a query that takes `now` every few seconds, so it sees a day's wait end by itself.
@@ -50,6 +51,7 @@ export query of(user: User, db: State, now: Now, thread_id: Text) -> Room {
     me: voice(db, thread, recent, user.id, now),
     wait_after_reply: wait_after_reply(thread, recent, user.id, now),
     is_everyone_waiting: is_everyone_waiting(thread, recent, now),
+    my_ask: access.own_ask(db, user, thread_id, recent, now),
   }
 }
 

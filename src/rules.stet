@@ -110,6 +110,10 @@ pub State is saved_state.Stored {
     kept_reports =
       tx.keeps_rule("taking a post down closes its reports", takedowns_close_reports(before, after))
     proved require kept_reports
+
+    kept_asks =
+      tx.keeps_rule("an ask closes when its wait ends", open_asks_follow_waits(before, after, tx))
+    proved require kept_asks
   }
 
   // These also run on all the rows that a new release starts with.

@@ -110,25 +110,39 @@ pub PostIndexes is store.Indexes<InThread, Post> {
 // every half minute for eight hours, so a person shouldn't meet it.
 pub const max_posts_a_day = 1_000
 
+pub type Note = Text where it.char_count() <= 300, "Keep the note to 300 characters."
+
 pub type Reason = Text
   where not unicode.trim(it).is_empty() and it.char_count() <= 300,
     "Give a reason, in up to 300 characters."
 
-// What a member wants of the moderators.
-pub type Matter = report(reason: Reason)
+// What a member wants of the moderators. `until` is when the asker's wait ends if nothing happens.
+pub type Matter = ask(note: Note, until: Moment) | report(reason: Reason)
 
-pub type Status = open | kept | removed | withdrawn
+pub type Status = open | room_given | declined | wait_ended | kept | removed | withdrawn
 
 // `serial` is its place among everyone's requests. That's never sent, since a gap would give away
 // one that the reader mustn't know of.
 pub data Request { serial: Int, at: Moment, matter: Matter, status: Status = :open }
 
-// The post that a request is about, as a thread's id and a number, and then its sender's id.
+// Nothing is saved at the moment that a day runs out, so read a request's status through this.
+pub fn Request.status_at(self, now: Moment) -> Status {
+  if @status is :open and @matter is :ask(_, until) and now >= until {
+    :wait_ended
+  } else {
+    @status
+  }
+}
+
+// The post that a request is about, as a thread's id and a number, and then its sender's id. An ask
+// is about its sender's latest post there, so they need a new post to ask again.
 pub type RequestKey = (Text, Int, Text)
 
 pub data RequestIndexes {
-  sender: store.Index<(Text, Int)>,  // and then by serial
+  sender: store.Index<(Text, Int)>,      // and then by serial
   date: store.Index<(Text, time.Date)>,  // by sender, and then by a date in UTC
+  open_ask: store.Index<Moment>,         // by `until`
+  open_ask_in: store.Index<Text>,
   open_report: store.Index<Int>,  // by serial
   open_report_on: store.Index<InThread>,
 }
@@ -139,8 +153,13 @@ pub RequestIndexes is store.Indexes<RequestKey, Request> {
     @sender.add((sender_id, request.serial))
     @date.add((sender_id, time.date(request.at)))
     if request.status is not :open { return }
-    @open_report.add(request.serial)
-    @open_report_on.add((thread_id, number))
+    if request.matter is :ask(_, until) {
+      @open_ask.add(until)
+      @open_ask_in.add(thread_id)
+    } else {
+      @open_report.add(request.serial)
+      @open_report_on.add((thread_id, number))
+    }
   }
 }
 
@@ -200,6 +219,11 @@ pub fn State.is_out_of_requests(self, member_id: Str, now: Moment) -> Bool {
 
 pub fn State.request(self, key: RequestKey) -> Request {
   @requests.get(key) else panic("the key came from an index")
+}
+
+// This includes those whose day has run out since the thread last changed.
+pub fn State.asks_saved_as_open(self, thread_id: Str) -> List<RequestKey> {
+  @requests.all_with_key(it => it.open_ask_in, thread_id).keys()
 }
 
 pub fn State.open_reports(self, thread_id: Str, number: Int) -> List<RequestKey> {

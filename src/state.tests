@@ -452,6 +452,81 @@ test "taking a post down closes its reports, and they say how it went" {
   }
 }
 
+const sample_ask = Request { serial: 1, at: start, matter: :ask("Please", start + 24h) }
+const ask_follows_wait = "an ask closes when its wait ends"
+
+test "an ask is from someone who is waiting, on their latest post, and lasts as long as the wait" {
+  var before = sample_state()
+  for author_id in ["ann", "bo"] { add_post(edit before, author_id, start) }
+  (user_id, number, now) = (each("ann", "eve", "cy"), each(1..=5), start + each(0s, 24h))
+  until = start + each(24h, 48h)
+  request = Request { ..sample_ask, at: now, matter: :ask("", until) }
+  broken = broken_by(
+    user_id,
+    now: now,
+    before: before,
+    db => db.requests.put(("t", number, user_id), request),
+  )
+  is_fair = (user_id, number, now, until) == ("ann", 3, start, start + 24h)
+  expect if is_fair { broken is none } else { broken == fairly_sent }
+}
+
+test "an ask keeps its note, and its time can't be moved away from its wait's" {
+  key: RequestKey = ("t", 1, "ann")
+  before = with_request(key, sample_ask)
+  reworded = Request { ..sample_ask, matter: each(:ask("Now", start + 24h), :report("Please")) }
+  expect broken_by("ann", before: before, db => db.requests.put(key, reworded)) == closes_once
+  moved = Request { ..sample_ask, matter: :ask("Please", start + each(1h, 48h)) }
+  expect broken_by("ann", before: before, db => db.requests.put(key, moved)) == true_state
+}
+
+type Happening = nothing | share_frees | exemption_frees | renamed | post_frees | post_is_too_few
+
+test "an ask closes just when its wait ends or a moderator declines it, and says which" {
+  key: RequestKey = ("t", 1, "ann")
+  (happening, status, is_late) = (each(Happening.all), each(Status.all), each(false, true))
+  now = if is_late { start + 24h } else { start + 24h - 1ms }
+  var before = with_request(key, sample_ask)
+  if happening is :post_frees {
+    for _ in 0..8 { add_post(edit before, "eve", start) }
+  }
+
+  decision: Decision? = match happening {
+    :share_frees => :set_share(2)
+    :exemption_frees => :exempt("ann")
+    :renamed => :rename("Cars")
+    else => none
+  }
+
+  broken = broken_by("mo", role: :moderator, now: now, before: before, db => {
+    set_status(edit db, key, status)
+    if happening is :post_frees | :post_is_too_few { add_post(edit db, "mo", now) }
+    if decision is some(decided) {
+      apply(edit db, decided)
+      db.log.put(("t", 2), LogEntry { moderator_id: "mo", at: now, decision: decided })
+    }
+  })
+
+  is_true = match (happening, status) {
+    (:nothing, :open) => true
+    (_, :wait_ended) => is_late or happening is :post_frees
+    (:share_frees | :exemption_frees, :room_given)
+      | (:renamed | :post_is_too_few, :open)
+      | (:nothing, :declined) => not is_late
+    else => false
+  }
+
+  expected = if status is :open { ask_follows_wait } else { true_state }
+  expect if is_true { broken is none } else { broken == expected }
+}
+
+test "a member can't decline an ask" {
+  key: RequestKey = ("t", 1, "ann")
+  before = with_request(key, sample_ask)
+  expect broken_by(each("ann", "bo"), before: before, db => set_status(edit db, key, :declined))
+    == true_state
+}
+
 // ## Invariants
 
 const times_agree = "a thread has posts, and the time of its last one"

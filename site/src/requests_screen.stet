@@ -27,7 +27,8 @@ view RequestsScreen(page: Int = 1) at "/requests" in Shell {
       view cell(request, field) {
         match field {
           "title" => <a href={links.to_post(request.thread_id, request.number)}>
-            "Reported post {request.number} in “" <bdi>{request.title}</bdi> "”"
+            if request.is_ask { "Asked for room" } else { "Reported post {request.number}" }
+            " in “" <bdi>{request.title}</bdi> "”"
           </a>
           "at" => <time datetime="{request.at}">{locale.date_time(request.at)}</time>
           else => <span class="badge" class.primary={request.status is :open}>{label_of(request.status)}</span>
@@ -42,6 +43,9 @@ view RequestsScreen(page: Int = 1) at "/requests" in Shell {
 
 table label_of(status: Status) -> Str {
   :open => "Open"
+  :room_given => "Room given"
+  :declined => "Declined"
+  :wait_ended => "Wait ended"
   :kept => "Kept"
   :removed => "Removed"
   :withdrawn => "Withdrawn"

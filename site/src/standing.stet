@@ -3,10 +3,11 @@ import icons { Icon }
 import locale
 import ../../share/pace { Wait }
 import ../../src/room { Room }
+import ../../src/state { Status }
 
 pub fn more_posts(count: Int) -> Text { "{count.with_noun("more post", "more posts")} from others" }
 
-pub view YourStanding(room: Room) {
+pub view YourStanding(room: Room, on.ask) {
   live so_far =
     "You have {room.me.posts} of the last ten posts, and the share here is {room.share}."
 
@@ -25,9 +26,22 @@ pub view YourStanding(room: Room) {
         </h2>
         <p>"{@so_far} You can post again as soon as either of these happens."</p>
         <WaysOut wait={wait}/>
+        <div class="asking">
+          if room.my_ask is some(status) {
+            <p>{news_of_ask(status)}</p>
+          } else {
+            <button type="button" on.click={on.ask()}><Icon name={icons.hand}/>"Ask a moderator for room"</button>
+          }
+        </div>
       </div>
     }
   </div>
+}
+
+table news_of_ask(status: Status) -> Str {
+  :open => "You've asked a moderator for room."
+  :declined => "A moderator declined your request."
+  else => "You can ask for room again after your next post here."
 }
 
 view WaysOut(wait: Wait) {

@@ -1,0 +1,116 @@
+import calls { ExportCall }
+import json
+import tasks
+import test_tabs { css }
+import server/scenarios { becomes_true, move_clock, wait }
+import ../account { joined, signed_in }
+import ../main { play }
+import ../moderation { changing_share }
+import ../people { invited }
+import ../posts { is_held, replying }
+import ../requests
+import ../state { Note }
+import ../threads { thread_by }
+import ./own_requests { states_of }
+
+with scenarios, test_tabs
+
+pub fn asking(thread_id: Str, note: Note = "") -> ExportCall<()> {
+  Server.requests.ask(thread_id, note)
+}
+
+pub const already_asked = "You've already asked, and can't again until you've posted here again."
+
+test "someone who is waiting asks for room, and their draft and their wait stay as they were" {
+  play(() => {
+    ann = joined("ann")
+    id = thread_by([ann, ann, ann])
+    tab = ann.open_tab("/threads/{id}")
+    tab.type("Your reply", "One more thing")
+    tab.click("Ask a moderator for room")
+    tab.click("Send")
+    expect tab.texts(css(".asking")) == ["You've asked a moderator for room."]
+    expect tab.count(css("dialog")) == 0 and tab.value("Your reply") == "One more thing"
+    expect tab.is_visible("8 more posts from others")
+
+    tab.click("Your requests")
+    expect tab.texts(css("tbody .badge")) == ["Open"]
+    expect tab.attribute("Asked for room in “Bike lanes”", "href") == "/threads/{id}?page=1#post-3"
+  })
+}
+
+test "an ask needs a wait, and takes a note of up to 300 characters" {
+  play(() => {
+    (ann, cy) = (joined("ann"), joined("cy"))
+    id = thread_by([ann, ann, ann, cy])
+    expect cy.send(asking(id)) fails e and e.message == "You aren't waiting in this thread."
+    expect not cy.open_tab("/threads/{id}").is_visible("Ask a moderator for room")
+    expect ann.send(asking("nowhere")) fails e and e.message == "There's no such thread."
+    too_long = json.fill(`{"thread_id": ?, "note": ?}`, id, "🐢".repeat(301))
+    expect ann.post("/_calls/requests/ask", too_long).contains("Keep the note to 300 characters.")
+    ann.send(asking(id, note: "🐢".repeat(300)))
+    expect ann.send(asking(id)) fails e and e.message == already_asked
+  })
+}
+
+test "a decision gives room only to those whose wait it ends" {
+  play(() => {
+    ((ann, ann_id), bo, admin) = (invited("ann"), joined("bo"), signed_in("admin"))
+    id = thread_by([ann, bo, ann, bo, ann])
+    _ = admin.send(changing_share(id, 3, 2))
+    for asker in [ann, bo] { asker.send(asking(id)) }
+    _ = admin.send(changing_share(id, 2, 1))
+    admin.send(Server.moderation.set_unlisted(id, true))
+    expect [ann, bo].flat_map(states_of) == [:open, :open]
+    _ = admin.send(changing_share(id, 1, 3))
+    expect [ann, bo].flat_map(states_of) == [:open, :room_given]
+
+    admin.send(Server.moderation.exempt(id, ann_id))
+    admin.send(Server.moderation.end_exemption(id, ann_id))
+    tab = ann.open_tab("/threads/{id}")
+    expect tab.is_visible("You can ask for room again after your next post here.")
+    tab.close()
+    wait(24h)
+    expect [ann, bo].flat_map(states_of) == [:room_given, :room_given]
+  })
+}
+
+test "a wait that the day has ended isn't put down to a later decision" {
+  play(() => {
+    ann = joined("ann")
+    id = thread_by([ann, ann, ann])
+    ann.send(asking(id))
+    wait(24h - 10s)
+    tab = ann.open_tab("/requests")
+    expect tab.texts(css("tbody .badge")) == ["Open"]
+    expect becomes_true(15s, () => tab.texts(css("tbody .badge")) == ["Wait ended"])
+    _ = signed_in("admin").send(changing_share(id, 3, 9))
+    expect states_of(ann) == [:wait_ended]
+  })
+}
+
+test "an ask that races with the post that would free its sender is never left open" {
+  play(() => {
+    (ann, bo, cy, di) = (joined("ann"), joined("bo"), joined("cy"), joined("di"))
+    id = thread_by([ann, ann, ann, bo, cy, di, bo, cy, di, bo])
+    simulate(only: [], () => {
+      (asked, _) = tasks.all(() => ann.post_call(asking(id)), () => cy.send(replying(id)))
+      expect states_of(ann) == (if asked.status() == 200 { [:wait_ended] } else { [] })
+    })
+  })
+}
+
+test "an ask ends with its wait, even if that comes sooner because the clock was set back" {
+  play(() => {
+    (ann, others) = (joined("ann"), ["bo", "cy", "di", "ed"].map(name => joined(name)))
+    id = thread_by([ann])
+    move_clock(-10h)
+    for _ in 0..2 { _ = ann.send(replying(id)) }
+    _ = signed_in("admin").send(changing_share(id, 3, 2))
+    ann.send(asking(id))
+    for i in 0..8 { _ = others[i % 4].send(replying(id)) }
+    expect states_of(ann) == [:open] and is_held(ann, id)
+    move_clock(24h)
+    expect states_of(ann) == [:wait_ended] and not is_held(ann, id)
+  })
+}
