@@ -179,6 +179,10 @@ pub fn check_may_report(db: State, user: User, thread_id: Str, number: Int) {
   }
 }
 
+pub fn asks_in_queue(db: State, _staff: Staff, now: Moment) -> List<RequestKey> {
+  db.requests.all_by(it => it.open_ask).after(now).keys()
+}
+
 // Returns the oldest open report on each post, apart from the moderator's own posts.
 pub fn reports_in_queue(db: State, staff: Staff) -> List<RequestKey> {
   var found = List<RequestKey>(), seen = Set<InThread>()
@@ -193,6 +197,15 @@ pub fn reports_in_queue(db: State, staff: Staff) -> List<RequestKey> {
 }
 
 const already_closed = "That request is already closed."
+
+// An ask is named by its post too, so that an answer from an old screen can't reach a newer one.
+pub fn check_ask_is_open(db: State, _staff: Staff, key: RequestKey, now: Moment) {
+  is_open = db.requests.get(key) is some(request)
+    and request.matter is :ask(_, _)
+    and request.status_at(now) is :open
+
+  if not is_open { fail calls.invalid(already_closed) }
+}
 
 // Returns those of these members' reports on a post that are still open, and refuses if none is.
 pub fn reports_to_answer(

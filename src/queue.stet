@@ -1,10 +1,14 @@
 // The requests that are waiting for a moderator, and the answers that one can give.
-import server/backend { Staff, Tx, User }
+import calls { Edit }
+import server/backend { Now, Staff, Tx, User }
+import ../share/pace { Share, Turn, Wait }
 import ../share/paging
 import ./access
 import ./account
+import ./moderation
 import ./posts
 import ./requests
+import ./room { Place }
 import ./state { RequestKey, State }
 
 pub data ShownReport { key reporter_id: Text, reporter: Text, reason: Text }
@@ -12,7 +16,18 @@ pub data ShownReport { key reporter_id: Text, reporter: Text, reason: Text }
 // The oldest report is first.
 pub data ReportedPost { author: Text, words: Text, reports: List<ShownReport> }
 
-pub type Details = reports(ReportedPost)
+pub data ShownAsk {
+  asker_id: Text,
+  asker: Text,
+  note: Text,
+  wait: Wait,
+  places: List<Place>,
+  share: Share,
+  freeing_shares: List<Share>,
+  is_everyone_waiting: Bool,
+}
+
+pub type Details = ask(ShownAsk) | reports(ReportedPost)
 
 pub data Item {
   key id: Text,
@@ -23,42 +38,108 @@ pub data Item {
   details: Details,
 }
 
-pub data QueuePage { number: Size, page_count: Size, items: List<Item> }
+pub data QueuePage { number: Size, page_count: Size, items: List<Item>, reader_id: Text }
 
 // Each item is known by the key of its oldest request.
-fn open_items(db: State, staff: Staff) -> List<RequestKey> { access.reports_in_queue(db, staff) }
-
-export query size(staff: Staff, db: State) -> Int { open_items(db, staff).size }
-
-export query page(staff: Staff, db: State, wanted: Int) -> QueuePage {
-  keys = open_items(db, staff)
-  paging.Span { number, page_count, from, to } = paging.span_of_requests(keys.size, wanted)
-  items = keys[from..to].map(key => item(db, User.of_staff(staff), key))
-  QueuePage { number, page_count, items }
+fn open_items(db: State, staff: Staff, now: Moment) -> List<RequestKey> {
+  access.asks_in_queue(db, staff, now) + access.reports_in_queue(db, staff)
 }
 
-fn item(db: State, user: User, key: RequestKey) -> Item {
-  (thread_id, number, _) = key
+fn oldest_first(db: State, keys: [RequestKey]) -> List<RequestKey> {
+  keys.map(key => (db.request(key).serial, copy key)).sorted_by(it => it.0).map(it => it.1)
+}
+
+export query size(staff: Staff, db: State, now: Now) -> Int { open_items(db, staff, now).size }
+
+export query page(staff: Staff, db: State, now: Now, wanted: Int) -> QueuePage {
+  keys = oldest_first(db, open_items(db, staff, now))
+  paging.Span { number, page_count, from, to } = paging.span_of_requests(keys.size, wanted)
+  items = keys[from..to].map(key => item(db, User.of_staff(staff), now, key))
+  QueuePage { number, page_count, items, reader_id: staff.id }
+}
+
+fn item(db: State, user: User, now: Moment, key: RequestKey) -> Item {
+  (thread_id, number, sender_id) = key
+  request = db.request(key)
+  (kind, details): (Str, Details) = match request.matter {
+    :ask(note, _) => ("ask", :ask(shown_ask(db, user, now, thread_id, sender_id, note)))
+    :report(_) => ("reports", :reports(reported_post(db, user, thread_id, number)))
+  }
+
   Item {
-    id: "reports-{thread_id}-{number}",
+    id: "{kind}-{thread_id}-{number}",
     thread_id,
     title: access.thread(db, user, thread_id).title,
     number,
-    at: db.request(key).at,
-    details: :reports(reported_post(db, user, thread_id, number)),
+    at: request.at,
+    details,
   }
+}
+
+fn shown_ask(db: State, user: User, now: Moment, thread_id: Str, asker_id: Str, note: Str) -> ShownAsk {
+  (thread, recent) = (access.thread(db, user, thread_id), db.last_ten(thread_id))
+  ShownAsk {
+    asker_id,
+    asker: account.name_of(db, asker_id),
+    note,
+    wait: access.wait_in(thread, recent, asker_id, now) else panic("an ask closes when its wait ends"),
+    places: room.places(db, user, thread_id),
+    share: thread.share,
+    freeing_shares: freeing_shares(recent, asker_id, now),
+    is_everyone_waiting: room.is_everyone_waiting(thread, recent, now),
+  }
+}
+
+fn freeing_shares(recent: [Turn], asker_id: Str, now: Moment) -> List<Share> {
+  var shares = List<Share>()
+  for share in 1..=pace.window {
+    if pace.wait_for(recent, asker_id, share, now) is none { shares.push(share) }
+  }
+
+  shares
 }
 
 fn reported_post(db: State, user: User, thread_id: Str, number: Int) -> ReportedPost {
   post = access.post(db, user, thread_id, number)
   :written(words) = post.content else panic("taking a post down closes its reports")
-  keys = db.open_reports(thread_id, number).sorted_by(key => db.request(key).serial)
-  reports = keys.map(key => {
+  reports = oldest_first(db, db.open_reports(thread_id, number)).map(key => {
     :report(reason) = db.request(key).matter else panic("that index has only reports")
     ShownReport { reporter_id: key.2, reporter: account.name_of(db, key.2), reason }
   })
 
   ReportedPost { author: account.name_of(db, post.author_id), words, reports }
+}
+
+// ## Answers to asks
+// A new share or an exemption closes the ask just as it would if it were given under Moderate.
+
+export mutation set_share(
+  staff: Staff,
+  edit db: State,
+  edit tx: Tx,
+  thread_id: Text,
+  number: Int,
+  asker_id: Text,
+  change: Edit<Share>,
+) -> Share {
+  access.check_ask_is_open(db, staff, (thread_id, number, asker_id), tx.now)
+  share = change.over(access.thread_to_moderate(db, staff, thread_id).share)
+  if not freeing_shares(db.last_ten(thread_id), asker_id, tx.now).has(share) {
+    fail calls.invalid("That share wouldn't free them.")
+  }
+
+  moderation.set_share(staff, edit db, edit tx, thread_id, change)
+}
+
+export mutation exempt(staff: Staff, edit db: State, edit tx: Tx, thread_id: Text, number: Int, asker_id: Text) {
+  access.check_ask_is_open(db, staff, (thread_id, number, asker_id), tx.now)
+  moderation.exempt(staff, edit db, edit tx, thread_id, asker_id)
+}
+
+export mutation decline(staff: Staff, edit db: State, edit tx: Tx, thread_id: Text, number: Int, asker_id: Text) {
+  key: RequestKey = (thread_id, number, asker_id)
+  access.check_ask_is_open(db, staff, key, tx.now)
+  requests.close(edit db, [key], :declined)
 }
 
 // ## Answers to reports

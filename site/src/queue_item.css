@@ -6,3 +6,4 @@ hgroup p { font-size: .85rem }
 .words > :global(*) { margin: 0 }
 .words :global(blockquote) { padding-inline-start: .75rem; border-inline-start: 3px solid var(--input) }
 .reasons { margin: 0; padding: 0; list-style: none }
+.tiles { display: grid; gap: .4rem; padding-bottom: .35rem }

@@ -1,13 +1,20 @@
 // One item in the queue, with the answers that a moderator can give it.
+import calls { Edit }
+import icons { Icon }
+import locale
+import widgets/menus
 import widgets/relative_time { RelativeTime }
-import ../../src/queue { Item, ReportedPost }
+import ../../src/queue { Item, ReportedPost, ShownAsk }
 import ./links
 import ./post_body { PostBody }
 import ./post_card { confirm_takedown }
+import ./standing { more_posts, next_whole_minute }
+import ./strip { Tiles }
 
-pub view QueueItem(item: Item) {
+pub view QueueItem(item: Item, reader_id: Text) {
   <article class="card stack item">
     match item.details {
+      :ask(ask) => <Ask item={item} ask={ask} reader_id={reader_id}/>
       :reports(post) => <Reports item={item} post={post}/>
     }
   </article>
@@ -21,6 +28,46 @@ view Heading(item: Item, children: view()) {
       <RelativeTime at={item.at} is_past={true}/>
     </p>
   </hgroup>
+}
+
+view Ask(item: Item, ask: ShownAsk, reader_id: Text) {
+  live until = locale.date_time(next_whole_minute(ask.wait.until))
+
+  <Heading item={item}><bdi>{ask.asker}</bdi> " asks for room"</Heading>
+  if not ask.note.is_blank() { <p class="words">{ask.note}</p> }
+  <div class="tiles">
+    <Tiles thread_id={item.thread_id} places={ask.places} share={ask.share} reader_id={reader_id} needed={ask.wait.posts_needed}/>
+  </div>
+  <p class="row">
+    <span class="wait">"Waiting for {more_posts(ask.wait.posts_needed)}, or until {@until}."</span>
+    if ask.is_everyone_waiting { <span class="badge warning">"Everyone here is waiting"</span> }
+  </p>
+  <AnswersToAsk item={item} ask={ask}/>
+}
+
+view AnswersToAsk(item: Item, ask: ShownAsk) {
+  live whom = "{ask.asker} in {item.title}"
+
+  <div class="row">
+    if not ask.freeing_shares.is_empty() {
+      <menus.Menu aria-label="Set share for {@whom}">
+        view label() { "Set share" <Icon name={icons.chevron_down}/> }
+        for share in ask.freeing_shares {
+          <menus.MenuItem
+            on.click={_ = await Server.queue.set_share(item.thread_id, item.number, ask.asker_id, Edit.of(ask.share, share))}
+          >
+            "{share} of 10"
+          </menus.MenuItem>
+        }
+      </menus.Menu>
+    }
+    <button aria-label="Exempt {@whom}" on.click={await Server.queue.exempt(item.thread_id, item.number, ask.asker_id)}>
+      "Exempt"
+    </button>
+    <button aria-label="Decline {@whom}" on.click={await Server.queue.decline(item.thread_id, item.number, ask.asker_id)}>
+      "Decline"
+    </button>
+  </div>
 }
 
 view Reports(item: Item, post: ReportedPost) {

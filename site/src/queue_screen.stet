@@ -16,7 +16,7 @@ view QueueScreen(page: Int = 1) at "/queue" in Shell {
     </hgroup>
     <div class="stack" tabindex="-1">
       if @shown.items.is_empty() { <p class="empty">"Nothing is waiting for you."</p> }
-      for item in @shown.items { <QueueItem item={item}/> }
+      for item in @shown.items { <QueueItem item={item} reader_id={@shown.reader_id}/> }
     </div>
     if @shown.page_count > 1 {
       <Pagination page={@shown.number} page_count={@shown.page_count} on.change={router.push("/queue?page={value}")}/>

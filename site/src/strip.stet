@@ -8,33 +8,37 @@ import ./links
 import ./standing { more_posts }
 
 pub view Strip(thread_id: Text, room: Room, ...section) {
-  live color_of = colors.for_places(room.places)
-
-  // Someone who waits for three posts is waiting for the first three places to slide off.
   live needed = if room.me.standing is :waiting(wait) { wait.posts_needed } else { 0 }
-  live vacancies = pace.window - room.places.size
 
   <section class="strip" aria-label="The last ten posts" ...>
-    <div class="caption">
-      <span>"The last ten posts"</span>
-      <span class="share">"Share: {room.share} of 10 each"</span>
-    </div>
-    <ol>
-      for i in 0..@vacancies key i {
-        <li class="vacant" class.must-pass={i < @needed} aria-hidden="true"></li>
-      }
-      for i, place in room.places {
-        <li class="voice-{@color_of[place.author_id]}" class.must-pass={@vacancies + i < @needed}>
-          <Tile thread_id={thread_id} place={place} is_mine={place.author_id == room.me.id}/>
-        </li>
-      }
-    </ol>
+    <Tiles thread_id={thread_id} places={room.places} share={room.share} reader_id={room.me.id} needed={@needed}/>
     if @needed > 0 {
       <p>
         "You can post after {more_posts(@needed)}, which will slide the underlined part off, or a day after your last."
       </p>
     }
   </section>
+}
+
+// Someone who waits for three posts is waiting for the first three places to slide off.
+pub view Tiles(thread_id: Text, places: List<Place>, share: Int, reader_id: Text, needed: Int) {
+  live color_of = colors.for_places(places)
+  live vacancies = pace.window - places.size
+
+  <div class="caption">
+    <span>"The last ten posts"</span>
+    <span class="share">"Share: {share} of 10 each"</span>
+  </div>
+  <ol>
+    for i in 0..@vacancies key i {
+      <li class="vacant" class.must-pass={i < needed} aria-hidden="true"></li>
+    }
+    for i, place in places {
+      <li class="voice-{@color_of[place.author_id]}" class.must-pass={@vacancies + i < needed}>
+        <Tile thread_id={thread_id} place={place} is_mine={place.author_id == reader_id}/>
+      </li>
+    }
+  </ol>
 }
 
 view Tile(thread_id: Text, place: Place, is_mine: Bool) {
