@@ -34,14 +34,14 @@ view Ask(item: Item, ask: ShownAsk, reader_id: Text) {
   live until = locale.date_time(next_whole_minute(ask.wait.until))
 
   <Heading item={item}><bdi>{ask.asker}</bdi> " asks for room"</Heading>
-  if not ask.note.is_blank() { <p class="words">{ask.note}</p> }
+  if not ask.note.is_blank() { <div class="words">{ask.note}</div> }
   <div class="tiles">
     <Tiles thread_id={item.thread_id} places={ask.places} share={ask.share} reader_id={reader_id} needed={ask.wait.posts_needed}/>
   </div>
-  <p class="row">
+  <div class="row">
     <span class="wait">"Waiting for {more_posts(ask.wait.posts_needed)}, or until {@until}."</span>
     if ask.is_everyone_waiting { <span class="badge warning">"Everyone here is waiting"</span> }
-  </p>
+  </div>
   <AnswersToAsk item={item} ask={ask}/>
 }
 
