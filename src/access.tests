@@ -1,9 +1,11 @@
+import calls { Edit }
 import server/access_test { Customer }
 import server/scenarios { TestClient, anonymous, checkpoint }
 import server/two_worlds
 import ./account { joined, mailed_code, signed_in }
 import ./main { play }
-import ./people { invited }
+import ./people { id_of, invited }
+import ./queue
 import ./posts { replying }
 import ./reading
 import ./requests
@@ -34,7 +36,7 @@ test "each route keeps users apart" with scenarios {
   ])
 }
 
-// The test above lets a `:shared` route send anything. The next four play a scene twice, changing
+// The test above lets a `:shared` route send anything. The next six play a scene twice, changing
 // only a secret, and fail if any route then sends an outsider something different.
 test "only moderators can tell what a member's email address is" with scenarios {
   set_time_limit(5m)
@@ -72,12 +74,14 @@ fn check_words_are_gone(how: Takedown) {
       () => ann.post_call(replying(id, "I hate it")),
     )
     _ = bo.send(replying(id, answers: 2))
+    bo.send(Server.requests.report(id, 2, "Unkind"))
     _ = ann.send(Server.posts.page(id, 1))
     (if how is :withdraw { ann } else { admin }).send(Server.posts.take_down(id, 2, how))
     for outsider in outsiders {
       _ = outsider.post_call(Server.threads.list(:latest, "love", ""))
     }
 
+    try_answers(outsiders, id, 2, id_of(admin, "bo"))
     set_passwords(admin, outsiders)
   })
 }
@@ -93,8 +97,62 @@ test "nobody can tell whether someone has read a thread" with scenarios {
       () => ann.post_call(Server.reading.mark(id, 1)),
     )
     _ = admin.send(Server.threads.list(:unread, "", ""))
+    try_answers([admin], id, 1, id_of(admin, "ann"))
     set_passwords(admin, [admin])
   })
+}
+
+test "no other member can tell that someone has asked for room, or been declined" with scenarios {
+  set_time_limit(5m)
+  two_worlds.run(play, worlds => {
+    ((ann, ann_id), bo, admin) = (invited("ann"), joined("bo"), signed_in("admin"))
+    (id, other) = (thread_by([ann, bo, ann, bo, ann, bo]), thread_by([ann, ann, ann]))
+    _ = worlds.secretly(owner: ann, outsiders: [bo], () => {
+      ann.send(Server.requests.ask(other, ""))
+      admin.send(Server.queue.decline(other, 3, ann_id))
+      ann.post_call(Server.requests.ask(id, "We're nearly done"))
+    })
+
+    bo.send(Server.requests.ask(id, ""))
+    bo.send(Server.requests.report(id, 5, "Unkind"))
+    try_answers([bo], id, 5, ann_id)
+    _ = bo.send(Server.threads.list(:unread, "", ""))
+    set_passwords(admin, [bo])
+  })
+}
+
+// Mo's queue has other items on both sides of the secret ones, in case it numbers them.
+test "neither its author, who moderates, nor another member can tell that a post was reported"
+    with scenarios {
+  set_time_limit(5m)
+  two_worlds.run(play, worlds => {
+    ((mo, _), (bo, bo_id), cy) = (invited("mo", :moderator), invited("bo"), joined("cy"))
+    (id, admin) = (thread_by([mo, mo, mo, cy, bo]), signed_in("admin"))
+    cy.send(Server.requests.report(id, 5, "Untrue"))
+    _ = worlds.secretly(owner: bo, outsiders: [mo, cy], () => {
+      for number in [2, 3] { bo.send(Server.requests.report(id, number, "Rude")) }
+      admin.send(Server.queue.keep(id, 2, [bo_id]))
+      bo.post_call(Server.requests.report(id, 1, "Rude"))
+    })
+
+    mo.send(Server.requests.ask(id, ""))
+    for number in [1, 2] { try_answers([mo, cy], id, number, bo_id) }
+    for outsider in [mo, cy] { _ = outsider.send(Server.threads.list(:unread, "", "")) }
+    mo.send(Server.posts.take_down(id, 3, :withdraw))
+    _ = thread_by([mo])
+    set_passwords(admin, [mo, cy])
+  })
+}
+
+// An answer's arguments have to agree with one another, so two_worlds can't find them by itself.
+fn try_answers(outsiders: [TestClient], thread_id: Str, number: Int, sender_id: Str) {
+  for outsider in outsiders {
+    _ = outsider.post_call(Server.queue.set_share(thread_id, number, sender_id, Edit.of(3, 9)))
+    _ = outsider.post_call(Server.queue.exempt(thread_id, number, sender_id))
+    _ = outsider.post_call(Server.queue.decline(thread_id, number, sender_id))
+    _ = outsider.post_call(Server.queue.keep(thread_id, number, [sender_id]))
+    _ = outsider.post_call(Server.queue.remove(thread_id, number, [sender_id]))
+  }
 }
 
 // two_worlds can't make up a mailed code, so this has each outsider use a real one.
