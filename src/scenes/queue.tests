@@ -8,6 +8,7 @@ import ../moderation
 import ../people { invited }
 import ../posts { replying }
 import ../queue
+import ../requests
 import ../threads { thread_by }
 import ./own_requests { states_of }
 import ./reporting { reporting }
@@ -160,5 +161,52 @@ test "someone who is no longer a moderator loses the queue and its link" {
     expect queue_link(tab) == "" and tab.is_visible("Start a thread")
     expect mo.send(Server.queue.size()) fails e and e.kind is :forbidden
     expect mo.send(Server.queue.page(1)) fails e and e.kind is :forbidden
+  })
+}
+
+test "someone who has used the day's requests can't ask either, but can still reply" {
+  play(() => {
+    (ann, bo) = (joined("ann"), joined("bo"))
+    (ids, full) = (List.filled_by(21, _ => thread_by([ann])), thread_by([bo, bo, bo]))
+    is_ask_first = each(false, true)
+    if is_ask_first { bo.send(Server.requests.ask(thread_by([bo, bo, bo]), "")) }
+    for id in ids[..if is_ask_first { 19 } else { 20 }] { bo.send(reporting(id, 1)) }
+    kill()
+    start([])
+    for request in [reporting(ids[20], 1), Server.requests.ask(full, "")] {
+      expect bo.send(request) fails e
+        and e.message.ends_with("20 requests a day. It starts again in 15 hours.")
+    }
+
+    expect bo.send(replying(ids[0])) == 2
+    wait(15h)
+    bo.send(reporting(ids[20], 1))
+    bo.send(Server.requests.ask(full, ""))
+  })
+}
+
+test "a moderator who is removing a post as another keeps it is told that they were too late" {
+  play(() => {
+    (ann, (bo, bo_id)) = (joined("ann"), invited("bo"))
+    id = thread_by([ann])
+    bo.send(reporting(id, 1))
+    tab = invited("mo", :moderator).0.open_tab("/queue")
+    tab.click("Remove post 1 in Bike lanes")
+    has_confirmed = each(false, true)
+    if has_confirmed {
+      tab.set_network(:late_request(2s))
+      tab.click(css("dialog button", text: "Remove"))
+    }
+
+    signed_in("admin").send(Server.queue.keep(id, 1, [bo_id]))
+    wait(10s)
+    told = if has_confirmed {
+      "That request is already closed."
+    } else {
+      "This page changed before you could answer"
+    }
+
+    expect tab.screen().contains(told) and tab.count(css("dialog")) == 0
+    expect states_of(bo) == [:kept] and record_of(bo, id).is_empty()
   })
 }
