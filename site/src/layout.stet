@@ -66,7 +66,9 @@ view QueueLink(...a) {
 
   <a href="/queue" ...>
     <Icon name={icons.inbox}/>"Queue"
-    if @size is some(size) and size > 0 { " " <span class="badge primary">{size.with_commas()}</span> }
+    if @size is some(size) and size > 0 {
+      " " <span class="badge primary">{size.with_commas()}</span>
+    }
   </a>
 }
 

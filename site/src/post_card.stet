@@ -35,7 +35,11 @@ pub view PostCard(thread_id: Text, post: ShownPost, color: Int?, on.answer) {
           </button>
         }
         if post.reporting is :allowed {
-          <button class="ghost small" aria-label="Report post {post.number}" on.click={@is_reporting = true}>
+          <button
+            class="ghost small"
+            aria-label="Report post {post.number}"
+            on.click={@is_reporting = true}
+          >
             <Icon name={icons.flag}/><span class="wide-only">"Report"</span>
           </button>
         }
@@ -64,13 +68,16 @@ view ReportDialog(thread_id: Text, number: Int, on.close) {
     title="Report post {number}"
     on.close={on.close()}
     on.submit={
+      // allow(unchecked-edit): a report is always new, and its form starts blank.
       await Server.requests.report(thread_id, number, form)
       toasts.show("Your report is with the moderators.", kind: :success)
       await on.close()
     }
   >
     <div><label>"Reason" <textarea name="reason" required></textarea></label></div>
-    <p class="muted">"Up to 300 characters. Moderators will see your name, but its author won't be told."</p>
+    <p class="muted">
+      "Up to 300 characters. Moderators will see your name, but its author won't be told."
+    </p>
   </RequestDialog>
 }
 
@@ -88,7 +95,9 @@ view TakedownButton(thread_id: Text, number: Int, how: Takedown) {
     class="ghost small"
     aria-label="{@verb} post {number}"
     on.click={
-      if await confirm_takedown(@verb, number) { await Server.posts.take_down(thread_id, number, how) }
+      if await confirm_takedown(@verb, number) {
+        await Server.posts.take_down(thread_id, number, how)
+      }
     }
   >
     <Icon name={icons.eraser}/><span class="wide-only">{@verb}</span>

@@ -36,11 +36,19 @@ view Ask(item: Item, ask: ShownAsk, reader_id: Text) {
   <Heading item={item}><bdi>{ask.asker}</bdi> " asks for room"</Heading>
   if not ask.note.is_blank() { <div class="words">{ask.note}</div> }
   <div class="tiles">
-    <Tiles thread_id={item.thread_id} places={ask.places} share={ask.share} reader_id={reader_id} needed={ask.wait.posts_needed}/>
+    <Tiles
+      thread_id={item.thread_id}
+      places={ask.places}
+      share={ask.share}
+      reader_id={reader_id}
+      needed={ask.wait.posts_needed}
+    />
   </div>
   <div class="row">
     <span class="wait">"Waiting for {more_posts(ask.wait.posts_needed)}, or until {@until}."</span>
-    if ask.is_everyone_waiting { <span class="badge warning">"Everyone here is waiting"</span> }
+    if ask.is_everyone_waiting {
+      <span class="badge warning">"Everyone here is waiting"</span>
+    }
   </div>
   <AnswersToAsk item={item} ask={ask}/>
 }
@@ -54,17 +62,30 @@ view AnswersToAsk(item: Item, ask: ShownAsk) {
         view label() { "Set share" <Icon name={icons.chevron_down}/> }
         for share in ask.freeing_shares {
           <menus.MenuItem
-            on.click={_ = await Server.queue.set_share(item.thread_id, item.number, ask.asker_id, Edit.of(ask.share, share))}
+            on.click={
+              _ = await Server.queue.set_share(
+                item.thread_id,
+                item.number,
+                ask.asker_id,
+                Edit.of(ask.share, share),
+              )
+            }
           >
             "{share} of 10"
           </menus.MenuItem>
         }
       </menus.Menu>
     }
-    <button aria-label="Exempt {@whom}" on.click={await Server.queue.exempt(item.thread_id, item.number, ask.asker_id)}>
+    <button
+      aria-label="Exempt {@whom}"
+      on.click={await Server.queue.exempt(item.thread_id, item.number, ask.asker_id)}
+    >
       "Exempt"
     </button>
-    <button aria-label="Decline {@whom}" on.click={await Server.queue.decline(item.thread_id, item.number, ask.asker_id)}>
+    <button
+      aria-label="Decline {@whom}"
+      on.click={await Server.queue.decline(item.thread_id, item.number, ask.asker_id)}
+    >
       "Decline"
     </button>
   </div>
@@ -93,7 +114,10 @@ view Reports(item: Item, post: ReportedPost) {
     >
       "Remove"
     </button>
-    <button aria-label="Keep {@which}" on.click={await Server.queue.keep(item.thread_id, item.number, @reporter_ids)}>
+    <button
+      aria-label="Keep {@which}"
+      on.click={await Server.queue.keep(item.thread_id, item.number, @reporter_ids)}
+    >
       "Keep"
     </button>
   </div>

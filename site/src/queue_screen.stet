@@ -19,7 +19,11 @@ view QueueScreen(page: Int = 1) at "/queue" in Shell {
       for item in @shown.items { <QueueItem item={item} reader_id={@shown.reader_id}/> }
     </div>
     if @shown.page_count > 1 {
-      <Pagination page={@shown.number} page_count={@shown.page_count} on.change={router.push("/queue?page={value}")}/>
+      <Pagination
+        page={@shown.number}
+        page_count={@shown.page_count}
+        on.change={router.push("/queue?page={value}")}
+      />
     }
   </main>
 }

@@ -52,7 +52,9 @@ pub view ReplyForm(thread_id: Text, room: Room, edit picked: Int?) {
     <drafts.Autosave name="reply"/>
     <footer><button class="primary" disabled={@is_waiting}>"Post reply"</button></footer>
   </form>
-  if @is_asking { <AskDialog thread_id={thread_id} on.close={@is_asking = false}/> }
+  if @is_asking {
+    <AskDialog thread_id={thread_id} on.close={@is_asking = false}/>
+  }
 }
 
 view AskDialog(thread_id: Text, on.close) {
@@ -65,7 +67,9 @@ view AskDialog(thread_id: Text, on.close) {
     }
   >
     <div><label>"Note (optional)" <textarea name="note"></textarea></label></div>
-    <p class="muted">"Up to 300 characters, which only moderators see. You can't ask here again until you've posted here again."</p>
+    <p class="muted">
+      "Up to 300 characters, which only moderators see. You can't ask here again until you've posted here again."
+    </p>
   </RequestDialog>
 }
 

@@ -31,22 +31,28 @@ view RequestsScreen(page: Int = 1) at "/requests" in Shell {
             " in “" <bdi>{request.title}</bdi> "”"
           </a>
           "at" => <time datetime="{request.at}">{locale.date_time(request.at)}</time>
-          else => <span class="badge" class.primary={request.status is :open}>{label_of(request.status)}</span>
+          else => <span class="badge" class.primary={request.status is :open}>
+            {label_of(request.status)}
+          </span>
         }
       }
     </data_table.Table>
     if @shown.page_count > 1 {
-      <Pagination page={@shown.number} page_count={@shown.page_count} on.change={router.push("/requests?page={value}")}/>
+      <Pagination
+        page={@shown.number}
+        page_count={@shown.page_count}
+        on.change={router.push("/requests?page={value}")}
+      />
     }
   </main>
 }
 
 table label_of(status: Status) -> Str {
-  :open => "Open"
+  :open       => "Open"
   :room_given => "Room given"
-  :declined => "Declined"
+  :declined   => "Declined"
   :wait_ended => "Wait ended"
-  :kept => "Kept"
-  :removed => "Removed"
-  :withdrawn => "Withdrawn"
+  :kept       => "Kept"
+  :removed    => "Removed"
+  :withdrawn  => "Withdrawn"
 }

@@ -22,7 +22,11 @@ pub view YourStanding(room: Room, on.ask) {
       </p>
       :waiting(wait) => <div class="waiting">
         <h2>
-          if room.is_everyone_waiting { "Everyone here is waiting" } else { "Time to let others speak" }
+          if room.is_everyone_waiting {
+            "Everyone here is waiting"
+          } else {
+            "Time to let others speak"
+          }
         </h2>
         <p>"{@so_far} You can post again as soon as either of these happens."</p>
         <WaysOut wait={wait}/>
@@ -30,7 +34,9 @@ pub view YourStanding(room: Room, on.ask) {
           if room.my_ask is some(status) {
             <p>{news_of_ask(status)}</p>
           } else {
-            <button type="button" on.click={on.ask()}><Icon name={icons.hand}/>"Ask a moderator for room"</button>
+            <button type="button" on.click={on.ask()}>
+              <Icon name={icons.hand}/>"Ask a moderator for room"
+            </button>
           }
         </div>
       </div>
@@ -39,9 +45,9 @@ pub view YourStanding(room: Room, on.ask) {
 }
 
 table news_of_ask(status: Status) -> Str {
-  :open => "You've asked a moderator for room."
+  :open     => "You've asked a moderator for room."
   :declined => "A moderator declined your request."
-  else => "You can ask for room again after your next post here."
+  else      => "You can ask for room again after your next post here."
 }
 
 view WaysOut(wait: Wait) {

@@ -11,7 +11,13 @@ pub view Strip(thread_id: Text, room: Room, ...section) {
   live needed = if room.me.standing is :waiting(wait) { wait.posts_needed } else { 0 }
 
   <section class="strip" aria-label="The last ten posts" ...>
-    <Tiles thread_id={thread_id} places={room.places} share={room.share} reader_id={room.me.id} needed={@needed}/>
+    <Tiles
+      thread_id={thread_id}
+      places={room.places}
+      share={room.share}
+      reader_id={room.me.id}
+      needed={@needed}
+    />
     if @needed > 0 {
       <p>
         "You can post after {more_posts(@needed)}, which will slide the underlined part off, or a day after your last."

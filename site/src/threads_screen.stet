@@ -67,10 +67,10 @@ table label_of(filter: Filter) -> Str {
 }
 
 table why_empty(filter: Filter, is_searching: Bool, are_all_unlisted: Bool) -> Str {
-  _         | true  | _ => "No title here has those words."
-  :latest | false | true => "Every thread is unlisted."
+  _         | true  | _     => "No title here has those words."
+  :latest   | false | true  => "Every thread is unlisted."
   :latest   | false | false => "Nobody has said anything yet. Start the first thread."
-  :unread   | false | _ => "You've read everything."
-  :mine     | false | _ => "The threads that you post in will be listed here."
-  :unlisted | false | _ => "No thread is unlisted."
+  :unread   | false | _     => "You've read everything."
+  :mine     | false | _     => "The threads that you post in will be listed here."
+  :unlisted | false | _     => "No thread is unlisted."
 }
