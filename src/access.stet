@@ -2,7 +2,7 @@
 // test the user themselves. Every member may read every thread, so for that it's enough to have a
 // User.
 import calls
-import server/backend { Staff, User }
+import server/backend { Staff, Tx, User }
 import server/private_rows
 import server/store
 import ../share/pace { Turn, Wait }
@@ -211,17 +211,20 @@ pub fn check_ask_is_open(db: State, _staff: Staff, key: RequestKey, now: Moment)
 pub fn reports_to_answer(
   db: State,
   staff: Staff,
+  tx: Tx,
   thread_id: Str,
   number: Int,
   reporter_ids: [Text],
 ) -> List<RequestKey> {
+  saved = post(db, User.of_staff(staff), thread_id, number)
+
   // This comes first, so that its author is told the same whether or not it has been reported.
-  if post(db, User.of_staff(staff), thread_id, number).author_id == staff.id {
+  if saved.author_id == tx.user_id {
     fail calls.forbidden("Only another moderator can answer reports on your posts.")
   }
 
   shown_ids = Set.of(reporter_ids)
   keys = db.open_reports(thread_id, number).filter(key => shown_ids.has(key.2))
-  if keys.is_empty() { fail calls.invalid(already_closed) }
+  if keys.is_empty() or saved.content is not :written(_) { fail calls.invalid(already_closed) }
   keys
 }

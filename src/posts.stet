@@ -8,7 +8,7 @@ import ./account
 import ./moderation
 import ./requests
 import ./roles { Role }
-import ./state { Body, Content, InThread, Post, State, Thread }
+import ./state { Body, Content, InThread, Post, RequestKey, State, Thread }
 
 pub data ShownPost {
   key number: Int,
@@ -152,12 +152,19 @@ export mutation take_down(
     key == (thread_id, number) or db.posts.row(key) == (old db).posts.row(key)
   }
 
+  // None of its reports is left open.
+  claim if succeeds and (old db).posts.row((thread_id, number))?.content is some(:written(_)) {
+    every key: RequestKey {
+      if key.0 == thread_id and key.1 == number { not state.is_open_report(db.requests.row(key)) }
+    }
+  }
+
   var post = access.post_to_take_down(db, user, thread_id, number, how)
   if post.content is not :written(_) { return }
   post.content = if how is :withdraw { :withdrawn } else { :removed }
   db.posts.put((thread_id, number), post)
   reports = db.open_reports(thread_id, number)
-  requests.close(edit db, reports, if how is :withdraw { :withdrawn } else { :removed })
+  requests.close(edit db.requests, reports, if how is :withdraw { :withdrawn } else { :removed })
   if how is :remove {
     moderation.record(edit db, tx, thread_id, :remove_post(number, post.author_id))
   }

@@ -76,13 +76,21 @@ fn item(db: State, user: User, now: Moment, key: RequestKey) -> Item {
   }
 }
 
-fn shown_ask(db: State, user: User, now: Moment, thread_id: Str, asker_id: Str, note: Str) -> ShownAsk {
+fn shown_ask(
+  db: State,
+  user: User,
+  now: Moment,
+  thread_id: Str,
+  asker_id: Str,
+  note: Str,
+) -> ShownAsk {
   (thread, recent) = (access.thread(db, user, thread_id), db.last_ten(thread_id))
   ShownAsk {
     asker_id,
     asker: account.name_of(db, asker_id),
     note,
-    wait: access.wait_in(thread, recent, asker_id, now) else panic("an ask closes when its wait ends"),
+    wait: access.wait_in(thread, recent, asker_id, now)
+      else panic("an ask closes when its wait ends"),
     places: room.places(db, user, thread_id),
     share: thread.share,
     freeing_shares: freeing_shares(recent, asker_id, now),
@@ -131,23 +139,44 @@ export mutation set_share(
   moderation.set_share(staff, edit db, edit tx, thread_id, change)
 }
 
-export mutation exempt(staff: Staff, edit db: State, edit tx: Tx, thread_id: Text, number: Int, asker_id: Text) {
+export mutation exempt(
+  staff: Staff,
+  edit db: State,
+  edit tx: Tx,
+  thread_id: Text,
+  number: Int,
+  asker_id: Text,
+) {
   access.check_ask_is_open(db, staff, (thread_id, number, asker_id), tx.now)
   moderation.exempt(staff, edit db, edit tx, thread_id, asker_id)
 }
 
-export mutation decline(staff: Staff, edit db: State, edit tx: Tx, thread_id: Text, number: Int, asker_id: Text) {
+export mutation decline(
+  staff: Staff,
+  edit db: State,
+  edit tx: Tx,
+  thread_id: Text,
+  number: Int,
+  asker_id: Text,
+) {
   key: RequestKey = (thread_id, number, asker_id)
   access.check_ask_is_open(db, staff, key, tx.now)
-  requests.close(edit db, [key], :declined)
+  requests.close(edit db.requests, [key], :declined)
 }
 
 // ## Answers to reports
 // Each takes the ids of the reporters whom the moderator's screen showed.
 
-export mutation keep(staff: Staff, edit db: State, thread_id: Text, number: Int, reporter_ids: List<Text>) {
-  reports = access.reports_to_answer(db, staff, thread_id, number, reporter_ids)
-  requests.close(edit db, reports, :kept)
+export mutation keep(
+  staff: Staff,
+  edit db: State,
+  edit tx: Tx,
+  thread_id: Text,
+  number: Int,
+  reporter_ids: List<Text>,
+) {
+  reports = access.reports_to_answer(db, staff, tx, thread_id, number, reporter_ids)
+  requests.close(edit db.requests, reports, :kept)
 }
 
 export mutation remove(
@@ -158,6 +187,6 @@ export mutation remove(
   number: Int,
   reporter_ids: List<Text>,
 ) {
-  _ = access.reports_to_answer(db, staff, thread_id, number, reporter_ids)
+  _ = access.reports_to_answer(db, staff, tx, thread_id, number, reporter_ids)
   posts.take_down(User.of_staff(staff), edit db, edit tx, thread_id, number, :remove)
 }

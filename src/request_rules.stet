@@ -16,20 +16,24 @@ fn may_send(db: State, key: RequestKey, matter: Matter, now: Moment) -> Bool {
   (thread_id, number, sender_id) = key
   post = db.posts.get((thread_id, number)) else return false
   match matter {
-    :ask(_, until) =>
-      wait_of(db, key, now)?.until == until and is_latest_by(db, thread_id, number, sender_id)
+    :ask(_, until) => wait_of(db, key, now)?.until == until
+      and post.author_id == sender_id
+      and not has_posted_since(db, key)
     :report(_) => post.author_id != sender_id and post.content is :written(_)
   }
 }
 
-fn is_latest_by(db: State, thread_id: Str, number: Int, member_id: Str) -> Bool {
-  for later in number..=db.post_count(thread_id) {
-    if (db.posts.get((thread_id, later))?.author_id == member_id) != (later == number) {
-      return false
-    }
+fn has_posted_since(db: State, key: RequestKey) -> Bool {
+  claim result == any later in key.1 + 1..=db.posts.count_under(key.0) {
+    db.posts.row((key.0, later))?.author_id == key.2
   }
 
-  db.posts.get((thread_id, number))?.author_id == member_id
+  (thread_id, number, sender_id) = key
+  for later in number + 1..=db.post_count(thread_id) {
+    if db.posts.get((thread_id, later))?.author_id == sender_id { return true }
+  }
+
+  false
 }
 
 // Returns the wait of a request's sender, in its thread.

@@ -1,10 +1,10 @@
 // What members ask of the moderators, and how that closes when events overtake it.
 import fields
 import server/backend { Now, Tx, User }
-import ../share/pace { Wait }
+import ../share/pace { Turn, Wait }
 import ../share/paging
 import ./access
-import ./state { Matter, Note, Reason, Request, RequestKey, State, Status, Thread }
+import ./state { Matter, Note, Reason, Request, RequestKey, Requests, State, Status, Thread }
 
 export mutation ask(user: User, edit db: State, edit tx: Tx, thread_id: Text, note: Note) {
   (number, wait) = access.wait_to_ask_about(db, user, thread_id, tx.now)
@@ -57,27 +57,85 @@ fn shown(db: State, user: User, now: Moment, key: RequestKey, position: Int) -> 
   (thread_id, number, _) = key
   title = access.thread(db, user, thread_id).title
   is_ask = request.matter is :ask(_, _)
-  OwnRequest { position, is_ask, at: request.at, thread_id, title, number, status: request.status_at(now) }
+  OwnRequest {
+    position,
+    is_ask,
+    at: request.at,
+    thread_id,
+    title,
+    number,
+    status: request.status_at(now),
+  }
 }
 
-pub fn close(edit db: State, keys: [RequestKey], status: Status) {
+// ## Closing
+
+pub fn close(edit table: Requests, keys: [RequestKey], status: Status) {
+  claim table.has_same_origin(old table)
+  claim every key: RequestKey {
+    table.row(key)
+      == if keys.has(key) and (old table).row(key) is some(was) {
+        some(Request { ..was, status })
+      } else {
+        (old table).row(key)
+      }
+  }
+
   for key in keys {
-    _ = db.requests.update(key, request => { request.status = status })
+    _ = table.update(key, request => { request.status = status })
   }
 }
 
 // Call this after each new post or decision in a thread. `if_freed` is what to say of an ask whose
 // wait that has ended.
 pub fn review_asks(edit db: State, thread_id: Str, thread: Thread, now: Moment, if_freed: Status) {
-  for key in db.asks_saved_as_open(thread_id) {
-    was = db.request(key)
-    request = reviewed(was, access.wait_in(thread, db.last_ten(thread_id), key.2, now), now, if_freed)
-    if request != was { db.requests.put(key, request) }
+  keys = db.asks_saved_as_open(thread_id)
+  if keys.is_empty() { return }
+  recent = db.last_ten(thread_id)
+  review_each(edit db.requests, keys, thread, recent, now, if_freed)
+}
+
+fn review_each(
+  edit table: Requests,
+  keys: [RequestKey],
+  thread: Thread,
+  recent: [Turn],
+  now: Moment,
+  if_freed: Status,
+) {
+  require recent.size <= pace.window
+  claim has_reviewed(table, old table, keys, thread, recent, now, if_freed)
+
+  for done, key in keys {
+    invariant has_reviewed(table, old table, keys[..done], thread, recent, now, if_freed)
+
+    was = table.get(key) else continue
+    request = reviewed(was, access.wait_in(thread, recent, key.2, now), now, if_freed)
+    if request != was { table.put(key, request) }
+  }
+}
+
+spec fn has_reviewed(
+  table: Requests,
+  was: Requests,
+  keys: [RequestKey],
+  thread: Thread,
+  recent: [Turn],
+  now: Moment,
+  if_freed: Status,
+) -> Bool {
+  table.has_same_origin(was) and every key: RequestKey {
+    table.row(key)
+      == if keys.has(key) and was.row(key) is some(saved) {
+        some(reviewed(saved, access.wait_in(thread, recent, key.2, now), now, if_freed))
+      } else {
+        was.row(key)
+      }
   }
 }
 
 fn reviewed(request: Request, wait: Wait?, now: Moment, if_freed: Status) -> Request {
-  :ask(note, until) = request.matter else panic("that index has only asks")
+  (:open, :ask(note, until)) = (request.status, request.matter) else return request
 
   // The day came first, so this change didn't free them, and any wait that they have is a new one.
   if now >= until { return Request { ..request, status: :wait_ended } }

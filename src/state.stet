@@ -163,6 +163,8 @@ pub RequestIndexes is store.Indexes<RequestKey, Request> {
   }
 }
 
+pub type Requests = store.Table<RequestKey, Request, store.InMemory, RequestIndexes>
+
 pub const max_requests_a_day = 20
 
 pub data Bookmark { last_read: Int }
@@ -173,7 +175,7 @@ pub type State {
   pub threads: store.Table<Text, Thread, store.InMemory, ThreadIndexes> = store.Table(),  // by id
   pub posts: store.Table<InThread, Post, store.InMemory, PostIndexes> = store.Table(),
   pub log: store.Table<InThread, LogEntry, store.InMemory, LogIndexes> = store.Table(),
-  pub requests: store.Table<RequestKey, Request, store.InMemory, RequestIndexes> = store.Table(),
+  pub requests: Requests = store.Table(),
 
   // By user id, and then thread id. Its keys alone would say who has opened what, so other modules
   // can only reach it through `bookmark` and `set_bookmark`.
@@ -223,11 +225,28 @@ pub fn State.request(self, key: RequestKey) -> Request {
 
 // This includes those whose day has run out since the thread last changed.
 pub fn State.asks_saved_as_open(self, thread_id: Str) -> List<RequestKey> {
+  claim every key: RequestKey {
+    result.has(key) == (key.0 == thread_id and is_open_ask(@requests.row(key)))
+  }
+
   @requests.all_with_key(it => it.open_ask_in, thread_id).keys()
 }
 
 pub fn State.open_reports(self, thread_id: Str, number: Int) -> List<RequestKey> {
+  claim every key: RequestKey {
+    result.has(key)
+      == (key.0 == thread_id and key.1 == number and is_open_report(@requests.row(key)))
+  }
+
   @requests.all_with_key(it => it.open_report_on, (thread_id, number)).keys()
+}
+
+pub spec fn is_open_ask(row: Request?) -> Bool {
+  row is some(request) and request.status is :open and request.matter is :ask(_, _)
+}
+
+pub spec fn is_open_report(row: Request?) -> Bool {
+  row is some(request) and request.status is :open and request.matter is :report(_)
 }
 
 // Returns who wrote a thread's last ten posts and when, oldest first.
