@@ -125,6 +125,8 @@ expect time_left(24h - 1s) == "24 hours"
 
 // The newest is first.
 pub fn own_requests(db: State, user: User) -> List<RequestKey> {
+  claim every key in result { key.2 == user.id }
+
   db.requests.all_by(it => it.sender).under(user.id).reversed().keys()
 }
 
@@ -180,11 +182,20 @@ pub fn check_may_report(db: State, user: User, thread_id: Str, number: Int) {
 }
 
 pub fn asks_in_queue(db: State, _staff: Staff, now: Moment) -> List<RequestKey> {
+  claim every key: RequestKey {
+    result.has(key)
+      == (db.requests.row(key) is some(it)
+        and it.matter is :ask(_, _)
+        and it.status_at(now) is :open)
+  }
+
   db.requests.all_by(it => it.open_ask).after(now).keys()
 }
 
 // Returns the oldest open report on each post, apart from the moderator's own posts.
 pub fn reports_in_queue(db: State, staff: Staff) -> List<RequestKey> {
+  claim every key in result { db.posts.row((key.0, key.1))?.author_id != staff.id }
+
   var found = List<RequestKey>(), seen = Set<InThread>()
   for key in db.requests.all_by(it => it.open_report).keys() {
     place: InThread = (key.0, key.1)

@@ -7,8 +7,39 @@ import ./access
 import ./state { Matter, Note, Reason, Request, RequestKey, Requests, State, Status, Thread }
 
 export mutation ask(user: User, edit db: State, edit tx: Tx, thread_id: Text, note: Note) {
+  // The rules would all hold if every request were refused, so this says just when one isn't.
+  spec was = old db
+  claim if user.id == tx.user_id {
+    succeeds
+      == (was.threads.row(thread_id) is some(saved)
+        and access.wait_in(saved, was.last_ten(thread_id), user.id, tx.now) is not none
+        and not has_asked_since_posting(was, thread_id, user.id)
+        and not was.is_out_of_requests(user.id, tx.now))
+  }
+
+  claim if succeeds {
+    any number: Int {
+      db.requests.differs_only_at(was.requests, (thread_id, number, tx.user_id))
+        and db.requests.row((thread_id, number, tx.user_id))?.matter is some(:ask(sent, _))
+        and sent == note
+    }
+  }
+
+  claim db.has_same_threads_as(was)
+
   (number, wait) = access.wait_to_ask_about(db, user, thread_id, tx.now)
   send(edit db, tx, thread_id, number, :ask(note, wait.until))
+}
+
+spec fn has_asked_since_posting(db: State, thread_id: Text, member_id: Text) -> Bool {
+  count = db.posts.count_under(thread_id)
+  any number in 1..=count {
+    db.requests.row((thread_id, number, member_id)) is not none
+      and db.posts.row((thread_id, number))?.author_id == member_id
+      and every later in number + 1..=count {
+        db.posts.row((thread_id, later))?.author_id != member_id
+      }
+  }
 }
 
 export mutation report(
@@ -19,6 +50,23 @@ export mutation report(
   number: Int,
   reason: Reason,
 ) {
+  spec was = old db
+  claim if user.id == tx.user_id {
+    succeeds
+      == (was.posts.row((thread_id, number)) is some(post)
+        and post.author_id != user.id
+        and post.content is :written(_)
+        and not was.requests.has((thread_id, number, user.id))
+        and not was.is_out_of_requests(user.id, tx.now))
+  }
+
+  claim if succeeds {
+    db.requests.differs_only_at(was.requests, (thread_id, number, tx.user_id))
+      and db.requests.row((thread_id, number, tx.user_id))?.matter == :report(reason)
+  }
+
+  claim db.has_same_threads_as(was)
+
   access.check_may_report(db, user, thread_id, number)
   send(edit db, tx, thread_id, number, :report(reason))
 }

@@ -241,6 +241,11 @@ pub fn State.open_reports(self, thread_id: Str, number: Int) -> List<RequestKey>
   @requests.all_with_key(it => it.open_report_on, (thread_id, number)).keys()
 }
 
+// A wait is worked out from a thread's row and its posts, so this also means that none has changed.
+pub spec fn State.has_same_threads_as(self, was: State) -> Bool {
+  identical(@threads, was.threads) and identical(@posts, was.posts) and identical(@log, was.log)
+}
+
 pub spec fn is_open_ask(row: Request?) -> Bool {
   row is some(request) and request.status is :open and request.matter is :ask(_, _)
 }
