@@ -46,3 +46,9 @@ call second posts/take_down "{$thread,\"number\":2,\"how\":\"remove\"}"
 expect "$(cat status)" 200
 call ann moderation/log "{$thread}"
 expect "$(values sentence)" 'Admin exempted Ann Lee to answer questions.'
+
+call second queue/size '{}'
+expect "$(cat answer)" 0
+call lee requests/report "{$thread,\"number\":1,\"reason\":\"Unkind\"}"
+call second queue/page '{"wanted":1}'
+expect "$(values reason)" Unkind
