@@ -15,8 +15,14 @@ h1 { font-size: clamp(1.5rem, 4vw, 2rem); overflow-wrap: anywhere }
 form.card { max-width: none }
 form > footer { margin: 0; padding: 0; border: 0 }
 textarea { min-height: 7rem }
-.brand { font-family: var(--font-heading); font-size: 1.2rem }
+.brand { font-family: var(--font-heading); font-size: 1.2rem; white-space: nowrap }
 .account .wide-only { max-width: 12rem; overflow: hidden; text-overflow: ellipsis; white-space: nowrap }
+
+/* A tablet's top bar has no room for a name, or for the icons of a moderator's five links. */
+@media (48rem < width < 72rem) {
+  .shell > header { padding-inline: 1rem }
+  .account .wide-only, .shell > header nav:has([href="/queue"]) svg { display: none }
+}
 
 /* A link to a post, or a move of the focus, leaves it clear of the pinned strip. */
 @media (height >= 36rem) {

@@ -9,6 +9,7 @@ import ../people { invited }
 import ../posts { replying }
 import ../queue
 import ../requests
+import ../roles { Role }
 import ../threads { thread_by }
 import ./own_requests { states_of }
 import ./reporting { reporting }
@@ -208,5 +209,21 @@ test "a moderator who is removing a post as another keeps it is told that they w
 
     expect tab.screen().contains(told) and tab.count(css("dialog")) == 0
     expect states_of(bo) == [:kept] and record_of(bo, id).is_empty()
+  })
+}
+
+test "the links fit in the top bar, wherever that has them" {
+  set_time_limit(2m)
+  play(() => {
+    joined("bo").send(reporting(thread_by([joined("ann")]), 1))
+    role = each(Role.member, Role.moderator)
+    tab = invited("mo", role, full_name: "Maximiliana Wolfeschlegelsteinhausen").0.open_tab("/")
+    for width in [769, 800, 1_024, 1_152] {
+      tab.resize(width, 600)
+      (last_link, account) =
+        (tab.bounding_box(css("header nav a:last-child")), tab.bounding_box("Account"))
+      expect last_link.x + last_link.width <= account.x and account.x + account.width <= F64(width)
+      expect tab.bounding_box(css(".brand")).height < 45.0
+    }
   })
 }
