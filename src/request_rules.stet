@@ -47,7 +47,7 @@ fn wait_of(db: State, key: RequestKey, now: Moment) -> pace.Wait? {
 fn requests_are_within_limit(before: State, after: State) -> Bool {
   after.requests.all_changes(before.requests, ((_, _, sender_id), old_request, new_request) => {
     (none, some(request)) = (old_request, new_request) else return true
-    after.requests.count_by(it => it.date, (sender_id, time.date(request.at))) <= 20
+    after.requests.count_by(it => it.date, (sender_id, time.date(request.at))) <= max_requests_a_day
   })
 }
 

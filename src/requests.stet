@@ -134,8 +134,8 @@ pub fn close(edit table: Requests, keys: [RequestKey], status: Status) {
   }
 }
 
-// Call this after each new post or decision in a thread. `if_freed` is what to say of an ask whose
-// wait that has ended.
+// Call this after each new post or decision in a thread. If that has ended an asker's wait, their ask
+// closes as `if_freed`.
 pub fn review_asks(edit db: State, thread_id: Str, thread: Thread, now: Moment, if_freed: Status) {
   keys = db.asks_saved_as_open(thread_id)
   if keys.is_empty() { return }
