@@ -58,7 +58,7 @@ Requests, which are asks for room and reports of posts:
 - When the last ten posts have two or more authors and all of them are waiting, their notice is headed "Everyone here is waiting". An ask from that thread says so in the queue, for as long as it's true.
 - An ask's note is optional, and a report's reason can't be blank. Each has up to 300 characters. A request can't be changed or taken back.
 - A moderator answers an ask by setting a share that would free the asker, exempting them or declining. They may answer their own ask, or a report that they sent. As under Moderate, a share is refused if someone has changed it since the screen showed it.
-- Until the asker posts there again, their waiting notice says that they've asked, or "A moderator declined your request." if one did. That holds even if they're freed and then held again by a lower share.
+- Until the asker posts there again, their waiting notice says that they've asked, or "A moderator declined your request." if one did. That holds even if they're freed and then held again by a lower share. If their ask closed in another way, it says that they can ask again after their next post.
 - Keep and Remove in the queue are refused once every report that the screen showed has closed, even if a newer one is open.
 - The queue has 20 items to a page, in the order that they arrived, including those in unlisted threads or from disabled accounts. A post's open reports are one item, placed by the oldest of them. The Queue link has the number of items, unless that's zero.
 - Your requests has 20 to a page, newest first, each with its date, a link and its state, but no note, reason or post's words. An ask links to the asker's last post before it.

@@ -1,6 +1,6 @@
 # Slow Mode for the Loudest
 
-A discussion forum that holds back only the people who are filling a thread. Once you have your share of its last ten posts, you wait until others have spoken or a day has passed, and you're shown exactly how many posts, and until when. A strip above each thread shows who has been taking up the room. Moderators set the share, exempt those who are there to answer questions, remove posts and unlist threads, all on a record that every member can read. NOTES.md has the rules in full.
+A discussion forum that holds back only the people who are filling a thread. Once you have your share of its last ten posts, you wait until others have spoken or a day has passed, and you're shown exactly how many posts, and until when. A strip above each thread shows who has been taking up the room. Moderators set the share, exempt those who are there to answer questions, remove posts and unlist threads, all on a record that every member can read. Members can ask them for room or report a post, and those requests wait in a queue. NOTES.md has the rules in full.
 
 ## Starting it
 
@@ -10,10 +10,12 @@ Open http://127.0.0.1:8081 and sign in, or join with the code that the command p
 
 Nobody can join or be invited under a name that another account has, whatever its case or invisible characters. Look-alike letters still get through, such as a Cyrillic "А" in "Аnn Lee", and so does a blank Braille cell in place of a space.
 
+**Reports on a moderator's own posts need a second moderator.** Nobody can see, count or answer a report on their own post, even an admin. So if the forum has only one, those stay open until there's another, or the post is withdrawn.
+
 ## What's proved
 `stet prove` shows these for every input. It takes the store and the sign-in library on trust, including that they tell an export who is really calling. It says nothing about a call that panics, or that's turned away before it reaches the app's code, and it stops at what the server returns.
 
-Of every mutation, and also checked on each change as the server runs (src/rules.stet):
+Of every mutation, and also checked on each change as the server runs (src/rules.stet and src/request_rules.stet):
 - Nobody posts while their share of the last ten posts is full, unless they're exempt or haven't posted there for a day.
 - Nobody makes over 1,000 posts on one date in UTC. Counting them by date is only tested.
 - A post goes at the end of its thread, with its true author and time, and keeps all three. Withdrawn and removed posts are counted with the rest.
@@ -22,6 +24,11 @@ Of every mutation, and also checked on each change as the server runs (src/rules
 - A member gives their own name once, and can't change it or give anyone else's.
 - Nobody is given a name that another account has, or "Admin", apart from an admin who has no name yet and takes that one. Which spellings count as the same name is only tested.
 - Nobody moves another's bookmark.
+- A request has its true sender and time. Only someone who's waiting asks for room, and not again there until they've posted there. A member reports only someone else's post that has words, and only once.
+- Nobody makes over 20 requests on one date in UTC. Counting them by date is only tested.
+- A request is saved as closed just once, and never loses or changes its note or reason.
+- An ask is saved as "Room given" only if a change to the thread's settings leaves its sender free before their day is up, as "Wait ended" only if a post does or the day is up, and as "Declined" only by a moderator, before the day is up. After each post or change of settings, every ask that's still open there has a sender who's waiting. Nothing is saved as a day runs out, and that Your requests then shows "Wait ended" is only tested.
+- A report is "Removed" or "Withdrawn" only if its post is, and "Kept" only by a moderator who didn't write the post. Taking a post down leaves none of its reports open.
 
 Of every mutation too, and also checked on the rows that a new release starts with (src/invariants.stet):
 - Every thread has an opening post, and the time of its last. Its posts are numbered with no gaps, and a post only answers another that's there.
@@ -30,7 +37,11 @@ Of what's accepted:
 - A reply is refused only if its author has to wait or has reached that daily limit, or there's no such thread or answered post. Otherwise it's saved as it was written. Starting a thread is refused only at the daily limit. That it takes the full 1,000 posts to reach that is only tested.
 - The check on a name refuses it only if it's "Admin" or another account has it.
 - An author can always withdraw a post, and a moderator can always remove someone else's. That post then has no words, and no other has changed.
-- A moderator's request has the effect that it asks for. It's refused only if there's no such thread or member, or the setting has changed since they saw it.
+- What a moderator chooses under Moderate has the effect that it asks for. It's refused only if there's no such thread or member, or the setting has changed since they saw it.
+- An ask or a report that those rules allow is accepted, with its note or reason as it was written. That it takes the full 20 to reach the limit is only tested.
+- Set share, Exempt and Decline in the queue are refused if the ask has closed. Otherwise they take effect, unless the share wouldn't free the asker or has changed since it was seen, or the thread or the member is missing.
+- Keep and Remove are refused on a moderator's own post, or if none of the reports that they name is open. Otherwise Keep closes just those. A Remove that's accepted takes that post's words and no other's, and that it's accepted is only tested. So is which reports the screen names.
+- Asking, reporting, declining and keeping change no thread, post or record, and so nobody's wait.
 - A request to mark a page as read marks nothing if a post on an earlier page is unread. Otherwise it marks as far as the post that it names, as "Mark all as read" always does. Which post the screen names, and when, is only tested.
 - Every thread's heading, strip, pages and row in the list can be made without a refusal. Which posts are on a page, and which threads are under each filter, is only tested.
 
@@ -46,6 +57,10 @@ Of what a thread's screen is sent (src/room.stet and src/promises.stet):
 - "After this reply you'll wait for N more posts" comes true, and if you weren't warned you don't wait. That holds however long you take to write, as long as nothing else changes meanwhile.
 - Taking a post down changes nobody's wait there, and nor does unlisting the thread or listing it again.
 
+Of the lists of requests (src/access.stet):
+- Your requests is drawn only from your own.
+- The queue is drawn from just the asks that are open, and from no report on the reader's own post. That it has all the other reports, and its order, pages and number, are only tested.
+
 ## What's checked but not proved
 - As the server runs, it refuses a change in which a moderator or an admin alters the name of someone who has joined, including their own.
 - The compiler keeps the bookmarks' table inside the module src/state.stet, which only hands out the user's own. It also checks that only the requests for opening a page and "Mark all as read" set one.
@@ -54,24 +69,27 @@ Of what a thread's screen is sent (src/room.stet and src/promises.stet):
 `stet test --scripts` tries these.
 - A reply is saved just once, through lost replies, crashes and restarts.
 - Windows that post at once get no extra turn, even while another withdraws a post. That rests on the store making one change at a time, so it's tried in a simulation, and racing replies are tried against the built server.
-- Other people's waits, and who would wait under another share. src/model.tests compares those, the rest of slow mode, the record and the filters with a plain model, over long runs of random steps.
+- Other people's waits, and who would wait under another share. src/model.tests compares those, the rest of slow mode, the record, the filters, requests and the queue with a plain model, over long runs of random steps.
+- Requests that are sent at once get no extra ask and don't pass the daily limit, and of two moderators who answer at once, one is refused.
+- No reply gives away a request to another member, or a report to the moderator who wrote the post. How long a reply takes isn't compared.
+- When "Everyone here is waiting" and "Every thread is unlisted." are shown.
 - How the screens and a refusal put the server's figures into words, including that a time is rounded up.
 - Which name is shown for an account, and that an odd one can't pass for the reader or garble a line. One of those tests needs Chromium.
 - No reply gives away a withdrawn or removed post's words or what someone else has read, or shows a member another's email address.
-- Older data still opens, with its shared names and its unrecorded removals.
+- Older data still opens, with its shared names and its unrecorded removals, and an empty queue.
 - A visitor is refused everything but joining, signing in and resetting a password.
 - Joining, signing in and giving out roles. That includes two people who ask for a name at once, and that a visitor needs the right code to learn that one is taken.
 
 ## The code
 - share/pace.stet is slow mode itself, and the place to start reading.
-- src/ is the server. state.stet has the data, rules.stet and invariants.stet what every change has to follow, and access.stet who may do what.
+- src/ is the server. state.stet has the data, rules.stet, request_rules.stet and invariants.stet what every change has to follow, and access.stet who may do what. requests.stet has the members' side of asks and reports, and queue.stet the moderators'.
 - site/src/ is the page, which starts in app.stet. Its tests are in src/scenes/, since they run the server too.
 
 To take pictures of a forum that has people in it, which are saved in tmp/screenshots:
 
     stet eval src/main.stet 'neighbors().theo.open_tab("/").screenshot("threads")'
 
-The page uses Stet's look, data table, pagination, dialogs, menus, tabs, toasts, tooltips, combobox, avatars and icons. It leaves out MultiSelect, since each exemption is a decision of its own that a stray Backspace shouldn't undo, and shortcuts, since there are too few commands for a palette. The strip is drawn by hand, as there's no part for it.
+The page uses Stet's look, data table, pagination, dialogs, menus, tabs, toasts, tooltips, combobox, avatars and icons. It leaves out MultiSelect, since each exemption is a decision of its own that a stray Backspace shouldn't undo, and shortcuts, since there are too few commands for a palette. The strip is drawn by hand, as there's no part for it. The queue is a list of cards and not a data table, since its two kinds of item have no columns in common.
 
 ## Putting it online
 Stet's pages are experimental, and `stet doc KNOWN.pages` lists their known bugs.
@@ -82,7 +100,7 @@ Stet's pages are experimental, and `stet doc KNOWN.pages` lists their known bugs
 
 To require invitations, set `anyone_may_join` to false in share/joining.stet before you build the release. Moderators and admins then invite people under People, and existing accounts stay.
 
-Back up the data before an upgrade. Once a removal or an unlisting is on a record, a release from before those were recorded won't start on it.
+Back up the data before an upgrade. Once a removal or an unlisting is on a record, or anyone has made a request, a release from before those were saved won't start on it.
 
 For a hosting service, run `stet release --verify --target x86_64-linux-gnu` and then `stet deploy docker`, which adds a Dockerfile and out/backup. Ship everything in out/, and give it these settings. `stet doc DEPLOY BACKUPS` has the rest.
 - HOST=0.0.0.0 serves other machines, and PORT is 8080 by default. HOSTS lists the names that people call it by, separated by commas, such as notes.example.com or a router's nas.lan or nas.fritz.box. The server refuses any other, apart from an address or a local name such as localhost.
