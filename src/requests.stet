@@ -25,6 +25,13 @@ export mutation ask(user: User, edit db: State, edit tx: Tx, thread_id: Text, no
     }
   }
 
+  // The proof of the rules doesn't find this by itself.
+  claim every key: RequestKey {
+    if succeeds and db.requests.row(key) != was.requests.row(key) {
+      key.0 == thread_id and is_latest_by(db, thread_id, key.1, user.id)
+    }
+  }
+
   claim db.has_same_threads_as(was)
 
   (number, wait) = access.wait_to_ask_about(db, user, thread_id, tx.now)
@@ -32,14 +39,17 @@ export mutation ask(user: User, edit db: State, edit tx: Tx, thread_id: Text, no
 }
 
 spec fn has_asked_since_posting(db: State, thread_id: Text, member_id: Text) -> Bool {
-  count = db.posts.count_under(thread_id)
-  any number in 1..=count {
+  any number in 1..=db.posts.count_under(thread_id) {
     db.requests.row((thread_id, number, member_id)) is not none
-      and db.posts.row((thread_id, number))?.author_id == member_id
-      and every later in number + 1..=count {
-        db.posts.row((thread_id, later))?.author_id != member_id
-      }
+      and is_latest_by(db, thread_id, number, member_id)
   }
+}
+
+spec fn is_latest_by(db: State, thread_id: Text, number: Int, member_id: Text) -> Bool {
+  db.posts.row((thread_id, number))?.author_id == member_id
+    and every later in number + 1..=db.posts.count_under(thread_id) {
+      db.posts.row((thread_id, later))?.author_id != member_id
+    }
 }
 
 export mutation report(
@@ -134,8 +144,8 @@ pub fn close(edit table: Requests, keys: [RequestKey], status: Status) {
   }
 }
 
-// Call this after each new post or decision in a thread. If that has ended an asker's wait, their ask
-// closes as `if_freed`.
+// Call this after each new post or decision in a thread. If that has ended an asker's wait, their
+// ask closes as `if_freed`.
 pub fn review_asks(edit db: State, thread_id: Str, thread: Thread, now: Moment, if_freed: Status) {
   keys = db.asks_saved_as_open(thread_id)
   if keys.is_empty() { return }
