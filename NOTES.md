@@ -1,5 +1,8 @@
 # Notes
 
+## Open questions
+- **Should "Other reports" count reports on the reader's own posts?** The ticket counts all of a member's reports of other posts, but that would tell a moderator that they'd been reported, and by whom, which rule 15 forbids. So those are left out, whatever their state. Two moderators can therefore see different lines, and only another moderator can notice that a member is hounding one.
+
 ## Rules that must always hold
 
 Who may do what:
@@ -35,6 +38,7 @@ Requests, which are asks for room and reports of posts:
 18. Only someone who's waiting in a thread asks for room there, and not again until they've posted there again. An ask closes as soon as that wait ends. It's "Room given" if any change of share or exemption ended the wait, and "Wait ended" if posts or the day did. It never reopens, unless the server's clock is set back.
 19. A member reports only someone else's post that still has words, and only once. Taking a post down, from anywhere, closes all its open reports. Keep closes only those that the moderator's screen showed.
 20. Nobody makes over 20 requests in a day, from midnight UTC, of both kinds together. Refused ones don't count.
+21. A reporter's "Other reports" line counts no report twice, or under a state that it doesn't have. It only informs, and never changes which items are in the queue, their order, or what Keep and Remove do.
 
 ## Other rules that a user would notice
 - A wait starts once someone has their share, even if their next post would push one of their own out of the ten. Its day is 24 hours from their latest post there, and buys one post.
@@ -60,7 +64,9 @@ Requests, which are asks for room and reports of posts:
 - A moderator answers an ask by setting a share that would free the asker, exempting them or declining. They may answer their own ask, or a report that they sent. As under Moderate, a share is refused if someone has changed it since the screen showed it.
 - Until the asker posts there again, their waiting notice says that they've asked, or "A moderator declined your request." if one did. That holds even if they're freed and then held again by a lower share. If their ask closed in another way, it says that they can ask again after their next post.
 - Keep and Remove in the queue are refused once every report that the screen showed has closed, even if a newer one is open.
-- The queue has 20 items to a page, in the order that they arrived, including those in unlisted threads or from disabled accounts. A post's open reports are one item, placed by the oldest of them. The Queue link has the number of items, unless that's zero.
+- The queue has 20 items to a page, in the order that they arrived, including those in unlisted threads or from disabled accounts. A post's open reports are one item, placed by the oldest of them. The Queue link has the number of items, in a color that stands out, unless that's zero.
+- Under each reporter's reason, the queue has a line such as "Other reports: 1 open, 2 kept, 1 removed, 1 withdrawn". It counts that member's reports of other posts, but not of the reader's own, however old they are, and even in an unlisted thread or from a disabled account. Asks aren't counted. The states come in that order, one with none is left out, and with nothing to count there's no line.
+- That line goes by each report's own state, so a report that was kept still counts as kept if its post is taken down later.
 - Your requests has 20 to a page, newest first, each with its date, a link and its state, but no note, reason or post's words. An ask links to the asker's last post before it.
 - Opening a page of a thread marks it as read only if every post before that page has been read. Otherwise nothing is marked, not even the member's own reply, and the page says how many earlier posts are unread, with a link to the first and a "Mark all as read" button.
 - "Mark all as read" covers the whole thread, including later pages, but not a post that arrived too late for the screen to count it.
