@@ -207,6 +207,15 @@ pub fn reports_in_queue(db: State, staff: Staff) -> List<RequestKey> {
   found
 }
 
+// Returns a member's reports, open or closed, apart from those on the moderator's own posts. Even a
+// count of those would tell the moderator that they'd been reported.
+pub fn reports_by(db: State, staff: Staff, member_id: Str) -> List<RequestKey> {
+  db.requests.all_by(it => it.sender).under(member_id).keys().filter(key => {
+    db.requests.read(key, it => it.matter is :report(_)) == true
+      and db.posts.read((key.0, key.1), it => it.author_id == staff.id) == false
+  })
+}
+
 const already_closed = "That request is already closed."
 
 // An ask is named by its post too, so that an answer from an old screen can't reach a newer one.

@@ -11,7 +11,11 @@ import ./requests
 import ./room { Place }
 import ./state { InThread, RequestKey, State }
 
-pub data ShownReport { key reporter_id: Text, reporter: Text, reason: Text }
+// How many of a member's reports are in each state.
+pub data Tally { open: Int, kept: Int, removed: Int, withdrawn: Int }
+
+// `others` counts the reporter's reports of other posts, apart from the reader's own posts.
+pub data ShownReport { key reporter_id: Text, reporter: Text, reason: Text, others: Tally }
 
 // The oldest report is first.
 pub data ReportedPost { author: Text, words: Text, reports: List<ShownReport> }
@@ -54,16 +58,38 @@ export query size(staff: Staff, db: State, now: Now) -> Int { open_items(db, sta
 export query page(staff: Staff, db: State, now: Now, wanted: Int) -> QueuePage {
   keys = oldest_first(db, open_items(db, staff, now))
   paging.Span { number, page_count, from, to } = paging.span_of_requests(keys.size, wanted)
-  items = keys[from..to].map(key => item(db, User.of_staff(staff), now, key))
+  tallies = tallies_for(db, staff, keys[from..to])
+  items = keys[from..to].map(key => item(db, User.of_staff(staff), now, tallies, key))
   QueuePage { number, page_count, items, reader_id: staff.id }
 }
 
-fn item(db: State, user: User, now: Moment, key: RequestKey) -> Item {
+// Returns a tally for each member who has an open report on one of these posts, by their id. One
+// member may be in every item, with years of reports, so theirs are only counted once.
+fn tallies_for(db: State, staff: Staff, keys: [RequestKey]) -> Map<Text, Tally> {
+  var tallies = Map<Text, Tally>()
+  for key in keys.flat_map(it => db.open_reports(it.0, it.1)) {
+    if not tallies.has(key.2) { tallies[key.2] = tally_of(db, staff, key.2) }
+  }
+
+  tallies
+}
+
+fn tally_of(db: State, staff: Staff, member_id: Str) -> Tally {
+  states = access.reports_by(db, staff, member_id).map(key => db.request(key).status)
+  Tally {
+    open: states.count(it => it is :open),
+    kept: states.count(it => it is :kept),
+    removed: states.count(it => it is :removed),
+    withdrawn: states.count(it => it is :withdrawn),
+  }
+}
+
+fn item(db: State, user: User, now: Moment, tallies: Map<Text, Tally>, key: RequestKey) -> Item {
   (thread_id, number, sender_id) = key
   request = db.request(key)
   (kind, details): (Str, Details) = match request.matter {
     :ask(note, _) => ("ask", :ask(shown_ask(db, user, now, thread_id, sender_id, note)))
-    :report(_) => ("reports", :reports(reported_post(db, user, thread_id, number)))
+    :report(_) => ("reports", :reports(reported_post(db, user, tallies, thread_id, number)))
   }
 
   Item {
@@ -112,12 +138,14 @@ fn freeing_shares(recent: [Turn], asker_id: Str, now: Moment) -> List<Share> {
   shares
 }
 
-fn reported_post(db: State, user: User, thread_id: Str, number: Int) -> ReportedPost {
+fn reported_post(db: State, user: User, tallies: Map<Text, Tally>, thread_id: Str, number: Int) -> ReportedPost {
   post = access.post(db, user, thread_id, number)
   :written(words) = post.content else panic("taking a post down closes its reports")
   reports = oldest_first(db, db.open_reports(thread_id, number)).map(key => {
     :report(reason) = db.request(key).matter else panic("that index has only reports")
-    ShownReport { reporter_id: key.2, reporter: account.name_of(db, key.2), reason }
+    all = tallies.get(key.2) else panic("each reporter on the page has a tally")
+    others = Tally { ..all, open: all.open - 1 }  // This report is one of the open ones.
+    ShownReport { reporter_id: key.2, reporter: account.name_of(db, key.2), reason, others }
   })
 
   ReportedPost { author: account.name_of(db, post.author_id), words, reports }

@@ -5,5 +5,6 @@ hgroup p { font-size: .85rem }
 .words { display: grid; gap: .6rem; padding: .75rem; border-radius: 8px; background: var(--secondary); white-space: pre-wrap }
 .words > :global(*) { margin: 0 }
 .words :global(blockquote) { padding-inline-start: .75rem; border-inline-start: 3px solid var(--input) }
-.reasons { margin: 0; padding: 0; list-style: none }
+.reasons { display: grid; gap: .4rem; margin: 0; padding: 0; list-style: none }
+.reasons small { display: block }
 .tiles { display: grid; gap: .4rem; padding-bottom: .35rem }

@@ -4,7 +4,7 @@ import icons { Icon }
 import locale
 import widgets/menus
 import widgets/relative_time { RelativeTime }
-import ../../src/queue { Item, ReportedPost, ShownAsk }
+import ../../src/queue { Item, ReportedPost, ShownAsk, Tally }
 import ./links
 import ./post_body { PostBody }
 import ./post_card { confirm_takedown }
@@ -99,7 +99,10 @@ view Reports(item: Item, post: ReportedPost) {
   <div class="words"><PostBody body={post.words}/></div>
   <ul class="reasons">
     for report in post.reports {
-      <li><strong><bdi>{report.reporter}</bdi> ": "</strong><bdi>{report.reason}</bdi></li>
+      <li>
+        <strong><bdi>{report.reporter}</bdi> ": "</strong><bdi>{report.reason}</bdi>
+        if other_reports(report.others) is some(line) { <small class="muted">{line}</small> }
+      </li>
     }
   </ul>
   <div class="row">
@@ -122,3 +125,19 @@ view Reports(item: Item, post: ReportedPost) {
     </button>
   </div>
 }
+
+// Returns none if there's nothing to count.
+fn other_reports(tally: Tally) -> Text? {
+  counts = [
+    (tally.open, "open"),
+    (tally.kept, "kept"),
+    (tally.removed, "removed"),
+    (tally.withdrawn, "withdrawn"),
+  ]
+
+  parts = counts.filter(it => it.0 > 0).map(((count, state)) => "{count.with_commas()} {state}")
+  if parts.is_empty() { none } else { "Other reports: {parts.join(", ")}" }
+}
+
+expect other_reports(Tally { open: 0, kept: 1_200, removed: 0, withdrawn: 3 })
+  == "Other reports: 1,200 kept, 3 withdrawn"
