@@ -121,7 +121,8 @@ test "no other member can tell that someone has asked for room, or been declined
   })
 }
 
-// Mo's queue has other items on both sides of the secret ones, in case it numbers them.
+// Mo's queue has other items on both sides of the secret ones, in case it numbers them. One is
+// Bo's, so that it has his line of other reports.
 test "neither its author, who moderates, nor another member can tell that a post was reported"
     with scenarios {
   set_time_limit(5m)
@@ -129,6 +130,7 @@ test "neither its author, who moderates, nor another member can tell that a post
     ((mo, _), (bo, bo_id), cy) = (invited("mo", :moderator), invited("bo"), joined("cy"))
     (id, admin) = (thread_by([mo, mo, mo, cy, bo]), signed_in("admin"))
     cy.send(Server.requests.report(id, 5, "Untrue"))
+    bo.send(Server.requests.report(id, 4, "Untrue"))
     _ = worlds.secretly(owner: bo, outsiders: [mo, cy], () => {
       for number in [2, 3] { bo.send(Server.requests.report(id, number, "Rude")) }
       admin.send(Server.queue.keep(id, 2, [bo_id]))

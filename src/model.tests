@@ -7,7 +7,7 @@ import ./main { play }
 import ./moderation { changing_share }
 import ./people { invited }
 import ./posts { is_held, replying }
-import ./queue
+import ./queue { Tally }
 import ./requests
 import ./room { Standing }
 import ./state { Status }
@@ -244,7 +244,37 @@ fn compare_requests(
     }
 
     expect found == items.values()[i]
+    :reports(post) = item.details else continue
+    for report in post.reports {
+      sender = names.find(report.reporter) else panic("not in the cast")
+      expect report.others == other_reports(sent, threads, sender, item.thread_id, item.number - 1)
+    }
   }
+}
+
+// What the moderator is told about that person's reports of every post but this one.
+fn other_reports(
+  sent: [ModelRequest],
+  threads: [ModelThread],
+  sender: Int,
+  thread_id: Str,
+  post: Int,
+) -> Tally {
+  var tally = Tally { open: 0, kept: 0, removed: 0, withdrawn: 0 }
+  for request in sent.filter(it => it.sender == sender and not it.is_ask) {
+    thread = threads.first_where(it => it.id == request.thread_id) else never
+    if thread.id == thread_id and request.post == post { continue }
+    if thread.posts[request.post].author == moderator { continue }
+    match request.status {
+      :open => tally.open += 1
+      :kept => tally.kept += 1
+      :removed => tally.removed += 1
+      :withdrawn => tally.withdrawn += 1
+      else => panic("only an ask closes that way")
+    }
+  }
+
+  tally
 }
 
 test "the server agrees with a plain model of slow mode" (seed: u32) with scenarios {
