@@ -18,6 +18,9 @@ textarea { min-height: 7rem }
 .brand { font-family: var(--font-heading); font-size: 1.2rem; white-space: nowrap }
 .account .wide-only { max-width: 12rem; overflow: hidden; text-overflow: ellipsis; white-space: nowrap }
 
+/* The look grays a badge in the top bar, and the queue's has to be noticed from every screen. */
+.shell > header nav .badge { background: var(--primary-text); color: var(--background); font-weight: 700 }
+
 /* A tablet's top bar has no room for a name, or for the icons of a moderator's five links. */
 @media (48rem < width < 72rem) {
   .shell > header { padding-inline: 1rem }

@@ -6,5 +6,6 @@ hgroup p { font-size: .85rem }
 .words > :global(*) { margin: 0 }
 .words :global(blockquote) { padding-inline-start: .75rem; border-inline-start: 3px solid var(--input) }
 .reasons { display: grid; gap: .4rem; margin: 0; padding: 0; list-style: none }
-.reasons small { display: block }
+.others { display: block }
+.others span { white-space: nowrap }
 .tiles { display: grid; gap: .4rem; padding-bottom: .35rem }

@@ -101,7 +101,7 @@ view Reports(item: Item, post: ReportedPost) {
     for report in post.reports {
       <li>
         <strong><bdi>{report.reporter}</bdi> ": "</strong><bdi>{report.reason}</bdi>
-        if other_reports(report.others) is some(line) { <small class="muted">{line}</small> }
+        <OtherReports tally={report.others}/>
       </li>
     }
   </ul>
@@ -126,18 +126,21 @@ view Reports(item: Item, post: ReportedPost) {
   </div>
 }
 
-// Returns none if there's nothing to count.
-fn other_reports(tally: Tally) -> Text? {
-  counts = [
+view OtherReports(tally: Tally) {
+  live counts = [
     (tally.open, "open"),
     (tally.kept, "kept"),
     (tally.removed, "removed"),
     (tally.withdrawn, "withdrawn"),
-  ]
+  ].filter(it => it.0 > 0)
 
-  parts = counts.filter(it => it.0 > 0).map(((count, state)) => "{count.with_commas()} {state}")
-  if parts.is_empty() { none } else { "Other reports: {parts.join(", ")}" }
+  if not @counts.is_empty() {
+    <small class="others muted">
+      "Other reports: "
+      for i, (count, state) in @counts key i {
+        if i > 0 { ", " }
+        <span>"{count.with_commas()} {state}"</span>
+      }
+    </small>
+  }
 }
-
-expect other_reports(Tally { open: 0, kept: 1_200, removed: 0, withdrawn: 3 })
-  == "Other reports: 1,200 kept, 3 withdrawn"

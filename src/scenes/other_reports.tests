@@ -154,3 +154,20 @@ test "Remove goes through even if the line changes while it's being confirmed" {
     expect states_of(bo) == [:open, :removed]
   })
 }
+
+test "on a phone the line wraps, and keeps each count beside its state" {
+  set_time_limit(2m)
+  play(() => {
+    (ann, (bo, bo_id), admin) = (joined("ann"), invited("bo"), signed_in("admin"))
+    ids = List.filled_by(5, _ => thread_by([ann]))
+    for id in ids { bo.send(reporting(id, 1)) }
+    admin.send(Server.queue.keep(ids[0], 1, [bo_id]))
+    admin.send(Server.queue.remove(ids[1], 1, [bo_id]))
+    ann.send(Server.posts.take_down(ids[2], 1, :withdraw))
+    tab = admin.open_tab("/queue")
+    tab.resize(320, 700)
+    counts = tab.bounding_boxes(css(".item:first-child .others span"))
+    expect counts.size == 4 and counts[0].y < counts[3].y
+    expect counts.all(box => box.height < 25.0 and box.x + box.width <= 320.0)
+  })
+}
