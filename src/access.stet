@@ -210,9 +210,18 @@ pub fn reports_in_queue(db: State, staff: Staff) -> List<RequestKey> {
 // Returns a member's reports, open or closed, apart from those on the moderator's own posts. Even a
 // count of those would tell the moderator that they'd been reported.
 pub fn reports_by(db: State, staff: Staff, member_id: Str) -> List<RequestKey> {
-  db.requests.all_by(it => it.sender).under(member_id).keys().filter(key => {
-    db.requests.read(key, it => it.matter is :report(_)) == true
-      and db.posts.read((key.0, key.1), it => it.author_id == staff.id) == false
+  claim every key: RequestKey {
+    result.has(key)
+      == (key.2 == member_id
+        and db.requests.row(key)?.matter is some(:report(_))
+        and db.posts.row((key.0, key.1)) is some(reported)
+        and reported.author_id != staff.id)
+  }
+
+  claim result.all_distinct(key => key)
+
+  db.requests.all_with_key(it => it.reporter, member_id).keys().filter(key => {
+    db.posts.read((key.0, key.1), it => it.author_id == staff.id) == false
   })
 }
 

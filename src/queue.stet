@@ -9,7 +9,7 @@ import ./moderation
 import ./posts
 import ./requests
 import ./room { Place }
-import ./state { InThread, RequestKey, State }
+import ./state { InThread, RequestKey, State, Status }
 
 // How many of a member's reports are in each state.
 pub data Tally { open: Int, kept: Int, removed: Int, withdrawn: Int }
@@ -50,6 +50,8 @@ fn open_items(db: State, staff: Staff, now: Moment) -> List<RequestKey> {
 }
 
 fn oldest_first(db: State, keys: [RequestKey]) -> List<RequestKey> {
+  claim every key in result { keys.has(key) }
+
   keys.map(key => (db.request(key).serial, copy key)).sorted_by(it => it.0).map(it => it.1)
 }
 
@@ -59,37 +61,21 @@ export query page(staff: Staff, db: State, now: Now, wanted: Int) -> QueuePage {
   keys = oldest_first(db, open_items(db, staff, now))
   paging.Span { number, page_count, from, to } = paging.span_of_requests(keys.size, wanted)
   tallies = tallies_for(db, staff, keys[from..to])
-  items = keys[from..to].map(key => item(db, User.of_staff(staff), now, tallies, key))
+  items = keys[from..to].map(key => item(db, staff, now, tallies, key))
   QueuePage { number, page_count, items, reader_id: staff.id }
 }
 
-// Returns a tally for each member who has an open report on one of these posts, by their id. One
-// member may be in every item, with years of reports, so theirs are only counted once.
-fn tallies_for(db: State, staff: Staff, keys: [RequestKey]) -> Map<Text, Tally> {
-  var tallies = Map<Text, Tally>()
-  for key in keys.flat_map(it => db.open_reports(it.0, it.1)) {
-    if not tallies.has(key.2) { tallies[key.2] = tally_of(db, staff, key.2) }
+fn item(db: State, staff: Staff, now: Moment, tallies: Tallies, key: RequestKey) -> Item {
+  proved require are_true(tallies, db, staff)
+  proved require if db.requests.row(key)?.matter is some(:report(_)) {
+    db.posts.row((key.0, key.1))?.author_id != staff.id
   }
 
-  tallies
-}
-
-fn tally_of(db: State, staff: Staff, member_id: Str) -> Tally {
-  states = access.reports_by(db, staff, member_id).map(key => db.request(key).status)
-  Tally {
-    open: states.count(it => it is :open),
-    kept: states.count(it => it is :kept),
-    removed: states.count(it => it is :removed),
-    withdrawn: states.count(it => it is :withdrawn),
-  }
-}
-
-fn item(db: State, user: User, now: Moment, tallies: Map<Text, Tally>, key: RequestKey) -> Item {
   (thread_id, number, sender_id) = key
-  request = db.request(key)
+  (user, request) = (User.of_staff(staff), db.request(key))
   (kind, details): (Str, Details) = match request.matter {
     :ask(note, _) => ("ask", :ask(shown_ask(db, user, now, thread_id, sender_id, note)))
-    :report(_) => ("reports", :reports(reported_post(db, user, tallies, thread_id, number)))
+    :report(_) => ("reports", :reports(reported_post(db, staff, tallies, thread_id, number)))
   }
 
   Item {
@@ -138,17 +124,113 @@ fn freeing_shares(recent: [Turn], asker_id: Str, now: Moment) -> List<Share> {
   shares
 }
 
-fn reported_post(db: State, user: User, tallies: Map<Text, Tally>, thread_id: Str, number: Int) -> ReportedPost {
-  post = access.post(db, user, thread_id, number)
+fn reported_post(
+  db: State,
+  staff: Staff,
+  tallies: Tallies,
+  thread_id: Str,
+  number: Int,
+) -> ReportedPost {
+  proved require are_true(tallies, db, staff)
+  proved require db.posts.row((thread_id, number))?.author_id != staff.id
+
+  post = access.post(db, User.of_staff(staff), thread_id, number)
   :written(words) = post.content else panic("taking a post down closes its reports")
   reports = oldest_first(db, db.open_reports(thread_id, number)).map(key => {
     :report(reason) = db.request(key).matter else panic("that index has only reports")
-    all = tallies.get(key.2) else panic("each reporter on the page has a tally")
-    others = Tally { ..all, open: all.open - 1 }  // This report is one of the open ones.
+    others = other_reports(db, staff, tallies, key)
     ShownReport { reporter_id: key.2, reporter: account.name_of(db, key.2), reason, others }
   })
 
   ReportedPost { author: account.name_of(db, post.author_id), words, reports }
+}
+
+// ## A reporter's other reports
+
+// By member id. One member may be in every item, with years of reports, so a page counts theirs
+// just once.
+type Tallies = Map<Text, Tally>
+
+fn tallies_for(db: State, staff: Staff, items: [RequestKey]) -> Tallies {
+  claim are_true(result, db, staff)
+
+  var tallies = Tallies()
+  for key in items {
+    if db.request(key).matter is not :report(_) { continue }
+    for (_, _, id) in db.open_reports(key.0, key.1) {
+      if not tallies.has(id) { tallies[id] = tally_of(db, staff, id) }
+    }
+  }
+
+  tallies
+}
+
+fn tally_of(db: State, staff: Staff, member_id: Str) -> Tally {
+  claim counts(result, db, access.reports_by(db, staff, member_id))
+
+  reports = access.reports_by(db, staff, member_id)
+  var tally = Tally { open: 0, kept: 0, removed: 0, withdrawn: 0 }
+  for done, key in reports {
+    invariant counts(tally, db, reports[..done])
+
+    match db.request(key).status {
+      :open => tally.open += 1
+      :kept => tally.kept += 1
+      :removed => tally.removed += 1
+      :withdrawn => tally.withdrawn += 1
+      :room_given | :declined | :wait_ended => panic("only an ask closes that way")
+    }
+  }
+
+  tally
+}
+
+fn other_reports(db: State, staff: Staff, tallies: Tallies, report: RequestKey) -> Tally {
+  proved require are_true(tallies, db, staff)
+  proved require state.is_open_report(db.requests.row(report))
+  proved require db.posts.row((report.0, report.1)) is some(post) and post.author_id != staff.id
+  claim if access.reports_by(db, staff, report.2) returns reports {
+    counts(result, db, reports.filter(key => key != report))
+  }
+
+  all = tallies.get(report.2) else panic("each reporter on the page has a tally")
+  proof {
+    if access.reports_by(db, staff, report.2) returns reports {
+      leaving_one_out(db, reports, report)
+    }
+  }
+
+  Tally { ..all, open: all.open - 1 }  // This report is one of the open ones.
+}
+
+// `returns` is needed since a walk of an index can panic, and then nothing is sent.
+spec fn are_true(tallies: Tallies, db: State, staff: Staff) -> Bool {
+  every id, tally in tallies {
+    if access.reports_by(db, staff, id) returns reports { counts(tally, db, reports) }
+  }
+}
+
+spec fn counts(tally: Tally, db: State, reports: [RequestKey]) -> Bool {
+  tally.open == count_of(:open, db, reports)
+    and tally.kept == count_of(:kept, db, reports)
+    and tally.removed == count_of(:removed, db, reports)
+    and tally.withdrawn == count_of(:withdrawn, db, reports)
+}
+
+spec fn count_of(status: Status, db: State, reports: [RequestKey]) -> Int {
+  reports.count(key => db.requests.row(key)?.status == status)
+}
+
+// Taking a report out of a list lowers the count of its own state by one, and no other.
+proof fn leaving_one_out(db: State, reports: [RequestKey], report: RequestKey) {
+  require reports.all_distinct(key => key)
+  claim every status: Status {
+    count_of(status, db, reports.filter(key => key != report))
+      == count_of(status, db, reports)
+        - Int(reports.has(report) and db.requests.row(report)?.status == status)
+  }
+
+  if reports.size > 0 { leaving_one_out(db, reports[..reports.size - 1], report) }
 }
 
 // ## Answers to asks

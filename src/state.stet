@@ -141,6 +141,7 @@ pub type RequestKey = (Text, Int, Text)
 pub data RequestIndexes {
   sender: store.Index<(Text, Int)>,      // and then by serial
   date: store.Index<(Text, time.Date)>,  // by sender, and then by a date in UTC
+  reporter: store.Index<Text>,           // open or closed
   open_ask: store.Index<Moment>,         // by `until`
   open_ask_in: store.Index<Text>,
   open_report: store.Index<Int>,  // by serial
@@ -152,6 +153,7 @@ pub RequestIndexes is store.Indexes<RequestKey, Request> {
     (thread_id, number, sender_id) = key
     @sender.add((sender_id, request.serial))
     @date.add((sender_id, time.date(request.at)))
+    if request.matter is :report(_) { @reporter.add(sender_id) }
     if request.status is not :open { return }
     if request.matter is :ask(_, until) {
       @open_ask.add(until)
