@@ -52,3 +52,7 @@ expect "$(cat answer)" 0
 call lee requests/report "{$thread,\"number\":1,\"reason\":\"Unkind\"}"
 call second queue/page '{"wanted":1}'
 expect "$(values reason)" Unkind
+call second queue/keep "{$thread,\"number\":1,\"reporter_ids\":[\"$(values reporter_id)\"]}"
+call lee requests/report "{$thread,\"number\":3,\"reason\":\"Unkind\"}"
+call second queue/page '{"wanted":1}'
+expect "$(values kept)" 1
