@@ -1,6 +1,6 @@
 # Slow Mode for the Loudest
 
-A discussion forum that holds back only the people who are filling a thread. Once you have your share of its last ten posts, you wait until others have spoken or a day has passed, and you're shown exactly how many posts, and until when. A strip above each thread shows who has been taking up the room. Moderators set the share, exempt those who are there to answer questions, remove posts and unlist threads, all on a record that every member can read. Members can ask them for room or report a post, and those requests wait in a queue. NOTES.md has the rules in full.
+A discussion forum that holds back only the people who are filling a thread. Once you have your share of its last ten posts, you wait until others have spoken or a day has passed, and you're shown exactly how many posts, and until when. A strip above each thread shows who has been taking up the room. Moderators set the share, exempt those who are there to answer questions, remove posts and unlist threads, all on a record that every member can read. Members can ask them for room or report a post, and those requests wait in a queue, which also shows how each reporter's other reports went. NOTES.md has the rules in full.
 
 ## Starting it
 
@@ -10,7 +10,7 @@ Open http://127.0.0.1:8081 and sign in, or join with the code that the command p
 
 Nobody can join or be invited under a name that another account has, whatever its case or invisible characters. Look-alike letters still get through, such as a Cyrillic "А" in "Аnn Lee", and so does a blank Braille cell in place of a space.
 
-**Reports on a moderator's own posts need a second moderator.** Nobody can see, count or answer a report on their own post, even an admin. So if the forum has only one, those stay open until there's another, or the post is withdrawn.
+**Reports on a moderator's own posts need a second moderator.** Nobody can see, count or answer a report on their own post, even an admin. So if the forum has only one, those stay open until there's another, or the post is withdrawn. They're also left out of the "Other reports" lines that this moderator sees, so it takes another to notice that someone is hounding them.
 
 ## What's proved
 `stet prove` shows these for every input. It takes the store and the sign-in library on trust, including that they tell an export who is really calling. It says nothing about a call that panics, or that's turned away before it reaches the app's code, and it stops at what the server returns.
@@ -57,9 +57,10 @@ Of what a thread's screen is sent (src/room.stet and src/promises.stet):
 - "After this reply you'll wait for N more posts" comes true, and if you weren't warned you don't wait. That holds however long you take to write, as long as nothing else changes meanwhile.
 - Taking a post down changes nobody's wait there, and nor does unlisting the thread or listing it again.
 
-Of the lists of requests (src/access.stet):
+Of the lists of requests (src/access.stet and src/queue.stet):
 - Your requests is drawn only from your own.
 - The queue is drawn from just the asks that are open, and from no report on the reader's own post. That it has all the other reports, and its order, pages and number, are only tested.
+- The figures that are worked out for an "Other reports" line count each of that member's other reports just once, under the state that it has. They leave out asks, the report that they're for, and every report on the reader's own posts, and nothing else. That they're sent with the right report, and how the line words them, are only tested. So is that they change nothing else in the queue.
 
 ## What's checked but not proved
 - As the server runs, it refuses a change in which a moderator or an admin alters the name of someone who has joined, including their own.
@@ -72,6 +73,7 @@ Of the lists of requests (src/access.stet):
 - Other people's waits, and who would wait under another share. src/model.tests compares those, the rest of slow mode, the record, the filters, requests and the queue with a plain model, over long runs of random steps.
 - Requests that are sent at once get no extra ask and don't pass the daily limit, and of two moderators who answer at once, one is refused.
 - No reply gives away a request to another member, or a report to the moderator who wrote the post. How long a reply takes isn't compared.
+- That the "Other reports" line updates by itself, and wraps on a phone, which needs Chromium. The color of the Queue link's number was only checked in pictures.
 - When "Everyone here is waiting" and "Every thread is unlisted." are shown.
 - How the screens and a refusal put the server's figures into words, including that a time is rounded up.
 - Which name is shown for an account, and that an odd one can't pass for the reader or garble a line. One of those tests needs Chromium.
