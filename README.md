@@ -13,54 +13,64 @@ Nobody can join or be invited under a name that another account has, whatever it
 **Reports on a moderator's own posts need a second moderator.** Nobody can see, count or answer a report on their own post, even an admin. So if the forum has only one, those stay open until there's another, or the post is withdrawn. They're also left out of the "Other reports" lines that this moderator sees, so it takes another to notice that someone is hounding them.
 
 ## What's proved
-`stet prove` shows these for every input. It takes the store and the sign-in library on trust, including that they tell an export who is really calling. It says nothing about a call that panics, or that's turned away before it reaches the app's code, and it stops at what the server returns.
+`stet prove` shows these for every input. Three gaps apply throughout:
+- The proofs trust the store and the sign-in library, including their word on who is calling.
+- They say nothing about a call that panics, or that's turned away before it reaches the app's code, as an overlong post is.
+- They stop at what the server returns. What the screens show, and what their buttons send, is only tested.
 
-Of every mutation, and also checked on each change as the server runs (src/rules.stet and src/request_rules.stet):
-- Nobody posts while their share of the last ten posts is full, unless they're exempt or haven't posted there for a day.
-- Nobody makes over 1,000 posts on one date in UTC. Counting them by date is only tested.
-- A post goes at the end of its thread, with its true author and time, and keeps all three. Withdrawn and removed posts are counted with the rest.
-- Only its author withdraws a post, and only a moderator removes one. It loses its words once, and nothing else about it ever changes.
-- Only a moderator changes a thread's share, exemptions or title, unlists it or lists it again, or removes a post. Each such change adds one entry to the end of the thread's log, which says just what changed. Nothing else is added there, and nobody alters it, or the name of anyone in it. Finding whom it names is only tested.
-- A member gives their own name once, and can't change it or give anyone else's.
-- Nobody is given a name that another account has, or "Admin", apart from an admin who has no name yet and takes that one. Which spellings count as the same name is only tested.
-- Nobody moves another's bookmark.
-- A request has its true sender and time. Only someone who's waiting asks for room, and not again there until they've posted there. A member reports only someone else's post that has words, and only once.
-- Nobody makes over 20 requests on one date in UTC. Counting them by date is only tested.
-- A request is saved as closed just once, and never loses or changes its note or reason.
-- An ask is saved as "Room given" only if a change to the thread's settings leaves its sender free before their day is up, as "Wait ended" only if a post does or the day is up, and as "Declined" only by a moderator, before the day is up. After each post or change of settings, every ask that's still open there has a sender who's waiting. Nothing is saved as a day runs out, and that Your requests then shows "Wait ended" is only tested.
-- A report is "Removed" or "Withdrawn" only if its post is, and "Kept" only by a moderator who didn't write the post. Taking a post down leaves none of its reports open.
-
-Of every mutation too, and also checked on the rows that a new release starts with (src/invariants.stet):
-- Every thread has an opening post, and the time of its last. Its posts are numbered with no gaps, and a post only answers another that's there.
-
-Of what's accepted:
-- A reply is refused only if its author has to wait or has reached that daily limit, or there's no such thread or answered post. Otherwise it's saved as it was written. Starting a thread is refused only at the daily limit. That it takes the full 1,000 posts to reach that is only tested.
-- The check on a name refuses it only if it's "Admin" or another account has it.
-- An author can always withdraw a post, and a moderator can always remove someone else's. That post then has no words, and no other has changed.
-- What a moderator chooses under Moderate has the effect that it asks for. It's refused only if there's no such thread or member, or the setting has changed since they saw it.
-- An ask or a report that those rules allow is accepted, with its note or reason as it was written. That it takes the full 20 to reach the limit is only tested.
-- Set share, Exempt and Decline in the queue are refused if the ask has closed. Otherwise they take effect, unless the share wouldn't free the asker or has changed since it was seen, or the thread or the member is missing.
-- Keep and Remove are refused on a moderator's own post, or if none of the reports that they name is open. Otherwise Keep closes just those. A Remove that's accepted takes that post's words and no other's, and that it's accepted is only tested. So is which reports the screen names.
-- Asking, reporting, declining and keeping change no thread, post or record, and so nobody's wait.
-- A request to mark a page as read marks nothing if a post on an earlier page is unread. Otherwise it marks as far as the post that it names, as "Mark all as read" always does. Which post the screen names, and when, is only tested.
-- Every thread's heading, strip, pages and row in the list can be made without a refusal. Which posts are on a page, and which threads are under each filter, is only tested.
-
-Of a wait (share/pace.stet):
-- It holds back nobody else.
-- The number of posts by others that it gives will free you. Fewer won't, unless the server's clock has been set back. If nobody posts, the time that it gives will, and no earlier one.
+**A wait** (share/pace.stet):
+- You wait just when your share of a thread's last ten posts is full and you've posted there within a day, unless you're exempt.
+- While the thread's share stays the same, you're freed by the number of posts by others that you're told. Fewer won't do, unless the server's clock has been set back.
+- If nobody posts, you're freed at the time that you're told, and no sooner.
 - No wait is over ten posts, nor over a day unless the server's clock has been set back.
 - A post within a day of your last never takes you past your share, unless you're exempt.
 
-Of what a thread's screen is sent (src/room.stet and src/promises.stet):
-- It has your own wait in that thread, and says that you're waiting just when slow mode would refuse a reply. It doesn't show the daily limit.
+**What every change follows.** The server also checks these as it runs (src/rules.stet and src/request_rules.stet):
+- Nobody posts while they have to wait. Withdrawn and removed posts are counted with the rest.
+- Nobody passes the daily limit on posts, or the one on requests. That the limits are 1,000 and 20, counted by the date in UTC, is only tested.
+- A post goes at the end of its thread, with its true author and time, and keeps all three.
+- Only its author withdraws a post, and only a moderator removes one. It loses its words once, and nothing else about it ever changes.
+- Only a moderator changes a thread's share, exemptions or title, unlists it or lists it again, or removes a post. Each such change adds one entry to the end of the thread's record, which says just what changed.
+- Nothing else is added to a record, and nobody alters it, or the name of anyone in it. Finding whom it names is only tested.
+- A member gives their own name once, and can't change it or give anyone else's.
+- Nobody is given a name that another account has, or "Admin", apart from a new admin who takes that one. Which spellings count as the same name is only tested, and some invisible characters get through (see REVIEWS.md).
+- Nobody changes how far another person has read.
+- A request, which is an ask for room or a report, has its true sender and time. It's saved as closed just once, and never loses or changes its note or reason.
+- Only someone who's waiting asks for room, and not again in that thread until they've posted there.
+- After each post or change of settings, every ask that's still open in that thread is from someone who's waiting.
+- An ask is "Room given" only if a change to the thread's settings leaves its sender free, and "Declined" only by a moderator. Both have to come before the sender's day is up.
+- An ask is "Wait ended" only if a post frees its sender or their day is up. That Your requests shows this as soon as the day is up is only tested.
+- A member reports only someone else's post that still has words, and only once.
+- A report is "Removed" or "Withdrawn" only if its post is, and "Kept" only by a moderator who didn't write the post. Taking a post down leaves none of its reports open.
+
+**How threads and posts fit together.** A new release also checks this on the data that it starts with (src/invariants.stet):
+- Every thread has an opening post, and the time of its last. Its posts are numbered with no gaps, and a post only answers another in the same thread.
+
+**What's accepted, and what it does:**
+- A reply is refused only if its author has to wait or has reached the daily limit, or there's no such thread or answered post. Starting a thread is refused only at the daily limit. Both are saved as they were written.
+- A name is refused as taken only if it's "Admin" or another account has it.
+- An author can always withdraw a post, and a moderator can always remove someone else's. That post then has no words, and no other has changed.
+- What a moderator chooses under Moderate takes effect. It's refused only if there's no such thread or member, or the setting has changed since they saw it.
+- An ask or a report that the rules above allow is accepted, with its note or reason as it was written.
+- Set share, Exempt and Decline in the queue are refused if the ask has closed. Set share is also refused if the share wouldn't free the asker, or has changed since the moderator saw it. Otherwise they're accepted, as long as the thread and the member exist.
+- Exempt and Decline then take effect. If Set share changes the share, it's to the one that was chosen, and the ask is "Room given". That it does change the share is only tested.
+- Keep and Remove are refused on a moderator's own post, or if none of the reports that they name is open. Otherwise Keep closes just those reports.
+- A Remove that's accepted takes that post's words and no other's. That it's accepted when it should be is only tested.
+- Asking, reporting, declining and keeping change no thread, post or record, and so nobody's wait.
+- Marking a page as read marks nothing if a post on an earlier page is unread. Otherwise it marks as far as the post that the screen names, as "Mark all as read" always does.
+- Loading a thread's heading, strip, pages or row in the list is never refused. Which posts are on a page, and which threads are under each filter, is only tested.
+
+**What a thread's screen is sent** (src/room.stet and src/promises.stet):
+- It has your own wait in that thread, and says that you're waiting just when slow mode would refuse a reply. It doesn't warn of the daily limit.
 - The strip has the same posts that the wait counts, in order, and marks those that were taken down.
 - "After this reply you'll wait for N more posts" comes true, and if you weren't warned you don't wait. That holds however long you take to write, as long as nothing else changes meanwhile.
 - Taking a post down changes nobody's wait there, and nor does unlisting the thread or listing it again.
 
-Of the lists of requests (src/access.stet and src/queue.stet):
-- Your requests is drawn only from your own.
-- The queue is drawn from just the asks that are open, and from no report on the reader's own post. That it has all the other reports, and its order, pages and number, are only tested.
-- The figures that are worked out for an "Other reports" line count each of that member's other reports just once, under the state that it has. They leave out asks, the report that they're for, and every report on the reader's own posts, and nothing else. That they're sent with the right report, and how the line words them, are only tested. So is that they change nothing else in the queue.
+**The lists of requests** (src/access.stet and src/queue.stet):
+- The lookup behind Your requests finds only your own.
+- The lookups behind the queue find just the asks that are open, and no report on the reader's own post.
+- The figures for an "Other reports" line count each of that member's other reports just once, under the state that it has. They leave out only asks, the report that they're for, and reports on the reader's own posts.
+- The rest is only tested: that each list loads and leaves nothing out, its order and pages, the Queue link's number, and that the figures go with the right report and change nothing else in the queue.
 
 ## What's checked but not proved
 - As the server runs, it refuses a change in which a moderator or an admin alters the name of someone who has joined, including their own.
