@@ -35,3 +35,42 @@ README.md or NOTES.md names each of these gaps. Each was tried, and could hurt s
 - **Size:** 7,001 threads paged with none lost or repeated, a thread of 4,901 posts, and 220 reports over six pages of the queue. A search, a page of posts and a page of the queue each took under 50 ms.
 - **The page:** drafts across threads, pages and Back, typing or leaving during a slow reply, a lost answer to a report, a post withdrawn while it's being reported, reports changing while Remove is being confirmed, bookmarks at a page's edge, bad addresses, odd links and right-to-left text, random clicks, and pictures on a phone and in the dark.
 - **Live updates:** a moderator's open queue was sent nothing extra when their own post was reported, or when someone read a thread.
+
+## 2027-01-08, a second review, of 0b7d5e1
+
+This looked where the first didn't, and found four small bugs, all in what the page shows. None loses data or gets anyone past their share. The first review's bugs weren't tried again, since the code hasn't changed.
+
+### Bugs
+1. **The list says "You've read everything." with 20 threads unread, and "Nobody has said anything yet." in a busy forum.**
+   - Input: with 21 unread threads, choose Unread and then "Older threads". Open the one thread there, and press Back. Or, with 21 threads under Latest, choose "Older threads", reply in the one that's there, and press Back.
+   - Right answer: nothing that's untrue of the forum, such as that there are no older threads. Someone who catches up from the oldest thread is told that they're done when they aren't.
+   - What it did: Unread said "You've read everything.", while the server still had 20 unread threads for that member. Latest said "Nobody has said anything yet. Start the first thread." That also appeared by itself on an open page, when someone else replied in its only thread or a moderator unlisted it. The "Newest threads" link was still under each message.
+2. **The demonstration on the first screen draws Dev's posts as Bo's.**
+   - Input: as a visitor, or under How it works, post as Ann, Cal and Dev, choose "Let a day pass", and post as Ann, Cal and Dev again.
+   - Right answer: Dev's four tiles stay the salmon of his button. These tiles have no names, so color alone says whose they are.
+   - What it did: all four turned the lavender of Bo's button. So Bo seemed to have four of the ten, with a share of three, and was "Free to post". Dev seemed to have none, and "Waits for 4 posts". That's the opposite of the rule that it's there to teach.
+3. **A member can pass for the reader under "Who has the room".**
+   - Input: "bo" has posted in a thread. Another account, named "bo (you)", posts there too, and bo opens it.
+   - Right answer: just one row is marked as the reader's. README.md says that an odd name "can't pass for the reader".
+   - What it did: two rows read "bo (you)", each with its own count, and neither had any other mark of being his.
+4. **One post can make a thread's screen scroll sideways for its other readers.**
+   - Input: reply with U+1F469 U+200D, which is an emoji and a joiner, 100 times over. Open the thread 1,280 pixels wide.
+   - Right answer: the post stays in its column, as other long words do.
+   - What it did: the page was 2,115 pixels wide. With posts of 2,500 such pairs, it was 50,027.
+
+### For the owner to decide
+NOTES.md or README.md names the first two of these gaps. Each was tried.
+- **An abusive name can't be taken down, even by an admin.** An account called "Ann Lee lives at 12 Mill Road" posted once. After that post was removed and the account disabled, the name was still on the thread's screen and in the list of threads. The removal also put it on the record for good. Should an admin be able to hide a name?
+- **A full server refuses replies, reports and bookmarks.** With STET_MEMORY=512M, 18 accounts filled it in 34 seconds, which is the number of accounts that README.md gives. The refusal was clear. Reading, signing in, withdrawing, removing, unlisting and disabling still worked, and a short reply was accepted ten seconds later. It restarted in a second.
+- **A disabled admin's invitations still work.** One invited a spare address as an admin, and was then disabled. The link still made a working admin. Should disabling someone end their invitations?
+
+### What else was tried
+- **Drafts, in Chromium:** two windows with different drafts, closed tabs, an answer or an overlong reply through a reload, a lost answer followed by a closed tab and a restart, and another person signing in on the same device. None was lost, posted twice or shown to the wrong person.
+- **Windows and buttons:** eight windows posting at once, double clicks and a held Enter on Keep, Back during a confirmation or to a removed post, and being demoted or disabled with a screen open.
+- **Text and size:** markup and control characters in a title and posts, stacked accents, and searches in Latin, Greek, Cyrillic, Devanagari and Japanese. A page of 25 posts with 1,666 paragraphs each took about 6 seconds to open, on a busy machine.
+- **Screens:** each signed-in one at 320 pixels, and a wait's time in Kathmandu.
+- **Accounts:** two admins demoting each other at once, 150 times, eight taken names on one code, addresses that differ in case, a reset for an invited or disabled address, and ADMIN_EMAIL set to an invited one.
+- **Mail:** a relay that refuses, defers or hangs on some addresses among good ones, one that's down until after a restart, and none at all.
+- **Data:** a file cut short, a folder reached through a link, a missing one with DATA_THERE, and two servers on one folder.
+- **A release that needs invitations,** built in a scratch copy as README.md says. Its tests passed, it refused a stranger, and an existing account still worked.
+- **Not tried:** out/backup, the Dockerfile and the check that `--verify` adds, since this copy of Stet lacks their tools.
