@@ -11,16 +11,7 @@ server=$!
 trap 'kill "$server"; wait "$server" || true' EXIT
 curl -sS --retry 30 --retry-delay 1 --retry-connrefused -o /dev/null "$URL/healthz" 2>/dev/null
 
-# Takes who is calling, the route and its arguments.
-call() {
-  curl -sS --max-time 60 -H 'content-type: application/json' -b "$1.cookies" -c "$1.cookies" \
-    -d "$3" -o answer -w '%{http_code}' "$URL/_calls/$2" >status
-}
-
-# Prints each value that the last answer has for a field, with | between them.
-values() { grep -o "\"$1\":[^,}]*" answer | cut -d: -f2- | tr -d '"' | paste -sd '|' -; }
-
-expect() { [ "$1" = "$2" ] || { echo "got '$1' and not '$2', from $(cat answer)"; exit 1; }; }
+. "$(dirname "$0")/calls.inc"
 
 for person in ann lee second; do
   call "$person" account/sign_in "{\"email\":\"$person@example.com\",\"password\":\"a-password\"}"

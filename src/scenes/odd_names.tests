@@ -11,7 +11,12 @@ with scenarios, test_tabs
 
 test "invisible characters don't hide someone in the strip, or garble the record" {
   play(() => {
-    (typed, shown) = each(("\u{200b} Bo", "Bo"), ("\u{202e}Bo", "Bo"), ("\u{3164}", "Unnamed"))
+    (typed, shown) = each(
+      ("\u{200b} Bo", "Bo"),
+      ("\u{202e}Bo", "Bo"),
+      ("\u{3164}", "Unnamed"),
+      ("\u{fffc}", "Unnamed"),
+    )
     (bo, bo_id) = invited("bo", full_name: typed)
     id = thread_by([bo])
     signed_in("admin").send(Server.moderation.exempt(id, bo_id))

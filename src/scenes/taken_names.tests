@@ -37,6 +37,40 @@ test "a stranger can't join as a member or as Admin, but can then join by anothe
   })
 }
 
+test "nobody joins or is invited as Admin or a member by way of spaces or invisible characters" {
+  play(() => {
+    _ = invited("ann", full_name: "Ann Lee")
+    name: UserName = each(
+      "Admin\u{fffc}",
+      "Admin\u{fff9}",
+      "Admin\u{fffb}",
+      "Admin\u{13430}",
+      "Admin\u{16fe4}",
+      "Admin\u{1d159}",
+      "Admin\u{2d7f}",
+      "Ad min",
+      "annlee",
+      "Ann\u{2800}Lee",
+      "Ann\u{3164}Lee",
+    )
+
+    expect signed_in("admin").send(Server.people.invite(name, "di@example.com", :member)) fails e
+      and e.message == taken
+    if not anyone_may_join { return }
+    expect anonymous().send(joining_as("eve", name, code_for("eve"))) fails e and e.message == taken
+  })
+}
+
+test "names that differ in a letter, or in where a vowel sign is, are all accepted" {
+  play(() => {
+    for i, name in ["Ann Lee", "Ann Leeds", "राम", "रमा"] {
+      _ = invited("guest{i}", full_name: name)
+    }
+
+    expect everyone() == ["Admin", "Ann Lee", "Ann Leeds", "रमा", "राम"]
+  })
+}
+
 test "without the right code, a name that's taken gets the same answer as one that's free" {
   play(() => {
     _ = invited("ann", full_name: "Ann Lee")

@@ -1,0 +1,33 @@
+#!/bin/sh
+# Starts the built server on blank_data/, which the forum saved when spaces and U+FFFC told names
+# apart, and text could be blank. In it, ann@ has joined as "Ann Lee", lee@ as "AnnLee", cy@ as "Cy"
+# and U+FFFC, and blank@ as just U+FFFC, and third@ is invited as "Ann L ee". Cy started a thread,
+# which Admin renamed to U+2800. Then Ann started one whose title and post are U+200B, and Lee
+# reported that post with U+200B as the reason.
+set -eu
+
+cp -R "$(dirname "$0")/blank_data" data
+SMTP=log "$PROGRAM" >server.log 2>&1 &
+server=$!
+trap 'kill "$server"; wait "$server" || true' EXIT
+curl -sS --retry 30 --retry-delay 1 --retry-connrefused -o /dev/null "$URL/healthz" 2>/dev/null
+
+. "$(dirname "$0")/calls.inc"
+
+for person in admin ann lee cy blank; do
+  call "$person" account/sign_in "{\"email\":\"$person@example.com\",\"password\":\"a-password\"}"
+  expect "$(cat status)" 200
+done
+
+call ann threads/list '{"filter":"mine","search":"","before":""}'
+thread="\"thread_id\":\"$(values id)\""
+for person in ann lee cy blank; do
+  call "$person" posts/reply "{$thread,\"written\":{\"body\":\"Hello\"}}"
+done
+call ann posts/page "{$thread,\"wanted\":1}"
+expect "$(values author)" "Ann Lee|Ann Lee|AnnLee|Cy$(printf '\357\277\274')|Unnamed"
+
+call admin people/invite '{"name":"Ann L ee","email":"third@example.com","role":"member"}'
+expect "$(cat status)" 200
+call admin people/invite '{"name":"Cy","email":"fourth@example.com","role":"member"}'
+expect "$(values message)" 'Someone here already has that name.'

@@ -1,0 +1,2 @@
+
+131504814 14052 30 2 5129
