@@ -166,15 +166,15 @@ test "correcting an invitation to a name that's taken leaves its name and its li
 
 // Each of these is a different name, given as the ways to type each of its letters and spaces.
 const spellings: List<Text> = [
-  "A|a,N|n,N|n, |  |\t|\u{a0}|\u{3000}| \u{200b} ,L|l,E|e,E|e",
-  "A|a,N|n,N|n,L|l,E|e,E|e",
+  "A|a,N|n,N|n,| |  |\t|\u{a0}|\u{3000}| \u{200b} ,L|l,E|e,E|e",
+  "A|a,N|n,N|n,L|l,E|e,A|a",
   "Z|z,O|o,Ë|ë|e\u{308}|E\u{200d}\u{308}",
   "Z|z,O|o,E|e",
   "Ν|ν,Ι|ι,Κ|κ,Ο|ο,Σ|ς",
   "A|a,D|d,M|m,I|i,N|n",
 ]
 
-const unseen = "||||\u{0}|\u{ad}|\u{200b}|\u{200d}|\u{202e}|\u{2060}|\u{2800}|\u{3164}|\u{fe0f}"
+const unseen = "||||\u{0}|\u{ad}|\u{200b}|\u{200d}|\u{202e}|\u{2060}|\u{2800}|\u{3164}|\u{fe0f}| |\u{fffc}|\u{fff9}"
 
 fn pick(edit rng: random.Rng, choices: Str) -> Text {
   all = choices.split('|').list()
