@@ -27,7 +27,7 @@ Posts and privacy:
 10. Nobody changes their own name, or that of anyone who has joined.
 11. Every thread has an opening post, its posts are numbered with no gaps, and it carries the time of its last one. A post only answers an earlier one in its own thread.
 12. Nobody makes over 1,000 posts in a day, from midnight UTC, in all threads together. Opening posts and those that were taken down count, and an exemption doesn't lift it.
-13. Nobody joins or is invited under a name that another account has, even if two try at once.
+13. Nobody joins or is invited under a name that differs from another account's, or from "Admin", only in case, spaces or invisible characters, even if two try at once.
 14. A post is only marked as read if the member opened its page or chose "Mark all as read".
 
 Requests, which are asks for room and reports of posts:
@@ -70,8 +70,9 @@ Requests, which are asks for room and reports of posts:
 - Your requests has 20 to a page, newest first, each with its date, a link and its state, but no note, reason or post's words. An ask links to the asker's last post before it.
 - Opening a page of a thread marks it as read only if every post before that page has been read. Otherwise nothing is marked, not even the member's own reply, and the page says how many earlier posts are unread, with a link to the first and a "Mark all as read" button.
 - "Mark all as read" covers the whole thread, including later pages, but not a post that arrived too late for the screen to count it.
+- The invisible characters are those that Unicode calls default ignorable, every control or format character, and U+2800, U+2D7F, U+FFFC, U+16FE4 and U+1D159.
 - A name is shown without control characters, or invisible ones at the start of a word. If that leaves nothing, it's "Unnamed".
-- Names are compared as they're shown, ignoring case and invisible characters. One that's taken is refused with "Someone here already has that name." Someone who's joining is told only once their mailed code is right, and can then finish under another name.
+- Names are compared as they're shown, ignoring case, spaces and invisible characters. One that's taken is refused with "Someone here already has that name." Someone who's joining is told only once their mailed code is right, and can then finish under another name.
 - A disabled account or an open invitation keeps its name, even if the invitation has expired. Withdrawing or correcting an invitation frees it.
 - Saved accounts that already share a name keep it, and such an invitation can still be sent again under it.
 - "Admin" is always taken. Every admin that ADMIN_EMAIL adds has that name, however many there are.

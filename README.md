@@ -8,7 +8,7 @@ A discussion forum that holds back only the people who are filling a thread. Onc
 
 Open http://127.0.0.1:8081 and sign in, or join with the code that the command prints in place of a mail. It needs Node 22.15 or later. The two settings are optional, but only an admin can make moderators, which they do under People. Admins can demote or disable each other. Anyone can join, unless share/joining.stet says otherwise.
 
-Nobody can join or be invited under a name that another account has, whatever its case or invisible characters. Look-alike letters still get through, such as a Cyrillic "А" in "Аnn Lee", and so does a blank Braille cell in place of a space.
+Nobody can join or be invited under a name that another account has, whatever its case, spaces or invisible characters, which NOTES.md lists. Look-alike letters still get through, such as a Cyrillic "А" in "Аnn Lee", and so do other characters that a font may leave blank.
 
 **Reports on a moderator's own posts need a second moderator.** Nobody can see, count or answer a report on their own post, even an admin. So if the forum has only one, those stay open until there's another, or the post is withdrawn. They're also left out of the "Other reports" lines that this moderator sees, so it takes another to notice that someone is hounding them.
 
@@ -33,7 +33,7 @@ Nobody can join or be invited under a name that another account has, whatever it
 - Only a moderator changes a thread's share, exemptions or title, unlists it or lists it again, or removes a post. Each such change adds one entry to the end of the thread's record, which says just what changed.
 - Nothing else is added to a record, and nobody alters it, or the name of anyone in it. Finding whom it names is only tested.
 - A member gives their own name once, and can't change it or give anyone else's.
-- Nobody is given a name that another account has, or "Admin", apart from a new admin who takes that one. Which spellings count as the same name is only tested, and some invisible characters get through (see REVIEWS.md).
+- Nobody is given a name that another account has, or "Admin", apart from a new admin who takes that one. Which spellings count as the same name is only tested, though with every character that Unicode has assigned.
 - Nobody changes how far another person has read.
 - A request, which is an ask for room or a report, has its true sender and time. It's saved as closed just once, and never loses or changes its note or reason.
 - Only someone who's waiting asks for room, and not again in that thread until they've posted there.

@@ -1,6 +1,7 @@
 // Makes a name fit to show, and to compare. That's done as it's read, so it also covers names that
 // were saved long ago, which nobody can change.
 import unicode
+import ../share/visibility { is_invisible, is_visible }
 
 // Everyone whom ADMIN_EMAIL adds has this name, and nobody else may take it.
 pub const admin = "Admin"
@@ -22,12 +23,8 @@ pub fn readable(typed: Str) -> Text {
 pub fn key(typed: Str) -> Text {
   var visible = ""
   for c in readable(typed).chars {
-    if not is_invisible(c) { visible.push_char(c) }
+    if is_visible(c) { visible.push_char(c) }
   }
 
   unicode.name_key(visible)
 }
-
-const blank_braille: Char = '\u{2800}'
-
-fn is_invisible(c: Char) -> Bool { unicode.is_default_ignorable(c) or c == blank_braille }
