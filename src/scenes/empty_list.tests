@@ -1,10 +1,12 @@
 import test_tabs { BrowserTab, css }
+import url
 import server/scenarios { becomes_true, wait }
-import ../account { joined }
+import ../account { joined, signed_in }
 import ../main { play }
+import ../moderation
 import ../posts { replying }
 import ../reading
-import ../threads { thread_by }
+import ../threads { Filter, thread_by }
 
 with scenarios, test_tabs
 
@@ -57,5 +59,79 @@ test "a list that hasn't arrived isn't said to be empty" {
     tab.set_network(:offline)
     tab.click(each("Latest", "Unread"))
     expect message(tab) != no_threads and message(tab) != all_read
+  })
+}
+
+// What a thread is to the reader.
+data Kind { is_read: Bool, is_mine: Bool, is_unlisted: Bool }
+
+fn is_under(filter: Filter, kind: Kind) -> Bool {
+  match filter {
+    :latest => not kind.is_unlisted
+    :unread => not kind.is_unlisted and not kind.is_read
+    :mine => not kind.is_unlisted and kind.is_mine
+    :unlisted => kind.is_unlisted
+  }
+}
+
+table with_nothing_under(filter: Filter) -> Str {
+  :latest   => "Every thread is unlisted."
+  :unread   => all_read
+  :mine     => "The threads that you post in will be listed here."
+  :unlisted => "No thread is unlisted."
+}
+
+// Each has what's typed, and whether it finds "Bike lanes".
+const searches: List<(Text, Bool)> = [
+  ("", true),
+  (" ", true),
+  ("bike", true),
+  ("bees", false),
+  ("\u{200b}", false),
+  ("\u{2028}", false),
+]
+
+// The oldest of the 21 threads is the only one that the later page can have.
+test "whatever the filter, search and page, the list's message is true" (oldest: Kind, rest: Kind) {
+  set_time_limit(2m)
+  play(() => {
+    (admin, bo) = (signed_in("admin"), joined("bo"))
+    kinds = List.filled_by(21, i => if i == 0 { oldest } else { rest })
+    ids = kinds.map(kind => thread_by([if kind.is_mine { copy bo } else { copy admin }]))
+    later = bo.send(Server.threads.list(:latest, "", "")).next else never
+    for i, kind in kinds {
+      if kind.is_read { bo.send(Server.reading.mark(ids[i], 1)) }
+      if kind.is_unlisted { admin.send(Server.moderation.set_unlisted(ids[i], true)) }
+    }
+
+    tab = bo.open_tab("/")
+    for filter in Filter.all {
+      for (search, is_found) in searches {
+        query = url.build_query([
+          url.Param { name: "search", value: search },
+          url.Param { name: "before", value: later },
+        ])
+        tab.visit("/?filter={filter.name}&{query}")
+        expect message(tab) == if is_found and is_under(filter, oldest) { "" } else { no_older }
+
+        // Until the first page arrives, the screen has nothing new to say.
+        was = message(tab)
+        tab.set_network(:offline)
+        tab.type("Search titles", "{search} ")
+        expect message(tab) == was
+        tab.set_network(:ok)
+
+        tab.visit("/?filter={filter.name}&{query}")
+        tab.click("Newest threads")
+        expect message(tab)
+          == if is_found and kinds.any(kind => is_under(filter, kind)) {
+            ""
+          } else if search == "" or search == " " {
+            with_nothing_under(filter)
+          } else {
+            no_match
+          }
+      }
+    }
   })
 }
