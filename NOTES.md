@@ -1,7 +1,7 @@
 # Notes
 
 ## Open questions
-- **Should "Other reports" count reports on the reader's own posts?** The ticket counts all of a member's reports of other posts, but that would tell a moderator that they'd been reported, and by whom, which rule 15 forbids. So those are left out, whatever their state. Two moderators can therefore see different lines, and only another moderator can notice that a member is hounding one.
+- **Should an unread unlisted thread stop Unread from saying "You've read everything."?** The list must never say that falsely, but the first page's messages are to stay, and an unlisted thread is in no list but Unlisted. So "everything" means every listed thread.
 
 ## Rules that must always hold
 
@@ -40,6 +40,10 @@ Requests, which are asks for room and reports of posts:
 20. Nobody makes over 20 requests in a day, from midnight UTC, of both kinds together. Refused ones don't count.
 21. A reporter's "Other reports" line counts no report twice, or under a state that it doesn't have. It only informs, and never changes which items are in the queue, their order, or what Keep and Remove do.
 
+The list of threads:
+
+22. The list never says that everything is read while a listed thread isn't, or that nobody has posted while there's a thread.
+
 ## Other rules that a user would notice
 - A wait starts once someone has their share, even if their next post would push one of their own out of the ten. Its day is 24 hours from their latest post there, and buys one post.
 - Two or three people who take even turns are slowed like anyone else.
@@ -58,7 +62,8 @@ Requests, which are asks for room and reports of posts:
 - Threads are listed by their latest post, 20 to a page, and a search looks only at titles. A thread has 25 posts to a page.
 - An unlisted thread is in no list or search but those under Unlisted, which any member can open. Its screen says that it's unlisted. Its links, replies and slow mode work as in any other thread, and a reply doesn't list it again. Once it's listed again, it's placed by its latest post.
 - A moderator's decision that changes nothing adds nothing to the record.
-- When every thread is unlisted, Latest says so, unless it's being searched.
+- An empty page of threads that isn't the first says "There are no older threads.", under every filter and search, and keeps its "Newest threads" link.
+- When every thread is unlisted, Latest's first page says so, unless it's being searched.
 - When the last ten posts have two or more authors and all of them are waiting, their notice is headed "Everyone here is waiting". An ask from that thread says so in the queue, for as long as it's true.
 - An ask's note is optional, and a report's reason can't be blank. Each has up to 300 characters. A request can't be changed or taken back.
 - A moderator answers an ask by setting a share that would free the asker, exempting them or declining. They may answer their own ask, or a report that they sent. As under Moderate, a share is refused if someone has changed it since the screen showed it.

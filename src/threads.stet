@@ -20,8 +20,19 @@ pub data ListedThread {
   standing: Standing,
 }
 
+// The screen's filter and search can be ahead of the list that it has, so a list brings its own
+// reason for being empty.
+pub type WhyEmpty =
+  | no_older
+  | no_match
+  | no_threads
+  | all_unlisted
+  | all_read
+  | none_mine
+  | none_unlisted
+
 // `next` is what to pass as `before` for the following page, if there is one.
-pub data ThreadPage { threads: List<ListedThread>, next: Text?, are_all_unlisted: Bool }
+pub data ThreadPage { threads: List<ListedThread>, next: Text?, why_empty: WhyEmpty? }
 
 const threads_per_page = 20
 
@@ -43,16 +54,28 @@ export query list(
     some(listed(db, user, now, id, thread))
   })
 
-  are_all_unlisted = filter is :latest and page.items.is_empty() and has_only_unlisted(db, user)
-  ThreadPage { threads: page.items, next: page.next, are_all_unlisted }
-}
-
-fn has_only_unlisted(db: State, user: User) -> Bool {
-  for row in access.threads(db, user) {
-    if not row.value().is_unlisted { return false }
+  why_empty = if page.items.is_empty() {
+    some(reason_for_none(filter, before == "", not words.is_empty(), db.threads.size() > 0))
+  } else {
+    none
   }
 
-  db.threads.size() > 0
+  ThreadPage { threads: page.items, next: page.next, why_empty }
+}
+
+table reason_for_none(
+  filter: Filter,
+  is_first_page: Bool,
+  is_search: Bool,
+  has_threads: Bool,
+) -> WhyEmpty {
+  _         | false | _     | _     => :no_older
+  _         | true  | true  | _     => :no_match
+  :latest   | true  | false | false => :no_threads
+  :latest   | true  | false | true  => :all_unlisted
+  :unread   | true  | false | _     => :all_read
+  :mine     | true  | false | _     => :none_mine
+  :unlisted | true  | false | _     => :none_unlisted
 }
 
 fn is_in(filter: Filter, db: State, user: User, thread_id: Str, thread: Thread) -> Bool {

@@ -1,7 +1,7 @@
 // The first screen, which lists the threads.
 import icons { Icon }
 import widgets/tabs
-import ../../src/threads { Filter }
+import ../../src/threads { Filter, WhyEmpty }
 import ./layout { Shell }
 import ./thread_row { ThreadRow }
 
@@ -39,9 +39,7 @@ view ThreadsScreen(
       />
     </div>
     <tabs.Panel id="filters">
-      if @page.threads.is_empty() {
-        <p class="empty">{why_empty(@filter, not @search.is_blank(), @page.are_all_unlisted)}</p>
-      }
+      if @page.why_empty is some(why) { <p class="empty">{message_for(why)}</p> }
       <ul class="threads">
         for thread in @page.threads { <ThreadRow thread={thread}/> }
       </ul>
@@ -66,11 +64,12 @@ table label_of(filter: Filter) -> Str {
   :unlisted => "Unlisted"
 }
 
-table why_empty(filter: Filter, is_searching: Bool, are_all_unlisted: Bool) -> Str {
-  _         | true  | _     => "No title here has those words."
-  :latest   | false | true  => "Every thread is unlisted."
-  :latest   | false | false => "Nobody has said anything yet. Start the first thread."
-  :unread   | false | _     => "You've read everything."
-  :mine     | false | _     => "The threads that you post in will be listed here."
-  :unlisted | false | _     => "No thread is unlisted."
+table message_for(why: WhyEmpty) -> Str {
+  :no_older      => "There are no older threads."
+  :no_match      => "No title here has those words."
+  :no_threads    => "Nobody has said anything yet. Start the first thread."
+  :all_unlisted  => "Every thread is unlisted."
+  :all_read      => "You've read everything."
+  :none_mine     => "The threads that you post in will be listed here."
+  :none_unlisted => "No thread is unlisted."
 }

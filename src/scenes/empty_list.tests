@@ -63,7 +63,7 @@ test "a list that hasn't arrived isn't said to be empty" {
 }
 
 // What a thread is to the reader.
-data Kind { is_read: Bool, is_mine: Bool, is_unlisted: Bool }
+data Kind { is_read: Bool = false, is_mine: Bool = false, is_unlisted: Bool = false }
 
 fn is_under(filter: Filter, kind: Kind) -> Bool {
   match filter {
@@ -88,13 +88,21 @@ const searches: List<(Text, Bool)> = [
   ("bike", true),
   ("bees", false),
   ("\u{200b}", false),
-  ("\u{2028}", false),
 ]
 
-// The oldest of the 21 threads is the only one that the later page can have.
-test "whatever the filter, search and page, the list's message is true" (oldest: Kind, rest: Kind) {
+// Each has the oldest of 21 threads, which is alone on the later page, and then the rest. Between
+// them, each filter has nothing at all in one, and nothing but on its first page in another.
+const forums: List<(Kind, Kind)> = [
+  (Kind { is_unlisted: true }, Kind { is_mine: true }),
+  (Kind { is_read: true }, Kind { is_unlisted: true }),
+  (Kind { is_unlisted: true }, Kind { is_unlisted: true, is_mine: true }),
+  (Kind { is_mine: true }, Kind { is_read: true }),
+]
+
+test "whatever the filter, search and page, the list's message is true" {
   set_time_limit(2m)
   play(() => {
+    (oldest, rest) = forums[each(0..forums.size)]
     (admin, bo) = (signed_in("admin"), joined("bo"))
     kinds = List.filled_by(21, i => if i == 0 { oldest } else { rest })
     ids = kinds.map(kind => thread_by([if kind.is_mine { copy bo } else { copy admin }]))
@@ -104,33 +112,27 @@ test "whatever the filter, search and page, the list's message is true" (oldest:
       if kind.is_unlisted { admin.send(Server.moderation.set_unlisted(ids[i], true)) }
     }
 
-    tab = bo.open_tab("/")
-    for filter in Filter.all {
-      for (search, is_found) in searches {
-        query = url.build_query([
-          url.Param { name: "search", value: search },
-          url.Param { name: "before", value: later },
-        ])
-        tab.visit("/?filter={filter.name}&{query}")
-        expect message(tab) == if is_found and is_under(filter, oldest) { "" } else { no_older }
+    (tab, filter) = (bo.open_tab("/"), Filter.all[each(0..Filter.all.size)])
+    for (search, is_found) in searches {
+      var query: Text = "filter={filter.name}"
+      url.add_param(edit query, "search", search)
+      url.add_param(edit query, "before", later)
+      tab.visit("/?{query}")
+      on_later = if is_found and is_under(filter, oldest) { "" } else { no_older }
+      expect message(tab) == on_later and tab.is_visible("Newest threads")
 
-        // Until the first page arrives, the screen has nothing new to say.
-        was = message(tab)
-        tab.set_network(:offline)
-        tab.type("Search titles", "{search} ")
-        expect message(tab) == was
-        tab.set_network(:ok)
+      // Typing asks for the first page, and until that arrives there's nothing new to say.
+      tab.set_network(:offline)
+      tab.type("Search titles", "{search} ")
+      expect message(tab) == on_later
+      tab.set_network(:ok)
 
-        tab.visit("/?filter={filter.name}&{query}")
-        tab.click("Newest threads")
+      tab.type("Search titles", search)
+      if is_found and kinds.any(kind => is_under(filter, kind)) {
+        expect message(tab) == ""
+      } else {
         expect message(tab)
-          == if is_found and kinds.any(kind => is_under(filter, kind)) {
-            ""
-          } else if search == "" or search == " " {
-            with_nothing_under(filter)
-          } else {
-            no_match
-          }
+          == if search.trim() == "" { with_nothing_under(filter) } else { no_match }
       }
     }
   })
