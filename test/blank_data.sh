@@ -31,3 +31,10 @@ call admin people/invite '{"name":"Ann L ee","email":"third@example.com","role":
 expect "$(cat status)" 200
 call admin people/invite '{"name":"Cy","email":"fourth@example.com","role":"member"}'
 expect "$(values message)" 'Someone here already has that name.'
+
+call ann threads/list '{"filter":"latest","search":"","before":""}'
+expect "$(values title)" 'Untitled|Untitled'
+call admin queue/page '{"wanted":1}'
+expect "$(values title)" Untitled
+call admin queue/remove "{$thread,\"number\":1,\"reporter_ids\":[\"$(values reporter_id)\"]}"
+expect "$(cat status)" 200
