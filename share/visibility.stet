@@ -17,3 +17,12 @@ table is_filler(c: Char) -> Bool {
 }
 
 pub fn is_visible(c: Char) -> Bool { not c.is_space() and not is_invisible(c) }
+
+// Returns false if the text is nothing but spaces and invisible characters.
+pub fn has_visible(text: Str) -> Bool {
+  for c in text.chars {
+    if is_visible(c) { return true }
+  }
+
+  false
+}

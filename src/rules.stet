@@ -52,6 +52,10 @@ pub State is saved_state.Stored {
     )
     proved require kept_words
 
+    kept_visible =
+      tx.keeps_rule("no new title, post or reason is blank", new_text_is_visible(before, after))
+    proved require kept_visible
+
     kept_settings = tx.keeps_rule(
       "each change to a thread's settings is in its log",
       threads_follow_the_log(before, after),
@@ -210,6 +214,21 @@ fn posts_are_only_taken_down(before: State, after: State, tx: Tx) -> Bool {
     (post == (Post { ..was, content: :withdrawn }) and was.author_id == tx.user_id)
       or (post == (Post { ..was, content: :removed }) and is_moderator(tx))
   })
+}
+
+// Older data has some that are, and their rows can still change in other ways.
+fn new_text_is_visible(before: State, after: State) -> Bool {
+  after.threads.all_new_values(before.threads, it => it.title, title => has_visible(title))
+    and after.posts.all_new_values(
+      before.posts,
+      it => it.content,
+      content => { content is not :written(body) or has_visible(body) },
+    )
+    and after.requests.all_new_values(
+      before.requests,
+      it => it.matter,
+      matter => { matter is not :report(reason) or has_visible(reason) },
+    )
 }
 
 // A thread begins with the usual settings, and is never removed.

@@ -13,6 +13,7 @@ import server/private_rows { Private }
 import server/saved_state { Tx }
 import server/store
 import ../share/pace { Share, Turn }
+import ../share/visibility { has_visible }
 import ./names
 import ./roles { Role }
 

@@ -527,6 +527,41 @@ test "a member can't decline an ask" {
     == true_state
 }
 
+// ## Blank text
+
+const not_blank = "no new title, post or reason is blank"
+
+test "no new title, post or reason is blank" {
+  (text, expected): (Text, Text?) = each(("?", none), ("\u{200b} \u{fffc}", not_blank))
+  thread = Thread { title: text, last_post_at: start }
+  expect broken_by("bo", db => add_thread(edit db, thread)) == expected
+  expect broken_by_post("bo", 3, post_by("bo", content: :written(text))) == expected
+
+  report = Request { ..sample_report, matter: :report(text) }
+  expect broken_by("bo", db => db.requests.put(("t", 1, "bo"), report)) == expected
+
+  broken = broken_by("mo", role: :moderator, db => {
+    apply(edit db, :rename(text))
+    record(edit db, "mo", :rename(text))
+  })
+
+  expect broken == expected
+}
+
+test "a thread whose title is already blank takes replies, and a blank report can be closed" {
+  var before =
+    with_request(("t", 1, "bo"), Request { ..sample_report, matter: :report("\u{200b}") })
+  apply(edit before, :rename("\u{200b}"))
+  expect broken_by("bo", now: start + 1h, before: before, db => add_post(edit db, "bo", start + 1h))
+    is none
+  expect broken_by(
+    "mo",
+    role: :moderator,
+    before: before,
+    db => set_status(edit db, ("t", 1, "bo"), :kept),
+  ) is none
+}
+
 // ## Invariants
 
 const times_agree = "a thread has posts, and the time of its last one"
