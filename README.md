@@ -30,6 +30,7 @@ Nobody can join or be invited under a name that another account has, whatever it
 - Nobody passes the daily limit on posts, or the one on requests. That the limits are 1,000 and 20, counted by the date in UTC, is only tested.
 - A post goes at the end of its thread, with its true author and time, and keeps all three.
 - Only its author withdraws a post, and only a moderator removes one. It loses its words once, and nothing else about it ever changes.
+- No new title, post or reason is blank. Which text counts as blank is only tested, though with every space and invisible character.
 - Only a moderator changes a thread's share, exemptions or title, unlists it or lists it again, or removes a post. Each such change adds one entry to the end of the thread's record, which says just what changed.
 - Nothing else is added to a record, and nobody alters it, or the name of anyone in it. Finding whom it names is only tested.
 - A member gives their own name once, and can't change it or give anyone else's.
@@ -88,7 +89,7 @@ Nobody can join or be invited under a name that another account has, whatever it
 - How the screens and a refusal put the server's figures into words, including that a time is rounded up.
 - Which name is shown for an account, and that an odd one can't pass for the reader or garble a line. One of those tests needs Chromium.
 - No reply gives away a withdrawn or removed post's words or what someone else has read, or shows a member another's email address.
-- Older data still opens, with its shared names and its unrecorded removals, and an empty queue.
+- Older data still opens, with its shared names and its unrecorded removals, and an empty queue. So does data with blank text, and each screen calls a blank title "Untitled".
 - A visitor is refused everything but joining, signing in and resetting a password.
 - Joining, signing in and giving out roles. That includes two people who ask for a name at once, and that a visitor needs the right code to learn that one is taken.
 

@@ -6,7 +6,7 @@ import ../share/pace { Share }
 import ./access
 import ./account
 import ./requests
-import ./state { Decision, LogEntry, State, Thread, Title }
+import ./state { Decision, LogEntry, State, Thread, Title, shown_title }
 
 export mutation set_share(
   staff: Staff,
@@ -35,14 +35,18 @@ export mutation rename(
   change: Edit<Title>,
 ) -> Title {
   claim succeeds
-    == ((old db).threads.row(thread_id) is some(was) and change.over(was.title) succeeds)
+    == ((old db).threads.row(thread_id) is some(was)
+      and change.over(shown_title(was.title)) succeeds)
   claim if succeeds and (old db).threads.row(thread_id) is some(was) {
-    result == change.over(was.title) and db.threads.row(thread_id)?.title == result
+    result == change.over(shown_title(was.title))
+      and db.threads.row(thread_id)?.title
+        == if result == shown_title(was.title) { was.title } else { result }
   }
 
   thread = access.thread_to_moderate(db, staff, thread_id)
-  title = change.over(thread.title)
-  if title != thread.title { decide(edit db, tx, thread_id, thread, :rename(title)) }
+  shown = shown_title(thread.title)
+  title = change.over(shown)
+  if title != shown { decide(edit db, tx, thread_id, thread, :rename(title)) }
   title
 }
 
@@ -124,7 +128,7 @@ fn describe(db: State, decision: Decision) -> Text {
     :set_share(share) => "set the share to {share} of 10"
     :exempt(id) => "exempted {account.name_of(db, id)} to answer questions"
     :end_exemption(id) => "ended the exemption for {account.name_of(db, id)}"
-    :rename(title) => "renamed the thread “{title}”"
+    :rename(title) => "renamed the thread “{shown_title(title)}”"
     :remove_post(number, author_id) => "removed post {number} by {account.name_of(db, author_id)}"
     :set_unlisted(true) => "unlisted the thread"
     :set_unlisted(false) => "listed the thread again"

@@ -1,20 +1,6 @@
 // The rules about names all take `key`'s word for which are the same, so these check that against
 // the owner's wording, for every character.
-
-// Returns the code points of the spaces and the invisible characters.
-pub fn unseen_codes() -> Set<Int> {
-  var codes = Set.of([0x2800, 0xfffc, 0x1d159, 0x16fe4, 0x2d7f])
-  for property in ["White_Space", "Default_Ignorable_Code_Point", "Cc", "Cf"] {
-    ranges = unicode.property_ranges(property) else panic("Unicode has that property")
-    for range in ranges.chunks(2) {
-      for code in range[0]..=range[1] { codes.add(code) }
-    }
-  }
-
-  codes
-}
-
-pub fn char_at(code: Int) -> Char { Char.of(u32(code)) else panic("it isn't a surrogate") }
+import ../share/visibility { char_at, unseen_codes }
 
 test "no space or invisible character makes a new name, wherever it's put" {
   set_time_limit(2m)

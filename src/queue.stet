@@ -9,7 +9,7 @@ import ./moderation
 import ./posts
 import ./requests
 import ./room { Place }
-import ./state { InThread, RequestKey, State, Status }
+import ./state { InThread, RequestKey, State, Status, Title, shown_title }
 
 // How many of a member's reports are in each state.
 pub data Tally { open: Int, kept: Int, removed: Int, withdrawn: Int }
@@ -36,7 +36,7 @@ pub type Details = ask(ShownAsk) | reports(ReportedPost)
 pub data Item {
   key id: Text,
   thread_id: Text,
-  title: Text,
+  title: Title,
   number: Int,
   at: Moment,
   details: Details,
@@ -81,7 +81,7 @@ fn item(db: State, staff: Staff, now: Moment, tallies: Tallies, key: RequestKey)
   Item {
     id: "{kind}-{thread_id}-{number}",
     thread_id,
-    title: access.thread(db, user, thread_id).title,
+    title: shown_title(access.thread(db, user, thread_id).title),
     number,
     at: request.at,
     details,

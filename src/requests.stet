@@ -4,7 +4,9 @@ import server/backend { Now, Tx, User }
 import ../share/pace { Turn, Wait }
 import ../share/paging
 import ./access
-import ./state { Matter, Note, Reason, Request, RequestKey, Requests, State, Status, Thread }
+import ./state {
+  Matter, Note, Reason, Request, RequestKey, Requests, State, Status, Thread, Title, shown_title,
+}
 
 export mutation ask(user: User, edit db: State, edit tx: Tx, thread_id: Text, note: Note) {
   // The rules would all hold if every request were refused, so this says just when one isn't.
@@ -93,7 +95,7 @@ pub data OwnRequest {
   is_ask: Bool,
   at: Moment,
   thread_id: Text,
-  title: Text,
+  title: Title,
   number: Int,
   status: Status,
 }
@@ -113,7 +115,7 @@ export query mine(user: User, db: State, now: Now, wanted: Int) -> OwnPage {
 fn shown(db: State, user: User, now: Moment, key: RequestKey, position: Int) -> OwnRequest {
   request = db.request(key)
   (thread_id, number, _) = key
-  title = access.thread(db, user, thread_id).title
+  title = shown_title(access.thread(db, user, thread_id).title)
   is_ask = request.matter is :ask(_, _)
   OwnRequest {
     position,

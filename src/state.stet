@@ -28,16 +28,30 @@ pub NameIndexes is store.Indexes<Text, UserName> {
   fn add_keys(edit self, _id: Text, name: UserName) { @name_key.add(names.key(name)) }
 }
 
-pub type Title = Text
+// Older data has titles, posts and reasons of only invisible characters, so a row has a looser type
+// than what a member may send.
+pub type SavedTitle = Text
   where not unicode.trim(it).is_empty() and it.char_count() <= 120,
     "Enter a title of up to 120 characters."
 
-pub type Body = Text
+pub type Title = SavedTitle where has_visible(it), "Enter a title of up to 120 characters."
+
+pub type SavedBody = Text
   where not unicode.trim(it).is_empty() and it.char_count() <= 5_000,
     "Write something, in up to 5,000 characters."
 
+pub type Body = SavedBody where has_visible(it), "Write something, in up to 5,000 characters."
+
+// Show a saved title only through this.
+pub fn shown_title(saved: SavedTitle) -> Title {
+  claim has_visible(result)
+  claim if has_visible(saved) { result == saved }
+
+  if has_visible(saved) { saved } else { "Untitled" }
+}
+
 pub data Thread {
-  title: Title,
+  title: SavedTitle,
   share: Share = pace.usual_share,
   exempt_ids: List<Text> = [],
   last_post_at: Moment,
@@ -55,7 +69,7 @@ pub type Decision =
   | set_share(Share)
   | exempt(Text)
   | end_exemption(Text)
-  | rename(Title)
+  | rename(SavedTitle)
   | remove_post(number: Int, author_id: Text)
   | set_unlisted(Bool)
 
@@ -89,7 +103,7 @@ pub fn Thread.after(self, decision: Decision) -> Thread {
 }
 
 // An author withdraws a post, and a moderator removes one. Either way, only its words go.
-pub type Content = written(Body) | withdrawn | removed
+pub type Content = written(SavedBody) | withdrawn | removed
 
 // `answers` is the number of an earlier post in the same thread.
 pub data Post { author_id: Text, at: Moment, content: Content, answers: Int? = none }
@@ -113,12 +127,14 @@ pub const max_posts_a_day = 1_000
 
 pub type Note = Text where it.char_count() <= 300, "Keep the note to 300 characters."
 
-pub type Reason = Text
+pub type SavedReason = Text
   where not unicode.trim(it).is_empty() and it.char_count() <= 300,
     "Give a reason, in up to 300 characters."
 
+pub type Reason = SavedReason where has_visible(it), "Give a reason, in up to 300 characters."
+
 // What a member wants of the moderators. `until` is when the asker's wait ends if nothing happens.
-pub type Matter = ask(note: Note, until: Moment) | report(reason: Reason)
+pub type Matter = ask(note: Note, until: Moment) | report(reason: SavedReason)
 
 pub type Status = open | room_given | declined | wait_ended | kept | removed | withdrawn
 

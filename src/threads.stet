@@ -5,13 +5,13 @@ import ./access
 import ./account
 import ./posts
 import ./room { Place, Standing }
-import ./state { Body, State, Thread, Title }
+import ./state { Body, State, Thread, Title, shown_title }
 
 pub type Filter = latest | unread | mine | unlisted
 
 pub data ListedThread {
   key id: Text,
-  title: Text,
+  title: Title,
   post_count: Int,
   last_read: Int,
   last_author: Text,
@@ -50,7 +50,10 @@ export query list(
   folded = text_search.fold(search.first_bytes(max_search_bytes))
   words = folded.words().list()
   page = access.threads(db, user).page<ListedThread>(before, threads_per_page, (id, thread) => {
-    if not is_in(filter, db, user, id, thread) or not has_words(thread.title, words) { return none }
+    if not is_in(filter, db, user, id, thread) or not has_words(shown_title(thread.title), words) {
+      return none
+    }
+
     some(listed(db, user, now, id, thread))
   })
 
@@ -103,7 +106,7 @@ fn listed(db: State, user: User, now: Moment, id: Str, thread: Thread) -> Listed
   post_count = db.post_count(id)
   ListedThread {
     id,
-    title: thread.title,
+    title: shown_title(thread.title),
     post_count,
     last_read: access.last_read(db, user, id),
     last_author: account.name_of(db, access.post(db, user, id, post_count).author_id),
@@ -128,7 +131,13 @@ export query heading(user: User, db: State, id: Text) -> Heading {
   Thread { title, is_unlisted, .. } = access.thread(db, user, id)
   opening = access.post(db, user, id, 1)
   starter = account.name_of(db, opening.author_id)
-  Heading { title, starter, started_at: opening.at, post_count: db.post_count(id), is_unlisted }
+  Heading {
+    title: shown_title(title),
+    starter,
+    started_at: opening.at,
+    post_count: db.post_count(id),
+    is_unlisted,
+  }
 }
 
 pub data Opening { title: Title, body: Body }

@@ -133,6 +133,9 @@ test "an untitled thread is called that in a search, its record and Your request
   play(() => {
     admin = admin_of_blank_data()
     [_, renamed] = admin.send(Server.threads.list(:latest, "untitled", "")).threads else never
+
+    // This changes nothing that anyone can see, so it isn't a second entry.
+    _ = admin.send(Server.moderation.rename(renamed.id, Edit.of("Untitled", "Untitled")))
     expect admin.send(Server.moderation.log(renamed.id)).map(it => it.sentence)
       == ["Admin renamed the thread “Untitled”."]
 
