@@ -1,4 +1,4 @@
-import test_tabs { css, open_tab }
+import test_tabs { BrowserTab, css, open_tab }
 import server/scenarios
 import ../account { joined }
 import ../main { play }
@@ -13,6 +13,27 @@ test "visitors and members can try slow mode out" with scenarios, test_tabs {
     expect tab.texts(css(".cast small")) == [free, free, "Waits for 1 post", "Waits for 3 posts"]
     tab.click("Let a day pass")
     expect tab.is_enabled("Post as Dev")
+  })
+}
+
+// Returns the color of each match, from the first of them to the last, which is its voice class.
+fn colors_of(tab: BrowserTab, selector: Str) -> List<Text> {
+  List.filled_by(tab.count(css(selector)), i => {
+    classes = tab.attribute(css("{selector}:nth-child({i + 1})"), "class") else never
+    Text(classes.words().list().first_where(it => it.starts_with("voice-")) else "")
+  })
+}
+
+test "Dev's tiles keep his color once Bo has left the strip" with scenarios, test_tabs {
+  play(() => {
+    tab = if each(true, false) { open_tab("/") } else { joined("ann").open_tab("/how-it-works") }
+    buttons = colors_of(tab, ".person")
+    [ann, _, cal, dev] = buttons else never
+    for name in ["Ann", "Cal", "Dev"] { tab.click("Post as {name}") }
+    tab.click("Let a day pass")
+    for name in ["Ann", "Cal", "Dev"] { tab.click("Post as {name}") }
+    expect colors_of(tab, ".small-strip span") == [dev, ann, cal, dev, ann, cal, dev, ann, cal, dev]
+    expect colors_of(tab, ".person") == buttons
   })
 }
 
