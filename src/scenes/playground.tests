@@ -1,3 +1,4 @@
+import random
 import test_tabs { BrowserTab, css, open_tab }
 import server/scenarios
 import ../account { joined }
@@ -16,7 +17,7 @@ test "visitors and members can try slow mode out" with scenarios, test_tabs {
   })
 }
 
-// Returns the color of each match, from the first of them to the last, which is its voice class.
+// Returns the voice class of each match, or "" if it has none. They have to be all of one parent's.
 fn colors_of(tab: BrowserTab, selector: Str) -> List<Text> {
   List.filled_by(tab.count(css(selector)), i => {
     classes = tab.attribute(css("{selector}:nth-child({i + 1})"), "class") else never
@@ -34,6 +35,30 @@ test "Dev's tiles keep his color once Bo has left the strip" with scenarios, tes
     for name in ["Ann", "Cal", "Dev"] { tab.click("Post as {name}") }
     expect colors_of(tab, ".small-strip span") == [dev, ann, cal, dev, ann, cal, dev, ann, cal, dev]
     expect colors_of(tab, ".person") == buttons
+  })
+}
+
+const cast: List<Text> = ["Ann", "Bo", "Cal", "Dev"]
+
+// Some of the cast stay quiet until they've left the strip, and then anyone may post.
+test "each of the four keeps a color of their own, whatever is clicked" with scenarios, test_tabs {
+  play(() => {
+    (tab, speaker_bits) = (open_tab("/"), each(1..16))
+    buttons = colors_of(tab, ".person")
+    expect Set.of(buttons).size == 4 and not buttons.has("")
+
+    var authors: List<Int> = [1, 0, 2, 1, 3, 0, 2, 3], rng = random.new(u32(speaker_bits))
+    speakers = [0, 1, 2, 3].filter(who => (speaker_bits >> who) % 2 == 1)
+    for step in 0..14 {
+      who = if step < 10 { speakers[rng.below(speakers.size)] } else { rng.below(4) }
+      if tab.is_disabled("Post as {cast[who]}") { tab.click("Let a day pass") }
+      tab.click("Post as {cast[who]}")
+      authors.push(who)
+
+      tiles = colors_of(tab, ".small-strip span").filter(color => color != "")
+      expect tiles == authors[max(0, authors.size - 10)..].map(author => copy buttons[author])
+      expect colors_of(tab, ".person") == buttons
+    }
   })
 }
 
