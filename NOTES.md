@@ -61,6 +61,7 @@ The list of threads:
 - A title has up to 120 characters, and a post up to 5,000. A line that begins with ">" is a quote, and a web address is a link.
 - A reply can answer one earlier post, and then shows that post's start, without its quotes.
 - Threads are listed by their latest post, 20 to a page, and a search looks only at titles. A thread has 25 posts to a page.
+- In the demonstration, each of the four people keeps one color of their own, on their button and their tiles.
 - An unlisted thread is in no list or search but those under Unlisted, which any member can open. Its screen says that it's unlisted. Its links, replies and slow mode work as in any other thread, and a reply doesn't list it again. Once it's listed again, it's placed by its latest post.
 - A moderator's decision that changes nothing adds nothing to the record.
 - An empty page of threads that isn't the first says "There are no older threads.", under every filter and search, and keeps its "Newest threads" link.

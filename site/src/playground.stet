@@ -30,7 +30,7 @@ pub view Playground() {
       <strong>"Try it, with a share of {usual_share}"</strong>
       <button class="ghost small end" on.click={@now = @now + pace.day}>"Let a day pass"</button>
     </div>
-    <SmallStrip places={places_of(@recent.map(turn => turn.author_id))}/>
+    <SmallStrip places={places_of(@recent.map(turn => turn.author_id))} color_of={@color_of}/>
     <div class="cast">
       for name in cast {
         wait = pace.wait_for(@recent, name, usual_share, @now)

@@ -71,18 +71,14 @@ fn first_name(name: Str) -> Text {
   if first.equals_no_case_ascii("you") { "“{first}”" } else { first }
 }
 
-// The same without its names, for the list of threads.
-pub view SmallStrip(places: List<Place>) {
-  live color_of = colors.for_places(places)
+// The same without its names, for the list of threads. `color_of` has each author's color, by id.
+pub view SmallStrip(places: List<Place>, color_of: Map<Text, Int>) {
   live authors = locale.list(places.map(place => place.author))
 
   <div class="small-strip" role="img" aria-label="The latest posts are by {@authors}">
     for i in 0..pace.window - places.size key i { <span class="vacant"></span> }
     for place in places {
-      <span
-        class="voice-{@color_of[place.author_id]}"
-        class.taken-down={place.is_taken_down}
-      ></span>
+      <span class="voice-{color_of[place.author_id]}" class.taken-down={place.is_taken_down}></span>
     }
   </div>
 }

@@ -1,6 +1,7 @@
 // One thread in the list.
 import widgets/relative_time { RelativeTime }
 import ../../src/threads { ListedThread }
+import ./colors
 import ./links
 import ./standing { more_posts }
 import ./strip { SmallStrip }
@@ -18,7 +19,7 @@ pub view ThreadRow(thread: ListedThread) {
         <RelativeTime at={thread.last_post_at} is_past={true}/>
       </p>
     </div>
-    <SmallStrip places={thread.places}/>
+    <SmallStrip places={thread.places} color_of={colors.for_places(thread.places)}/>
   </li>
 }
 
