@@ -131,6 +131,16 @@ test "a post shows quotes and links, and any markup as plain text" {
   })
 }
 
+test "http:// and https:// with no address after them are plain text" {
+  play(() => {
+    ann = joined("ann")
+    body = "Type http:// or https://. See https://example.com/a."
+    tab = ann.open_tab("/threads/{ann.send(starting("Maps", body))}")
+    expect tab.texts(css(".words a")) == ["https://example.com/a"]
+    expect tab.texts(css(".words p")) == [body]
+  })
+}
+
 test "an answer shows the post that it answers, until that's withdrawn" {
   play(() => {
     (ann, bo) = (joined("ann"), joined("bo"))
