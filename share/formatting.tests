@@ -30,7 +30,8 @@ test "an address leaves out the curly quotes or the brackets round it" {
 
 const addresses: List<Text> = [
   "http://a.org", "https://a.org/x?y[]=1,2#z", "https://a.org/Mill_(road)", "https://a.org/?ids[]",
-  "https://a.org/L’Été_1914–18", "https://a.org/東京", "http://[::1]:80/",
+  "https://a.org/L’Été_1914–18", "https://a.org/東京", "http://[::1]:80/", "http://x",
+  "http://10.0.0.1", "https://東京", "http://_a.org",
 ]
 
 const surroundings: List<(Text, Text)> = [
@@ -56,6 +57,33 @@ test "a link is the address that was written, however the sentence holds it" {
     for (open, close) in surroundings {
       for ending in endings {
         expect links_in("See {open}{address}{close}{ending}") == [address]
+      }
+    }
+  }
+}
+
+// None of these is any part of an address, though nothing in them ends one.
+const leftovers: List<Text> = [
+  "",
+  "/",
+  "#",
+  "*",
+  "`",
+  "()",
+  "\u{200b}",
+  "\u{3164}",
+  "/https://",
+  ",http://",
+]
+
+test "there's no link where no address was written, however the sentence holds its start" {
+  for start in ["http://", "https://"] {
+    for leftover in leftovers {
+      for (open, close) in surroundings {
+        for ending in endings {
+          sentence: Text = "Type {open}{start}{leftover}{close}{ending}"
+          expect links_in("{sentence} http://a.org {sentence}") == ["http://a.org"]
+        }
       }
     }
   }
