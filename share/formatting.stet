@@ -1,4 +1,6 @@
 // The little formatting that a post has: paragraphs, lines quoted with ">", and web addresses.
+import unicode
+import ./visibility { is_visible }
 
 pub data Block { text: Text, is_quote: Bool = false }
 
@@ -42,7 +44,8 @@ pub fn spans(text: Str) -> List<Span> {
   while next_address(rest) is some(start) {
     end = start + address_size(rest[start..])
     found.push(:plain(rest[..start]))
-    found.push(:link(rest[start..end]))
+    address = rest[start..end]
+    found.push(if names_a_place(address) { :link(address) } else { :plain(address) })
     rest = rest[end..]
   }
 
@@ -52,6 +55,15 @@ pub fn spans(text: Str) -> List<Span> {
 
 fn next_address(text: Str) -> Int? {
   ["http://", "https://"].filter_map(scheme => text.find_bytes(scheme)).min()
+}
+
+// An address needs a letter or a digit, besides those in "http://" or "https://".
+fn names_a_place(address: Str) -> Bool {
+  for c in address.replace("http://", "").replace("https://", "").chars {
+    if is_visible(c) and (unicode.is_letter(c) or unicode.is_digit(c)) { return true }
+  }
+
+  false
 }
 
 // These end an address even with no space after them.
