@@ -1,11 +1,15 @@
 // These need Chromium, since the simulated browser has no layout.
-import test_tabs { css }
-import server/scenarios
+import calls { Edit }
+import test_tabs { BrowserTab, css }
+import server/scenarios { wait }
 import ../account { joined }
 import ../main { play }
+import ../moderation
 import ../people { invited }
 import ../posts { replying }
-import ../threads { thread_by }
+import ../threads { starting, thread_by }
+import ./asking { asking }
+import ./reporting { reporting }
 
 with scenarios, test_tabs
 
@@ -38,6 +42,53 @@ test "a post of joined emoji stays in its column, and the words beside it still 
       expect not tab.overflows_horizontally(css("html, .conversation, #post-2 .words p:last-child"))
       words = tab.bounding_box(css("#post-2 .words p:last-child"))
       expect words.width < tab.bounding_box(css(".conversation")).width
+    }
+  })
+}
+
+// Each of these is hard to wrap when it's repeated.
+const pieces: List<Text> = ["W", "\u{1f469}\u{200d}", "\u{3000}", "ש", "क्"]
+
+fn run_of(piece: Str, chars: Int) -> Text { "{piece.repeat((chars - 1) / piece.char_count())}a" }
+
+// Returns the widths of window that the page is too wide for.
+fn misfits(tab: BrowserTab) -> List<Int> {
+  [360, 1_280].filter(width => {
+    tab.resize(width, 800)
+    tab.overflows_horizontally(css("html, aside, dialog"))
+  })
+}
+
+test "every screen fits the window, whatever has been typed in every field" {
+  set_time_limit(3m)
+  play(() => {
+    piece = copy pieces[each(0..pieces.size)]
+    (name, title) = (run_of(piece, 99), run_of(piece, 119))
+    words = run_of(piece, 300)
+    (ann, _) = invited("ann", full_name: "{name}1")
+    (mo, mo_id) = invited("mo", :moderator, full_name: "{name}2")
+
+    id = ann.send(starting(title, "{words}\n> {words}\nhttps://{words}"))
+    for answers in [1, 2] { _ = ann.send(replying(id, words, answers: answers)) }
+    ann.send(asking(id, note: words))
+    mo.send(reporting(id, 1, reason: words))
+    mo.send(Server.moderation.exempt(id, mo_id))
+    _ = mo.send(Server.moderation.rename(id, Edit.of(title, "{title}!")))
+
+    tab = mo.open_tab("/threads/{id}")
+    tab.click("Answer post 2")
+    tab.paste("Your reply", words)
+    expect misfits(tab) == []
+    tab.click("Moderate")
+    expect misfits(tab) == []
+
+    // A second tab quotes the first one's draft.
+    wait(3s)
+    expect misfits(mo.open_tab("/threads/{id}")) == []
+
+    for path in ["/", "/queue", "/requests", "/people"] {
+      tab.visit(path)
+      expect (path, misfits(tab)) == (path, [])
     }
   })
 }
