@@ -59,6 +59,7 @@ The list of threads:
 - A removal's entry on the record has its date, the moderator, and the post's number and author, but none of its words. A withdrawal adds no entry, and nor does removing a post that's already down. Posts that were removed before the forum recorded removals have none.
 - A title, a post or a reason of nothing but spaces and invisible characters is refused just as spaces are, also on renaming. Any other text is saved as it was written. Older data may have such text, and such a title is "Untitled" everywhere, including in a search and on the record.
 - A title has up to 120 characters, and a post up to 5,000. A line that begins with ">" is a quote, and a web address is a link. "http://" or "https://" is plain text unless the address has a letter or a digit after that.
+- A page fits its window, whatever members have typed. Long words and names wrap, but a run that a browser takes for one letter, such as joined emoji, is cut off at the edge of its box.
 - A reply can answer one earlier post, and then shows that post's start, without its quotes.
 - Threads are listed by their latest post, 20 to a page, and a search looks only at titles. A thread has 25 posts to a page.
 - In the demonstration, each of the four people keeps one color of their own, on their button and their tiles.

@@ -86,6 +86,8 @@ Nobody can join or be invited under a name that another account has, whatever it
 - No reply gives away a request to another member, or a report to the moderator who wrote the post. How long a reply takes isn't compared.
 - That the "Other reports" line updates by itself, and wraps on a phone, which needs Chromium. The color of the Queue link's number was only checked in pictures.
 - When "Everyone here is waiting" is shown, and that an empty list of threads gives a true reason, on any page and under any filter or search.
+- That a page fits windows of 360 and 1,280 pixels whatever was typed, which is tried with five kinds of long text, and needs Chromium.
+- Which text in a post is a link, and the colors in the demonstration.
 - How the screens and a refusal put the server's figures into words, including that a time is rounded up.
 - Which name is shown for an account, and that an odd one can't pass for the reader or garble a line. One of those tests needs Chromium.
 - No reply gives away a withdrawn or removed post's words or what someone else has read, or shows a member another's email address.

@@ -18,6 +18,10 @@ textarea { min-height: 7rem }
 .brand { font-family: var(--font-heading); font-size: 1.2rem; white-space: nowrap }
 .account .wide-only { max-width: 12rem; overflow: hidden; text-overflow: ellipsis; white-space: nowrap }
 
+/* What members type wraps anywhere. A browser won't break a run of joined emoji, so each box that
+   can hold one also clips. These are Stet's own, and a dd is a draft from another tab. */
+[role=tooltip], [role=option], dd { overflow-wrap: anywhere; overflow-x: clip }
+
 /* The look grays a badge in the top bar, and the queue's has to be noticed from every screen. */
 .shell > header nav .badge { background: var(--primary-text); color: var(--background); font-weight: 700 }
 

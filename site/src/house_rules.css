@@ -1,4 +1,4 @@
-.house-rules { --gap: .6rem; font-size: .9rem; overflow-wrap: anywhere }
+.house-rules { --gap: .6rem; grid-template-columns: minmax(0, 1fr); font-size: .9rem; overflow-wrap: anywhere; overflow-x: clip }
 
 .log {
   display: grid;
@@ -7,9 +7,9 @@
   margin: 0;
   padding: .75rem 0 0;
   border-top: 1px solid var(--border);
-  overflow-y: auto;
+  overflow: hidden auto;
   font-size: .8rem;
 }
 
-li { display: grid; margin: 0 }
+li { display: grid; grid-template-columns: minmax(0, 1fr); margin: 0 }
 li :global(time) { color: var(--muted-foreground) }
