@@ -54,6 +54,31 @@ spec fn is_valid_post(db: State, key: InThread) -> Bool {
 
 pub proof fn new_state_is_valid() { claim State {}.is_valid() }
 
+// The threads and posts differ just by a new post at the end of that thread, which may be new too.
+pub spec fn State.has_appended(self, was: State, id: Text, answers: Int?) -> Bool {
+  number = @posts.count_in(:under(id))
+  number == was.posts.count_in(:under(id)) + 1
+    and number <= Int.max_value()
+    and @posts.differs_only_at(was.posts, (id, number))
+    and @threads.differs_only_at(was.threads, id)
+    and (every other: Text {
+      other == id or @posts.count_in(:under(other)) == was.posts.count_in(:under(other))
+    })
+    and @posts.row((id, number)) is some(post)
+    and post.answers == answers
+    and @threads.row(id)?.last_post_at == post.at
+}
+
+pub proof fn appending_keeps_valid(was: State, db: State, id: Text, answers: Int?) {
+  require was.is_valid(), db.has_appended(was, id, answers)
+  require if answers is some(earlier) { was.posts.row((id, earlier)) is not none }
+  claim db.is_valid()
+
+  prove is_valid_thread(was, id)
+  prove every other: Text { is_valid_thread(db, other) }
+  prove every key: InThread { is_valid_post(db, key) }
+}
+
 // A thread has a post at every number up to its count.
 pub proof fn no_number_is_skipped(db: State, id: Text) {
   claim if db.is_valid() {

@@ -106,12 +106,23 @@ export mutation reply(
 
   thread = access.thread(db, user, thread_id)
   if written.answers is some(earlier) { _ = access.post(db, user, thread_id, earlier) }
-  append(edit db, tx, thread_id, thread, written)
+  number = append(edit db, tx, thread_id, thread, written)
+  proof {
+    if was.is_valid() {
+      state.appending_keeps_valid(was, db, thread_id, written.answers)
+    }
+  }
+
+  number
 }
 
 // Every post is added here. Changes take effect one at a time, so a reply from a second window is
 // checked against a thread that already has the first.
 pub fn append(edit db: State, tx: Tx, thread_id: Str, thread: Thread, written: Reply) -> Int {
+  // The proofs of the rules and the invariants don't find these by themselves.
+  claim if succeeds { db.has_appended(old db, thread_id, written.answers) }
+  claim if succeeds { db.has_current_asks(thread_id, tx.now) }
+
   access.check_daily_limit(db, tx.user_id, tx.now)
   access.check_turn(db, thread_id, thread, tx.user_id, tx.now)
 

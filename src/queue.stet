@@ -374,6 +374,9 @@ export mutation remove(
     }
   }
 
+  // The proof of the rules doesn't find this by itself.
+  claim if succeeds and db.open_reports(thread_id, number) returns left { left.is_empty() }
+
   _ = access.reports_to_answer(db, staff, tx, thread_id, number, reporter_ids)
   posts.take_down(User.of_staff(staff), edit db, edit tx, thread_id, number, :remove)
 }

@@ -123,3 +123,12 @@ fn asks_follow_waits_in(db: State, thread_id: Str, now: Moment) -> Bool {
 fn follows_wait(ask: Request, db: State, key: RequestKey, now: Moment) -> Bool {
   ask.matter is :ask(_, until) and wait_of(db, key, now)?.until == until
 }
+
+// What `asks_follow_waits_in` checks, for a claim to use.
+pub spec fn State.has_current_asks(self, thread_id: Text, now: Moment) -> Bool {
+  every key: RequestKey {
+    if key.0 == thread_id and is_open_ask(@requests.row(key)) and @requests.row(key) is some(ask) {
+      if follows_wait(ask, self, key, now) returns follows { follows }
+    }
+  }
+}

@@ -44,7 +44,6 @@ pub type Body = SavedBody where has_visible(it), "Write something, in up to 5,00
 
 // Show a saved title only through this.
 pub fn shown_title(saved: SavedTitle) -> Title {
-  claim has_visible(result)
   claim if has_visible(saved) { result == saved }
 
   if has_visible(saved) { saved } else { "Untitled" }

@@ -151,10 +151,18 @@ export mutation start(edit db: State, edit tx: Tx, opening: Opening) -> Text {
       and db.posts.row((result, 1))?.content == :written(opening.body)
   }
 
+  // The proof of the invariants doesn't find this by itself.
+  claim if (old db).is_valid() and succeeds { db.is_valid() }
+
+  spec was = db
   Opening { title, body } = opening
   id = tx.new_id()
   thread = Thread { title, last_post_at: tx.now }
   db.threads.insert(id, thread)
   _ = posts.append(edit db, tx, id, thread, posts.Reply { body })
+  proof {
+    if was.is_valid() { state.appending_keeps_valid(was, db, id, none) }
+  }
+
   id
 }
