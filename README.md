@@ -89,7 +89,7 @@ Nobody can join or be invited under a name that another account has, whatever it
 - That a page fits windows of 360 and 1,280 pixels whatever was typed, which is tried with five kinds of long text, and needs Chromium.
 - Which text in a post is a link, and the colors in the demonstration.
 - How the screens and a refusal put the server's figures into words, including that a time is rounded up.
-- Which name is shown for an account, and that an odd one can't pass for the reader or garble a line. One of those tests needs Chromium.
+- Which name is shown for an account, and that an odd one can't pass for the reader in the strip or garble a line. One of those tests needs Chromium. Under "Who has the room", an account named "bo (you)" does look like the reader to bo.
 - No reply gives away a withdrawn or removed post's words or what someone else has read, or shows a member another's email address.
 - Older data still opens, with its shared names and its unrecorded removals, and an empty queue. So does data with blank text, and each screen calls a blank title "Untitled".
 - A visitor is refused everything but joining, signing in and resetting a password.
