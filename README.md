@@ -34,7 +34,7 @@ Nobody can join or be invited under a name that another account has, whatever it
 - Only a moderator changes a thread's share, exemptions or title, unlists it or lists it again, or removes a post. Each such change adds one entry to the end of the thread's record, which says just what changed.
 - Nothing else is added to a record, and nobody alters it, or the name of anyone in it. Finding whom it names is only tested.
 - A member gives their own name once, and can't change it or give anyone else's.
-- Nobody is given a name that another account has, or "Admin", apart from a new admin who takes that one. Which spellings count as the same name is only tested, though with every character that Unicode has assigned.
+- Nobody is given a name that another account has, or "Admin", apart from a new admin who takes that one. Which spellings count as the same name is only tested, though with every character in Unicode but those for private use.
 - Nobody changes how far another person has read.
 - A request, which is an ask for room or a report, has its true sender and time. It's saved as closed just once, and never loses or changes its note or reason.
 - Only someone who's waiting asks for room, and not again in that thread until they've posted there.
