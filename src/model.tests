@@ -4,11 +4,11 @@ import calls { Edit }
 import random
 import server/scenarios { TestClient, kill, start, wait }
 import ./main { play }
-import ./moderation { changing_share }
+import ./moderation { changing_share, record_of }
 import ./people { invited }
 import ./posts { is_held, replying }
 import ./queue { Tally }
-import ./requests
+import ./requests { asking, reporting }
 import ./room { Standing }
 import ./state { Status }
 import ./threads { Filter, filters_with, thread_by }
@@ -72,8 +72,7 @@ fn compare(cast: [(TestClient, Text)], person: Int, thread: ModelThread, hour: I
     expect waiting.has(name) == (ModelThread { ..thread, share: 2 }).holds(other, hour)
   }
 
-  expect client.send(Server.moderation.log(thread.id)).map(it => it.sentence)
-    == thread.record.reversed()
+  expect record_of(client, thread.id) == thread.record.reversed()
 
   // Nobody here opens a page, so every thread is unread.
   filters: List<Filter> = if thread.is_unlisted {
@@ -151,12 +150,7 @@ fn try_sending(
     and not sent.any(it => it.thread_id == thread.id and it.post == post and it.sender == person)
     and sent.count(it => it.sender == person and it.day == request.day) < 20
 
-  call = if request.is_ask {
-    Server.requests.ask(thread.id, "")
-  } else {
-    Server.requests.report(thread.id, post + 1, "Rude")
-  }
-
+  call = if request.is_ask { asking(thread.id) } else { reporting(thread.id, post + 1) }
   expect (client.send(call) fails e and e.kind is :invalid | :forbidden) == (not is_allowed)
   if is_allowed { sent.push(request) }
 }

@@ -1,6 +1,6 @@
 import calls { ExportCall }
 import tasks
-import server/scenarios
+import server/scenarios { TestClient }
 import ./account { joined, signed_in }
 import ./main { play }
 import ./people { id_of, invited }
@@ -11,6 +11,11 @@ with scenarios
 
 pub fn changing_share(thread_id: Str, from: Share, to: Share) -> ExportCall<Share> {
   Server.moderation.set_share(thread_id, Edit.of(from, to))
+}
+
+// Returns the sentences on a thread's record, newest first.
+pub fn record_of(member: TestClient, thread_id: Str) -> List<Text> {
+  member.send(Server.moderation.log(thread_id)).map(entry => entry.sentence)
 }
 
 test "a new share applies at once, and only in its own thread" {
@@ -50,8 +55,8 @@ test "members can read each decision, and one that changes nothing isn't recorde
     for _ in 0..2 { mo.send(Server.moderation.exempt(id, eve_id)) }
     for _ in 0..2 { mo.send(Server.moderation.end_exemption(id, eve_id)) }
     _ = mo.send(Server.moderation.rename(id, Edit.of("Bike lanes", "Cycle paths")))
-    expect eve.send(Server.moderation.log(other)).is_empty()
-    expect eve.send(Server.moderation.log(id)).map(entry => entry.sentence) == [
+    expect record_of(eve, other).is_empty()
+    expect record_of(eve, id) == [
       "mo renamed the thread “Cycle paths”.",
       "mo ended the exemption for eve.",
       "mo exempted eve to answer questions.",
@@ -87,7 +92,7 @@ test "of two moderators who change the share at once, one is told of the other" 
     simulate(only: [], () => {
       replies = tasks.map_index(2, i => moderators[i].post_call(changing_share(id, 3, 5 + i)))
       expect replies.count(it => it.status() == 200) == 1
-      expect moderators[0].send(Server.moderation.log(id)).size == 1
+      expect record_of(moderators[0], id).size == 1
     })
   })
 }
@@ -104,8 +109,7 @@ test "a post that's removed from two windows is recorded once, and one that's wi
 
     ann.send(Server.posts.take_down(id, 3, :withdraw))
     windows[0].send(Server.posts.take_down(id, 3, :remove))
-    expect bo.send(Server.moderation.log(id)).map(entry => entry.sentence)
-      == ["Admin removed post 2 by Ann Lee."]
+    expect record_of(bo, id) == ["Admin removed post 2 by Ann Lee."]
     expect ann.send(replying(id)) fails e and e.message.contains("after 7 more posts")
   })
 }
@@ -122,7 +126,6 @@ test "changing an invitation doesn't change whom the record says was exempted" {
       admin.post_call(Server.people.withdraw(id_of(admin, "eve")))
     }
 
-    expect admin.send(Server.moderation.log(id))[0].sentence
-      == "Admin exempted Eve to answer questions."
+    expect record_of(admin, id)[0] == "Admin exempted Eve to answer questions."
   })
 }

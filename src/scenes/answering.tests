@@ -4,16 +4,14 @@ import test_tabs { css }
 import server/scenarios { becomes_true, wait }
 import ../account { joined, signed_in }
 import ../main { play }
-import ../moderation { changing_share }
+import ../moderation { changing_share, record_of }
 import ../people { invited }
 import ../posts { replying }
-import ../queue
+import ../queue { is_refused_as_closed }
+import ../requests { already_asked, asking, reporting, states_of }
 import ../room
 import ../threads { thread_by }
-import ./asking { already_asked, asking }
-import ./own_requests { states_of }
-import ./queue as queue_scenes { is_refused_as_closed, queue_link, record_of }
-import ./reporting { reporting }
+import ./tab_helpers { queue_link }
 
 with scenarios, test_tabs
 

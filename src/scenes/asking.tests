@@ -1,4 +1,3 @@
-import calls { ExportCall }
 import json
 import tasks
 import test_tabs { css }
@@ -8,18 +7,10 @@ import ../main { play }
 import ../moderation { changing_share }
 import ../people { invited }
 import ../posts { is_held, replying }
-import ../requests
-import ../state { Note }
+import ../requests { already_asked, asking, states_of }
 import ../threads { thread_by }
-import ./own_requests { states_of }
 
 with scenarios, test_tabs
-
-pub fn asking(thread_id: Str, note: Note = "") -> ExportCall<()> {
-  Server.requests.ask(thread_id, note)
-}
-
-pub const already_asked = "You've already asked, and can't again until you've posted here again."
 
 test "someone who is waiting asks for room, and their draft and their wait stay as they were" {
   play(() => {

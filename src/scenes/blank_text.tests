@@ -4,14 +4,13 @@ import test_tabs { css }
 import server/scenarios { TestClient, kill, start, write_file }
 import ../account { joined, signed_in }
 import ../main { play }
-import ../moderation
+import ../moderation { record_of }
 import ../posts { replying }
 import ../queue
-import ../requests
+import ../requests { reporting }
 import ../room
 import ../threads { starting, thread_by }
-import ./reporting { reporting }
-import ./talking { post_reply }
+import ./tab_helpers { post_reply }
 
 with scenarios, test_tabs
 
@@ -136,8 +135,7 @@ test "an untitled thread is called that in a search, its record and Your request
 
     // This changes nothing that anyone can see, so it isn't a second entry.
     _ = admin.send(Server.moderation.rename(renamed.id, Edit.of("Untitled", "Untitled")))
-    expect admin.send(Server.moderation.log(renamed.id)).map(it => it.sentence)
-      == ["Admin renamed the thread “Untitled”."]
+    expect record_of(admin, renamed.id) == ["Admin renamed the thread “Untitled”."]
 
     admin.send(reporting(renamed.id, 1))
     expect admin.open_tab("/requests").texts(css("tbody a")) == ["Reported post 1 in “Untitled”"]

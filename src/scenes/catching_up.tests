@@ -8,7 +8,7 @@ import ../people { id_of }
 import ../posts { replying }
 import ../reading
 import ../threads { thread_by }
-import ./talking { post_reply }
+import ./tab_helpers { post_reply }
 
 with scenarios, test_tabs
 

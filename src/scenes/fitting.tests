@@ -7,9 +7,8 @@ import ../main { play }
 import ../moderation
 import ../people { invited }
 import ../posts { replying }
+import ../requests { asking, reporting }
 import ../threads { starting, thread_by }
-import ./asking { asking }
-import ./reporting { reporting }
 
 with scenarios, test_tabs
 

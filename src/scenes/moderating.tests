@@ -7,6 +7,7 @@ import ../people { invited }
 import ../reset
 import ../room
 import ../threads { thread_by }
+import ./tab_helpers { confirm_remove }
 
 with scenarios, test_tabs
 
@@ -75,7 +76,7 @@ test "a moderator renames a thread and removes a post" {
     tab.click("Close")
     wait(2h)
     tab.click("Remove post 1")
-    tab.click(css("dialog button", text: "Remove"))
+    confirm_remove(tab)
     expect tab.texts(css("h1")) == ["Cycle paths"]
     expect tab.texts(css(".words")) == ["Removed by a moderator. It still counts as a turn."]
     expect tab.texts(css(".log span"))

@@ -4,7 +4,7 @@ import test_tabs { css }
 import server/scenarios { becomes_true }
 import ../main { play }
 import ../neighbors { neighbors }
-import ./talking { post_reply }
+import ./tab_helpers { post_reply }
 
 with scenarios, test_tabs
 

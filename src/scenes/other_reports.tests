@@ -6,11 +6,9 @@ import ../moderation
 import ../people { invited }
 import ../posts
 import ../queue
-import ../requests
+import ../requests { asking, reporting, states_of }
 import ../threads { thread_by }
-import ./own_requests { states_of }
-import ./queue as queue_scenes { queue_link }
-import ./reporting { reporting }
+import ./tab_helpers { confirm_remove, queue_link }
 
 with scenarios, test_tabs
 
@@ -63,7 +61,7 @@ test "each reporter has their own line, which follows a removal from the thread'
 
     mos_tab = invited("mo", :moderator).0.open_tab("/threads/{id}")
     mos_tab.click("Remove post 2")
-    mos_tab.click(css("dialog button", text: "Remove"))
+    confirm_remove(mos_tab)
     expect becomes_true(
       3s,
       () => reasons(tab) == ["bo: Rude Other reports: 1 removed", "cy: Untrue"],
@@ -92,7 +90,7 @@ test "asks for room aren't counted, and have no line" {
   play(() => {
     (ann, (bo, bo_id), (mo, _)) = (joined("ann"), invited("bo"), invited("mo", :moderator))
     ids = List.filled_by(2, _ => thread_by([bo, bo, bo]))
-    for id in ids { bo.send(Server.requests.ask(id, "")) }
+    for id in ids { bo.send(asking(id)) }
     mo.send(Server.queue.decline(ids[0], 3, bo_id))
     bo.send(reporting(thread_by([ann]), 1, reason: "Rude"))
     tab = signed_in("admin").open_tab("/queue")
@@ -150,7 +148,7 @@ test "Remove goes through even if the line changes while it's being confirmed" {
     tab.click("Remove post 1 in Bike lanes")
     bo.send(reporting(id, 2))
     expect becomes_true(3s, () => tab.count(css(".reasons small")) == 2)
-    tab.click(css("dialog button", text: "Remove"))
+    confirm_remove(tab)
     expect states_of(bo) == [:open, :removed]
   })
 }

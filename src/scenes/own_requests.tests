@@ -1,19 +1,12 @@
 import test_tabs { css }
-import server/scenarios { TestClient, wait }
+import server/scenarios { wait }
 import ../account { joined, signed_in }
 import ../main { play }
 import ../posts
-import ../requests
-import ../state { Status }
+import ../requests { reporting, states_of }
 import ../threads { thread_by }
-import ./reporting { reporting }
 
 with scenarios, test_tabs
-
-// Returns the states on the first page of their requests, newest first.
-pub fn states_of(member: TestClient) -> List<Status> {
-  member.send(Server.requests.mine(1)).requests.map(request => request.status)
-}
 
 test "a member's list has each request's link, date and state, and no reason or post's words" {
   play(() => {

@@ -1,30 +1,18 @@
-import calls { ExportCall }
 import tasks
-import test_tabs { BrowserTab, css }
-import server/scenarios { TestClient, becomes_true, kill, start, wait }
+import test_tabs { css }
+import server/scenarios { becomes_true, kill, start, wait }
 import ../account { joined, signed_in }
 import ../main { play }
-import ../moderation
+import ../moderation { record_of }
 import ../people { invited }
 import ../posts { replying }
-import ../queue
-import ../requests
+import ../queue { is_refused_as_closed }
+import ../requests { asking, reporting, states_of }
 import ../roles { Role }
 import ../threads { thread_by }
-import ./own_requests { states_of }
-import ./reporting { reporting }
+import ./tab_helpers { confirm_remove, queue_link }
 
 with scenarios, test_tabs
-
-pub fn queue_link(tab: BrowserTab) -> Text { tab.texts(css("nav a[href='/queue']")).join("") }
-
-pub fn record_of(member: TestClient, thread_id: Str) -> List<Text> {
-  member.send(Server.moderation.log(thread_id)).map(entry => entry.sentence)
-}
-
-pub fn is_refused_as_closed<T: Owned>(moderator: TestClient, answer: ExportCall<T>) -> Bool {
-  moderator.send(answer) fails e and e.message == "That request is already closed."
-}
 
 test "a post's reports are one item, and Keep closes only those that the screen showed" {
   play(() => {
@@ -51,7 +39,7 @@ test "a post's reports are one item, and Keep closes only those that the screen 
 
     tab.click("Bike lanes")
     tab.click("Remove post 1")
-    tab.click(css("dialog button", text: "Remove"))
+    confirm_remove(tab)
     expect record_of(ann, id) == ["Admin removed post 1 by ann."]
     expect [bo, cy, di].flat_map(states_of) == [:kept, :kept, :removed]
     expect queue_link(tab) == "Queue"
@@ -82,7 +70,7 @@ test "an item is placed by its oldest open report, and Remove closes even one th
     admin.send(Server.queue.remove(id, 2, [bo_id, cy_id]))
     wait(3s)
     tab.click("Remove post 1 in Bike lanes")
-    tab.click(css("dialog button", text: "Remove"))
+    confirm_remove(tab)
     expect [bo, cy, di].flat_map(states_of) == [:removed, :kept, :removed, :removed]
     expect record_of(ann, id) == [1, 2].map(number => "Admin removed post {number} by ann.")
   })
@@ -170,11 +158,11 @@ test "someone who has used the day's requests can't ask either, but can still re
     (ann, bo) = (joined("ann"), joined("bo"))
     (ids, full) = (List.filled_by(21, _ => thread_by([ann])), thread_by([bo, bo, bo]))
     is_ask_first = each(false, true)
-    if is_ask_first { bo.send(Server.requests.ask(thread_by([bo, bo, bo]), "")) }
+    if is_ask_first { bo.send(asking(thread_by([bo, bo, bo]))) }
     for id in ids[..if is_ask_first { 19 } else { 20 }] { bo.send(reporting(id, 1)) }
     kill()
     start([])
-    for request in [reporting(ids[20], 1), Server.requests.ask(full, "")] {
+    for request in [reporting(ids[20], 1), asking(full)] {
       expect bo.send(request) fails e
         and e.message.ends_with("20 requests a day. It starts again in 15 hours.")
     }
@@ -182,7 +170,7 @@ test "someone who has used the day's requests can't ask either, but can still re
     expect bo.send(replying(ids[0])) == 2
     wait(15h)
     bo.send(reporting(ids[20], 1))
-    bo.send(Server.requests.ask(full, ""))
+    bo.send(asking(full))
   })
 }
 
@@ -196,7 +184,7 @@ test "a moderator who is removing a post as another keeps it is told that they w
     has_confirmed = each(false, true)
     if has_confirmed {
       tab.set_network(:late_request(2s))
-      tab.click(css("dialog button", text: "Remove"))
+      confirm_remove(tab)
     }
 
     signed_in("admin").send(Server.queue.keep(id, 1, [bo_id]))

@@ -1,4 +1,3 @@
-import calls { ExportCall }
 import json
 import tasks
 import test_tabs { css }
@@ -6,15 +5,10 @@ import server/scenarios { wait }
 import ../account { joined }
 import ../main { play }
 import ../posts
-import ../requests
-import ../state { Reason }
+import ../requests { reporting }
 import ../threads { thread_by }
 
 with scenarios, test_tabs
-
-pub fn reporting(thread_id: Str, number: Int, reason: Reason = "It's rude.") -> ExportCall<()> {
-  Server.requests.report(thread_id, number, reason)
-}
 
 test "a member who is waiting reports a post, and is offered only those that they may report" {
   play(() => {

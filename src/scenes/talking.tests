@@ -1,16 +1,12 @@
-import test_tabs { BrowserTab, css }
+import test_tabs { css }
 import server/scenarios { becomes_true, wait }
 import ../account { joined }
 import ../main { play }
 import ../posts
 import ../threads { starting, thread_by }
+import ./tab_helpers { post_reply }
 
 with scenarios, test_tabs
-
-pub fn post_reply(tab: BrowserTab, text: Str) {
-  tab.type("Your reply", text)
-  tab.click("Post reply")
-}
 
 test "one member starts a thread, and sees another's reply arrive" {
   play(() => {

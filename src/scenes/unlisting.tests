@@ -3,11 +3,11 @@ import test_tabs { css }
 import server/scenarios { wait }
 import ../account { joined, signed_in }
 import ../main { play }
-import ../moderation
+import ../moderation { record_of }
 import ../people { invited }
 import ../posts
 import ../threads { filters_with, thread_by }
-import ./talking { post_reply }
+import ./tab_helpers { post_reply }
 
 with scenarios, test_tabs
 
@@ -72,7 +72,7 @@ test "two moderators who unlist a thread at once add one entry" {
     simulate(only: [], () => {
       unlisting = Server.moderation.set_unlisted(id, true)
       expect tasks.map_index(2, i => moderators[i].post_call(unlisting).status()) == [200, 200]
-      expect moderators[0].send(Server.moderation.log(id)).size == 1
+      expect record_of(moderators[0], id).size == 1
     })
   })
 }

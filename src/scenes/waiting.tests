@@ -4,7 +4,7 @@ import ../account { joined }
 import ../main { play }
 import ../posts { replying }
 import ../threads { thread_by }
-import ./talking { post_reply }
+import ./tab_helpers { post_reply }
 
 with scenarios, test_tabs
 
