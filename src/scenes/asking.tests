@@ -1,13 +1,13 @@
 import json
 import tasks
 import test_tabs { css }
-import server/scenarios { becomes_true, move_clock, wait }
+import server/scenarios { becomes_true, kill, move_clock, start, wait }
 import ../account { joined, signed_in }
 import ../main { play }
 import ../moderation { changing_share }
 import ../people { invited }
 import ../posts { is_held, replying }
-import ../requests { already_asked, asking, states_of }
+import ../requests { already_asked, asking, reporting, states_of }
 import ../threads { thread_by }
 
 with scenarios, test_tabs
@@ -103,5 +103,26 @@ test "an ask ends with its wait, even if that comes sooner because the clock was
     expect states_of(ann) == [:open] and is_held(ann, id)
     move_clock(24h)
     expect states_of(ann) == [:wait_ended] and not is_held(ann, id)
+  })
+}
+
+test "someone who has used the day's requests can't ask either, but can still reply" {
+  play(() => {
+    (ann, bo) = (joined("ann"), joined("bo"))
+    (ids, full) = (List.filled_by(21, _ => thread_by([ann])), thread_by([bo, bo, bo]))
+    is_ask_first = each(false, true)
+    if is_ask_first { bo.send(asking(thread_by([bo, bo, bo]))) }
+    for id in ids[..if is_ask_first { 19 } else { 20 }] { bo.send(reporting(id, 1)) }
+    kill()
+    start([])
+    for request in [reporting(ids[20], 1), asking(full)] {
+      expect bo.send(request) fails e
+        and e.message.ends_with("20 requests a day. It starts again in 15 hours.")
+    }
+
+    expect bo.send(replying(ids[0])) == 2
+    wait(15h)
+    bo.send(reporting(ids[20], 1))
+    bo.send(asking(full))
   })
 }

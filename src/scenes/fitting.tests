@@ -8,6 +8,7 @@ import ../moderation
 import ../people { invited }
 import ../posts { replying }
 import ../requests { asking, reporting }
+import ../roles { Role }
 import ../threads { starting, thread_by }
 
 with scenarios, test_tabs
@@ -88,6 +89,22 @@ test "every screen fits the window, whatever has been typed in every field" {
     for path in ["/", "/queue", "/requests", "/people"] {
       tab.visit(path)
       expect (path, misfits(tab)) == (path, [])
+    }
+  })
+}
+
+test "the links fit in the top bar, wherever that has them" {
+  set_time_limit(2m)
+  play(() => {
+    joined("bo").send(reporting(thread_by([joined("ann")]), 1))
+    role = each(Role.member, Role.moderator)
+    tab = invited("mo", role, full_name: "Maximiliana Wolfeschlegelsteinhausen").0.open_tab("/")
+    for width in [769, 800, 1_024, 1_152] {
+      tab.resize(width, 600)
+      (last_link, account) =
+        (tab.bounding_box(css("header nav a:last-child")), tab.bounding_box("Account"))
+      expect last_link.x + last_link.width <= account.x and account.x + account.width <= F64(width)
+      expect tab.bounding_box(css(".brand")).height < 45.0
     }
   })
 }

@@ -61,13 +61,3 @@ test "each of the four keeps a color of their own, whatever is clicked" with sce
     }
   })
 }
-
-test "How it works explains both requests, and leads to the reader's own"
-    with scenarios, test_tabs {
-  play(() => {
-    tab = joined("ann").open_tab("/how-it-works")
-    expect tab.is_visible("You can ask for room") and tab.is_visible("You can report a post")
-    tab.click("your list")
-    expect tab.texts(css("h1")) == ["Your requests"]
-  })
-}

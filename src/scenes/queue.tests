@@ -5,10 +5,9 @@ import ../account { joined, signed_in }
 import ../main { play }
 import ../moderation { record_of }
 import ../people { invited }
-import ../posts { replying }
+import ../posts
 import ../queue { is_refused_as_closed }
-import ../requests { asking, reporting, states_of }
-import ../roles { Role }
+import ../requests { reporting, states_of }
 import ../threads { thread_by }
 import ./tab_helpers { confirm_remove, queue_link }
 
@@ -153,27 +152,6 @@ test "someone who is no longer a moderator loses the queue and its link" {
   })
 }
 
-test "someone who has used the day's requests can't ask either, but can still reply" {
-  play(() => {
-    (ann, bo) = (joined("ann"), joined("bo"))
-    (ids, full) = (List.filled_by(21, _ => thread_by([ann])), thread_by([bo, bo, bo]))
-    is_ask_first = each(false, true)
-    if is_ask_first { bo.send(asking(thread_by([bo, bo, bo]))) }
-    for id in ids[..if is_ask_first { 19 } else { 20 }] { bo.send(reporting(id, 1)) }
-    kill()
-    start([])
-    for request in [reporting(ids[20], 1), asking(full)] {
-      expect bo.send(request) fails e
-        and e.message.ends_with("20 requests a day. It starts again in 15 hours.")
-    }
-
-    expect bo.send(replying(ids[0])) == 2
-    wait(15h)
-    bo.send(reporting(ids[20], 1))
-    bo.send(asking(full))
-  })
-}
-
 test "a moderator who is removing a post as another keeps it is told that they were too late" {
   play(() => {
     (ann, (bo, bo_id)) = (joined("ann"), invited("bo"))
@@ -197,21 +175,5 @@ test "a moderator who is removing a post as another keeps it is told that they w
 
     expect tab.screen().contains(told) and tab.count(css("dialog")) == 0
     expect states_of(bo) == [:kept] and record_of(bo, id).is_empty()
-  })
-}
-
-test "the links fit in the top bar, wherever that has them" {
-  set_time_limit(2m)
-  play(() => {
-    joined("bo").send(reporting(thread_by([joined("ann")]), 1))
-    role = each(Role.member, Role.moderator)
-    tab = invited("mo", role, full_name: "Maximiliana Wolfeschlegelsteinhausen").0.open_tab("/")
-    for width in [769, 800, 1_024, 1_152] {
-      tab.resize(width, 600)
-      (last_link, account) =
-        (tab.bounding_box(css("header nav a:last-child")), tab.bounding_box("Account"))
-      expect last_link.x + last_link.width <= account.x and account.x + account.width <= F64(width)
-      expect tab.bounding_box(css(".brand")).height < 45.0
-    }
   })
 }
