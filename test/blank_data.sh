@@ -5,19 +5,11 @@
 # which Admin renamed to U+2800. Then Ann started one whose title and post are U+200B, and Lee
 # reported that post with U+200B as the reason.
 set -eu
+. "$(dirname "$0")/server.inc"
 
 cp -R "$(dirname "$0")/blank_data" data
-SMTP=log "$PROGRAM" >server.log 2>&1 &
-server=$!
-trap 'kill "$server"; wait "$server" || true' EXIT
-curl -sS --retry 30 --retry-delay 1 --retry-connrefused -o /dev/null "$URL/healthz" 2>/dev/null
-
-. "$(dirname "$0")/calls.inc"
-
-for person in admin ann lee cy blank; do
-  call "$person" account/sign_in "{\"email\":\"$person@example.com\",\"password\":\"a-password\"}"
-  expect "$(cat status)" 200
-done
+start_server SMTP=log
+for person in admin ann lee cy blank; do sign_in "$person"; done
 
 call ann threads/list '{"filter":"mine","search":"","before":""}'
 thread="\"thread_id\":\"$(values id)\""

@@ -4,19 +4,11 @@
 # name. Ann started a thread and read Lee's reply, and Admin exempted her and removed that reply.
 # A scene couldn't sign them in, since it doesn't use real password hashes.
 set -eu
+. "$(dirname "$0")/server.inc"
 
 cp -R "$(dirname "$0")/old_data" data
-ADMIN_EMAIL=second@example.com ADMIN_PASSWORD=a-password SMTP=log "$PROGRAM" >server.log 2>&1 &
-server=$!
-trap 'kill "$server"; wait "$server" || true' EXIT
-curl -sS --retry 30 --retry-delay 1 --retry-connrefused -o /dev/null "$URL/healthz" 2>/dev/null
-
-. "$(dirname "$0")/calls.inc"
-
-for person in ann lee second; do
-  call "$person" account/sign_in "{\"email\":\"$person@example.com\",\"password\":\"a-password\"}"
-  expect "$(cat status)" 200
-done
+start_server ADMIN_EMAIL=second@example.com ADMIN_PASSWORD=a-password SMTP=log
+for person in ann lee second; do sign_in "$person"; done
 
 call second people/list '{}'
 expect "$(values name)" 'Admin|Ann Lee|Ann Lee|Ann Lee|Admin'
