@@ -194,3 +194,15 @@ test "an answer is refused if its share wouldn't free the asker, is out of date 
     expect [ann, bo].flat_map(states_of) == [:open, :open] and record_of(ann, id).size == 1
   })
 }
+
+test "an ask that no share would free has only Exempt and Decline" {
+  play(() => {
+    (ann, admin) = (joined("ann"), signed_in("admin"))
+    id = thread_by([ann])
+    _ = admin.send(changing_share(id, 3, 10))
+    for _ in 2..=10 { _ = ann.send(replying(id)) }
+    expect ann.open_tab("/threads/{id}").texts(css(".ways strong"))[0] == "1 more post from others"
+    ann.send(asking(id))
+    expect admin.open_tab("/queue").texts(css(".item button")) == ["Exempt", "Decline"]
+  })
+}

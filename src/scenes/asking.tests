@@ -126,3 +126,47 @@ test "someone who has used the day's requests can't ask either, but can still re
     bo.send(asking(full))
   })
 }
+
+test "an ask and its wait go on while the asker is disabled" {
+  play(() => {
+    ((ann, ann_id), admin) = (invited("ann"), signed_in("admin"))
+    id = thread_by([ann, ann, ann])
+    ann.send(asking(id))
+    tab = ann.open_tab("/threads/{id}")
+    [_, until] = tab.texts(css(".ways strong")) else never
+    tab.close()
+
+    admin.send(Server.people.set_disabled(ann_id, true))
+    wait(1h)
+    _ = joined("bo").send(replying(id))
+    office = admin.open_tab("/queue")
+    expect office.texts(css(".wait")) == ["Waiting for 7 more posts from others, or until {until}."]
+
+    for target in ["People", "Change ann@example.com", "Enable"] { office.click(target) }
+    again = signed_in("ann").open_tab("/threads/{id}", browser: "phone")
+    expect again.texts(css(".ways strong")) == ["7 more posts from others", until]
+    expect again.texts(css(".asking")) == ["You've asked a moderator for room."]
+  })
+}
+
+test "the strip and an ask link to each post's own page" {
+  play(() => {
+    ((eve, eve_id), ann, admin) = (invited("eve"), joined("ann"), signed_in("admin"))
+    id = thread_by([eve])
+    admin.send(Server.moderation.exempt(id, eve_id))
+    for number in 2..=27 {
+      _ = (if number is 24..=26 { ann } else { eve }).send(replying(id))
+    }
+
+    tab = ann.open_tab("/threads/{id}")
+    expect tab.texts(css(".ways strong"))[0] == "7 more posts from others"
+    expect tab.attribute("Post 25 by ann", "href") == "/threads/{id}?page=1#post-25"
+    latest = "/threads/{id}?page=2#post-26"
+    expect tab.attribute("Post 26 by ann", "href") == latest
+
+    ann.send(asking(id))
+    tab.click("Your requests")
+    expect tab.attribute("Asked for room in “Bike lanes”", "href") == latest
+    expect admin.open_tab("/queue").attribute("Bike lanes", "href") == latest
+  })
+}

@@ -1,9 +1,11 @@
+import calls { Edit }
 import test_tabs { css }
 import server/scenarios { anonymous, becomes_true, checkpoint, wait }
 import ../account { joined, mailed_code, signed_in }
 import ../main { play }
 import ../moderation { changing_share }
 import ../people { invited }
+import ../requests { reporting }
 import ../reset
 import ../room
 import ../threads { thread_by }
@@ -106,5 +108,24 @@ test "an exempt person's invitation can be sent again or disabled, but not withd
     expect anonymous().send(accepting) fails e and e.kind is :invalid
     tab.visit("/threads/{id}")
     expect tab.is_visible("Admin exempted Eve to answer questions.")
+  })
+}
+
+test "a new title reaches open lists of requests, and a search finds only that one" {
+  play(() => {
+    (bo, admin) = (joined("bo"), signed_in("admin"))
+    id = thread_by([joined("ann")])
+    bo.send(reporting(id, 1))
+    (bos_tab, queue_tab) = (bo.open_tab("/requests"), admin.open_tab("/queue"))
+    _ = admin.send(Server.moderation.rename(id, Edit.of("Bike lanes", "Cycle paths")))
+    wait(3s)
+    expect bos_tab.texts(css("tbody a")) == ["Reported post 1 in “Cycle paths”"]
+    expect queue_tab.texts(css(".item a")) == ["Cycle paths"]
+
+    bos_tab.click("Threads")
+    bos_tab.type("Search titles", "cycle")
+    expect bos_tab.texts(css(".threads h2")) == ["Cycle paths"]
+    bos_tab.type("Search titles", "bike")
+    expect bos_tab.is_visible("No title here has those words.")
   })
 }

@@ -177,3 +177,17 @@ test "a moderator who is removing a post as another keeps it is told that they w
     expect states_of(bo) == [:kept] and record_of(bo, id).is_empty()
   })
 }
+
+test "a page number that's out of range gives the nearest page, and a member gets no queue" {
+  play(() => {
+    bo = joined("bo")
+    bo.send(reporting(thread_by([joined("ann")]), 1))
+    tab = bo.open_tab("/requests?page=99")
+    expect tab.texts(css("tbody a")) == ["Reported post 1 in “Bike lanes”"]
+    expect tab.texts(css("tbody .badge")) == ["Open"]
+    expect signed_in("admin").open_tab("/queue?page=0").texts(css(".item h2"))
+      == ["Post 1 by ann was reported"]
+    tab.visit("/queue")
+    expect tab.texts(css("h1")) == ["You don't have permission to do that."]
+  })
+}

@@ -156,3 +156,20 @@ test "an answer shows the post that it answers, until that's withdrawn" {
     expect becomes_true(3s, () => tab.is_visible("To ann: a post that was taken down"))
   })
 }
+
+test "an answer is posted even if the opening post is withdrawn while it's being written" {
+  play(() => {
+    ann = joined("ann")
+    id = thread_by([ann])
+    tab = joined("bo").open_tab("/threads/{id}")
+    tab.click("Answer post 1")
+    tab.type("Your reply", "Too late?")
+    ann.send(Server.posts.take_down(id, 1, :withdraw))
+    wait(3s)
+    tab.click("Post reply")
+    expect tab.texts(css("#post-2 .excerpt")) == ["To ann: a post that was taken down"]
+    expect tab.texts(css("#post-2 .words")) == ["Too late?"]
+    expect tab.texts(css("h1")) == ["Bike lanes"] and tab.has_text(css("hgroup"), "Started by ann")
+    expect ann.open_tab("/?filter=mine").texts(css(".threads h2")) == ["Bike lanes"]
+  })
+}

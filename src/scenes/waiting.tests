@@ -1,7 +1,8 @@
 import test_tabs { css }
 import server/scenarios { becomes_true, wait }
-import ../account { joined }
+import ../account { joined, signed_in }
 import ../main { play }
+import ../moderation { changing_share }
 import ../posts { replying }
 import ../threads { thread_by }
 import ./tab_helpers { post_reply }
@@ -106,5 +107,18 @@ test "people are told when everyone in the strip is waiting, if there are two or
     expect tab.texts(css(".waiting h2")) == ["Everyone here is waiting"]
     _ = joined("cy").send(replying(id))
     expect becomes_true(3s, () => tab.texts(css(".waiting h2")) == ["Time to let others speak"])
+  })
+}
+
+test "at a share of one, a single post means waiting for all ten places to slide off" {
+  play(() => {
+    (ann, bo) = (joined("ann"), joined("bo"))
+    id = thread_by([ann])
+    _ = signed_in("admin").send(changing_share(id, 3, 1))
+    tab = ann.open_tab("/threads/{id}")
+    expect tab.texts(css(".ways strong"))[0] == "10 more posts from others"
+    expect tab.count(css(".must-pass")) == 10
+    expect bo.open_tab("/threads/{id}").texts(css(".standing strong"))
+      == ["After this reply you'll wait for 10 more posts from others, or a day."]
   })
 }
