@@ -7,7 +7,9 @@ import server/private_rows
 import server/store
 import ../share/pace { Turn, Wait }
 import ./roles { Role }
-import ./state { InThread, LogEntry, Post, RequestKey, State, Status, Thread }
+import ./state {
+  InThread, LogEntry, Post, RequestKey, State, Status, Thread, post_of, sender_id_of,
+}
 
 // The thread with the latest post is first.
 pub fn threads(
@@ -125,7 +127,7 @@ expect time_left(24h - 1s) == "24 hours"
 
 // The newest is first.
 pub fn own_requests(db: State, user: User) -> List<RequestKey> {
-  claim every key in result { key.2 == user.id }
+  claim every key in result { sender_id_of(key) == user.id }
 
   db.requests.all_by(it => it.sender).under(user.id).reversed().keys()
 }
@@ -194,11 +196,11 @@ pub fn asks_in_queue(db: State, _staff: Staff, now: Moment) -> List<RequestKey> 
 
 // Returns the oldest open report on each post, apart from the moderator's own posts.
 pub fn reports_in_queue(db: State, staff: Staff) -> List<RequestKey> {
-  claim every key in result { db.posts.row((key.0, key.1))?.author_id != staff.id }
+  claim every key in result { db.posts.row(post_of(key))?.author_id != staff.id }
 
   var found = List<RequestKey>(), seen = Set<InThread>()
   for key in db.requests.all_by(it => it.open_report).keys() {
-    place: InThread = (key.0, key.1)
+    place = post_of(key)
     if seen.has(place) { continue }
     seen.add(place)
     if db.posts.read(place, it => it.author_id == staff.id) == false { found.push(key) }
@@ -212,16 +214,16 @@ pub fn reports_in_queue(db: State, staff: Staff) -> List<RequestKey> {
 pub fn reports_by(db: State, staff: Staff, member_id: Str) -> List<RequestKey> {
   claim every key: RequestKey {
     result.has(key)
-      == (key.2 == member_id
+      == (sender_id_of(key) == member_id
         and db.requests.row(key)?.matter is some(:report(_))
-        and db.posts.row((key.0, key.1)) is some(reported)
+        and db.posts.row(post_of(key)) is some(reported)
         and reported.author_id != staff.id)
   }
 
   claim result.all_distinct(key => key)
 
   db.requests.all_with_key(it => it.reporter, member_id).keys().filter(key => {
-    db.posts.read((key.0, key.1), it => it.author_id == staff.id) == false
+    db.posts.read(post_of(key), it => it.author_id == staff.id) == false
   })
 }
 
@@ -253,7 +255,7 @@ pub fn reports_to_answer(
   }
 
   shown_ids = Set.of(reporter_ids)
-  keys = db.open_reports(thread_id, number).filter(key => shown_ids.has(key.2))
+  keys = db.open_reports(thread_id, number).filter(key => shown_ids.has(sender_id_of(key)))
   if keys.is_empty() or saved.content is not :written(_) { fail calls.invalid(already_closed) }
   keys
 }

@@ -8,7 +8,7 @@ import ./account
 import ./moderation
 import ./requests
 import ./roles { Role }
-import ./state { Body, Content, InThread, Post, RequestKey, State, Thread }
+import ./state { Body, Content, InThread, Post, RequestKey, State, Thread, post_of }
 
 pub data ShownPost {
   key number: Int,
@@ -166,7 +166,7 @@ export mutation take_down(
   // None of its reports is left open.
   claim if succeeds and (old db).posts.row((thread_id, number))?.content is some(:written(_)) {
     every key: RequestKey {
-      if key.0 == thread_id and key.1 == number { not state.is_open_report(db.requests.row(key)) }
+      if post_of(key) == (thread_id, number) { not state.is_open_report(db.requests.row(key)) }
     }
   }
 

@@ -9,7 +9,10 @@ import ./moderation
 import ./posts
 import ./requests
 import ./room { Place }
-import ./state { InThread, RequestKey, State, Status, Title, shown_title }
+import ./state {
+  InThread, RequestKey, State, Status, Title, post_number_of, post_of, sender_id_of, shown_title,
+  thread_id_of,
+}
 
 // How many of a member's reports are in each state.
 pub data Tally { open: Int, kept: Int, removed: Int, withdrawn: Int }
@@ -68,7 +71,7 @@ export query page(staff: Staff, db: State, now: Now, wanted: Int) -> QueuePage {
 fn item(db: State, staff: Staff, now: Moment, tallies: Tallies, key: RequestKey) -> Item {
   proved require are_true(tallies, db, staff)
   proved require if db.requests.row(key)?.matter is some(:report(_)) {
-    db.posts.row((key.0, key.1))?.author_id != staff.id
+    db.posts.row(post_of(key))?.author_id != staff.id
   }
 
   (thread_id, number, sender_id) = key
@@ -139,7 +142,8 @@ fn reported_post(
   reports = oldest_first(db, db.open_reports(thread_id, number)).map(key => {
     :report(reason) = db.request(key).matter else panic("that index has only reports")
     others = other_reports(db, staff, tallies, key)
-    ShownReport { reporter_id: key.2, reporter: account.name_of(db, key.2), reason, others }
+    reporter_id = sender_id_of(key)
+    ShownReport { reporter_id, reporter: account.name_of(db, reporter_id), reason, others }
   })
 
   ReportedPost { author: account.name_of(db, post.author_id), words, reports }
@@ -157,7 +161,8 @@ fn tallies_for(db: State, staff: Staff, items: [RequestKey]) -> Tallies {
   var tallies = Tallies()
   for key in items {
     if db.request(key).matter is not :report(_) { continue }
-    for (_, _, id) in db.open_reports(key.0, key.1) {
+    for report in db.open_reports(thread_id_of(key), post_number_of(key)) {
+      id = sender_id_of(report)
       if not tallies.has(id) { tallies[id] = tally_of(db, staff, id) }
     }
   }
@@ -188,14 +193,14 @@ fn tally_of(db: State, staff: Staff, member_id: Str) -> Tally {
 fn other_reports(db: State, staff: Staff, tallies: Tallies, report: RequestKey) -> Tally {
   proved require are_true(tallies, db, staff)
   proved require state.is_open_report(db.requests.row(report))
-  proved require db.posts.row((report.0, report.1)) is some(post) and post.author_id != staff.id
-  claim if access.reports_by(db, staff, report.2) returns reports {
+  proved require db.posts.row(post_of(report)) is some(post) and post.author_id != staff.id
+  claim if access.reports_by(db, staff, sender_id_of(report)) returns reports {
     counts(result, db, reports.filter(key => key != report))
   }
 
-  all = tallies.get(report.2) else panic("each reporter on the page has a tally")
+  all = tallies.get(sender_id_of(report)) else panic("each reporter on the page has a tally")
   proof {
-    if access.reports_by(db, staff, report.2) returns reports {
+    if access.reports_by(db, staff, sender_id_of(report)) returns reports {
       leaving_one_out(db, reports, report)
     }
   }
@@ -332,9 +337,8 @@ export mutation keep(
   // It closes the open reports that were shown, and no others.
   claim if succeeds {
     every key: RequestKey {
-      if key.0 == thread_id
-          and key.1 == number
-          and reporter_ids.has(key.2)
+      if post_of(key) == (thread_id, number)
+          and reporter_ids.has(sender_id_of(key))
           and state.is_open_report((old db).requests.row(key)) {
         db.requests.row(key)?.status is some(:kept)
       } else {
@@ -369,7 +373,7 @@ export mutation remove(
   }
 
   claim every key: RequestKey {
-    if succeeds and key.0 == thread_id and key.1 == number {
+    if succeeds and post_of(key) == (thread_id, number) {
       not state.is_open_report(db.requests.row(key))
     }
   }

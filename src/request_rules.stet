@@ -4,7 +4,7 @@ part of state
 fn requests_are_sent_fairly(before: State, after: State, tx: Tx) -> Bool {
   after.requests.all_changes(before.requests, (key, old_request, new_request) => {
     (none, some(request)) = (old_request, new_request) else return true
-    key.2 == tx.user_id
+    sender_id_of(key) == tx.user_id
       and request.at == tx.now
       and request.serial == before.requests.size() + 1
       and request.status is :open
@@ -18,17 +18,16 @@ fn may_send(db: State, key: RequestKey, matter: Matter, now: Moment) -> Bool {
   match matter {
     :ask(_, until) => wait_of(db, key, now)?.until == until
       and post.author_id == sender_id
-      and not has_posted_since(db, key)
+      and not has_posted_since(db, thread_id, number, sender_id)
     :report(_) => post.author_id != sender_id and post.content is :written(_)
   }
 }
 
-fn has_posted_since(db: State, key: RequestKey) -> Bool {
-  claim result == any later in key.1 + 1..=db.posts.count_under(key.0) {
-    db.posts.row((key.0, later))?.author_id == key.2
+fn has_posted_since(db: State, thread_id: Str, number: Int, sender_id: Str) -> Bool {
+  claim result == any later in number + 1..=db.posts.count_under(thread_id) {
+    db.posts.row((thread_id, later))?.author_id == sender_id
   }
 
-  (thread_id, number, sender_id) = key
   for later in number + 1..=db.post_count(thread_id) {
     if db.posts.get((thread_id, later))?.author_id == sender_id { return true }
   }
@@ -79,8 +78,10 @@ fn request_states_are_true(before: State, after: State, tx: Tx) -> Bool {
 // This is for an ask whose day hadn't run out.
 fn is_true_of_ask(ask: Request, before: State, after: State, key: RequestKey, tx: Tx) -> Bool {
   is_free = wait_of(after, key, tx.now) is none
-  has_new_post = after.post_count(key.0) > before.post_count(key.0)
-  has_new_settings = after.threads.get(key.0) != before.threads.get(key.0) and not has_new_post
+  thread_id = thread_id_of(key)
+  has_new_post = after.post_count(thread_id) > before.post_count(thread_id)
+  has_new_settings =
+    after.threads.get(thread_id) != before.threads.get(thread_id) and not has_new_post
   match ask.status {
     :open => follows_wait(ask, after, key, tx.now)
     :room_given => is_free and has_new_settings
@@ -91,7 +92,7 @@ fn is_true_of_ask(ask: Request, before: State, after: State, key: RequestKey, tx
 }
 
 fn is_true_of_report(status: Status, after: State, key: RequestKey, tx: Tx) -> Bool {
-  post = after.posts.get((key.0, key.1)) else return false
+  post = after.posts.get(post_of(key)) else return false
   match status {
     :kept => is_moderator(tx) and post.author_id != tx.user_id and post.content is :written(_)
     :removed => post.content is :removed
@@ -127,7 +128,9 @@ fn follows_wait(ask: Request, db: State, key: RequestKey, now: Moment) -> Bool {
 // What `asks_follow_waits_in` checks, for a claim to use.
 pub spec fn State.has_current_asks(self, thread_id: Text, now: Moment) -> Bool {
   every key: RequestKey {
-    if key.0 == thread_id and is_open_ask(@requests.row(key)) and @requests.row(key) is some(ask) {
+    if thread_id_of(key) == thread_id
+        and is_open_ask(@requests.row(key))
+        and @requests.row(key) is some(ask) {
       if follows_wait(ask, self, key, now) returns follows { follows }
     }
   }

@@ -5,7 +5,8 @@ import ../share/pace { Turn, Wait }
 import ../share/paging
 import ./access
 import ./state {
-  Matter, Note, Reason, Request, RequestKey, Requests, State, Status, Thread, Title, shown_title,
+  Matter, Note, Reason, Request, RequestKey, Requests, State, Status, Thread, Title, post_number_of,
+  sender_id_of, shown_title, thread_id_of,
 }
 
 export mutation ask(user: User, edit db: State, edit tx: Tx, thread_id: Text, note: Note) {
@@ -30,7 +31,7 @@ export mutation ask(user: User, edit db: State, edit tx: Tx, thread_id: Text, no
   // The proof of the rules doesn't find this by itself.
   claim every key: RequestKey {
     if succeeds and db.requests.row(key) != was.requests.row(key) {
-      key.0 == thread_id and is_latest_by(db, thread_id, key.1, user.id)
+      thread_id_of(key) == thread_id and is_latest_by(db, thread_id, post_number_of(key), user.id)
     }
   }
 
@@ -170,7 +171,7 @@ fn review_each(
     invariant has_reviewed(table, old table, keys[..done], thread, recent, now, if_freed)
 
     was = table.get(key) else continue
-    request = reviewed(was, access.wait_in(thread, recent, key.2, now), now, if_freed)
+    request = reviewed(was, access.wait_in(thread, recent, sender_id_of(key), now), now, if_freed)
     if request != was { table.put(key, request) }
   }
 }
@@ -187,7 +188,7 @@ spec fn has_reviewed(
   table.has_same_origin(was) and every key: RequestKey {
     table.row(key)
       == if keys.has(key) and was.row(key) is some(saved) {
-        some(reviewed(saved, access.wait_in(thread, recent, key.2, now), now, if_freed))
+        some(reviewed(saved, access.wait_in(thread, recent, sender_id_of(key), now), now, if_freed))
       } else {
         was.row(key)
       }

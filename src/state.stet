@@ -150,9 +150,22 @@ pub fn Request.status_at(self, now: Moment) -> Status {
   }
 }
 
-// The post that a request is about, as a thread's id and a number, and then its sender's id. An ask
-// is about its sender's latest post there, so they need a new post to ask again.
+// The post that a request is about, and who sent it. An ask is about its sender's latest post
+// there, so they need a new post to ask again. It's saved as a tuple, and to make it a record every
+// saved key would have to be converted. So these functions name its parts instead.
 pub type RequestKey = (Text, Int, Text)
+
+pub fn thread_id_of(key: RequestKey) -> Str { key.0 }
+pub fn post_number_of(key: RequestKey) -> Int { key.1 }
+pub fn sender_id_of(key: RequestKey) -> Str { key.2 }
+pub fn post_of(key: RequestKey) -> InThread { (key.0, key.1) }
+
+// The code and its claims both call those, so this is what would notice if two were swapped.
+pub proof fn key_parts_are_named_rightly(thread_id: Text, number: Int, sender_id: Text) {
+  spec key = (thread_id, number, sender_id)
+  claim (thread_id_of(key), post_number_of(key), sender_id_of(key)) == key
+  claim post_of(key) == (thread_id, number)
+}
 
 pub data RequestIndexes {
   sender: store.Index<(Text, Int)>,      // and then by serial
@@ -244,7 +257,7 @@ pub fn State.request(self, key: RequestKey) -> Request {
 // This includes those whose day has run out since the thread last changed.
 pub fn State.asks_saved_as_open(self, thread_id: Str) -> List<RequestKey> {
   claim every key: RequestKey {
-    result.has(key) == (key.0 == thread_id and is_open_ask(@requests.row(key)))
+    result.has(key) == (thread_id_of(key) == thread_id and is_open_ask(@requests.row(key)))
   }
 
   @requests.all_with_key(it => it.open_ask_in, thread_id).keys()
@@ -252,8 +265,7 @@ pub fn State.asks_saved_as_open(self, thread_id: Str) -> List<RequestKey> {
 
 pub fn State.open_reports(self, thread_id: Str, number: Int) -> List<RequestKey> {
   claim every key: RequestKey {
-    result.has(key)
-      == (key.0 == thread_id and key.1 == number and is_open_report(@requests.row(key)))
+    result.has(key) == (post_of(key) == (thread_id, number) and is_open_report(@requests.row(key)))
   }
 
   @requests.all_with_key(it => it.open_report_on, (thread_id, number)).keys()
