@@ -252,7 +252,7 @@ export mutation set_share(
 ) -> Share {
   spec ask = (thread_id, number, asker_id)
   claim succeeds
-    == (is_open(old db, ask, tx.now)
+    == (is_ask_open_at(old db, ask, tx.now)
       and (old db).threads.row(thread_id) is some(saved)
       and change.over(saved.share) returns chosen
       and pace.wait_for((old db).last_ten(thread_id), asker_id, chosen, tx.now) is none)
@@ -281,7 +281,7 @@ export mutation exempt(
   asker_id: Text,
 ) {
   claim succeeds
-    == (is_open(old db, (thread_id, number, asker_id), tx.now)
+    == (is_ask_open_at(old db, (thread_id, number, asker_id), tx.now)
       and (old db).threads.has(thread_id)
       and (old db).names.has(asker_id))
   claim if succeeds {
@@ -301,7 +301,7 @@ export mutation decline(
   asker_id: Text,
 ) {
   spec ask = (thread_id, number, asker_id)
-  claim succeeds == is_open(old db, ask, tx.now)
+  claim succeeds == is_ask_open_at(old db, ask, tx.now)
   claim if succeeds { db.requests.row(ask)?.status is some(:declined) }
   claim every other: RequestKey {
     other == ask or db.requests.row(other) == (old db).requests.row(other)
@@ -314,7 +314,9 @@ export mutation decline(
   requests.close(edit db.requests, [key], :declined)
 }
 
-spec fn is_open(db: State, ask: RequestKey, now: Moment) -> Bool {
+// This is false once its day has run out. `access.check_ask_is_open` goes by `status_at`, so this
+// mustn't, or a slip there would change the claims too.
+spec fn is_ask_open_at(db: State, ask: RequestKey, now: Moment) -> Bool {
   db.requests.row(ask) is some(request)
     and request.status is :open
     and request.matter is :ask(_, until)

@@ -129,7 +129,7 @@ fn follows_wait(ask: Request, db: State, key: RequestKey, now: Moment) -> Bool {
 pub spec fn State.has_current_asks(self, thread_id: Text, now: Moment) -> Bool {
   every key: RequestKey {
     if thread_id_of(key) == thread_id
-        and is_open_ask(@requests.row(key))
+        and is_ask_saved_as_open(@requests.row(key))
         and @requests.row(key) is some(ask) {
       if follows_wait(ask, self, key, now) returns follows { follows }
     }

@@ -167,6 +167,7 @@ pub proof fn key_parts_are_named_rightly(thread_id: Text, number: Int, sender_id
   claim post_of(key) == (thread_id, number)
 }
 
+// "Open" here means saved as open, so it includes an ask whose day has run out.
 pub data RequestIndexes {
   sender: store.Index<(Text, Int)>,      // and then by serial
   date: store.Index<(Text, time.Date)>,  // by sender, and then by a date in UTC
@@ -257,7 +258,7 @@ pub fn State.request(self, key: RequestKey) -> Request {
 // This includes those whose day has run out since the thread last changed.
 pub fn State.asks_saved_as_open(self, thread_id: Str) -> List<RequestKey> {
   claim every key: RequestKey {
-    result.has(key) == (thread_id_of(key) == thread_id and is_open_ask(@requests.row(key)))
+    result.has(key) == (thread_id_of(key) == thread_id and is_ask_saved_as_open(@requests.row(key)))
   }
 
   @requests.all_with_key(it => it.open_ask_in, thread_id).keys()
@@ -276,7 +277,8 @@ pub spec fn State.has_same_threads_as(self, was: State) -> Bool {
   identical(@threads, was.threads) and identical(@posts, was.posts) and identical(@log, was.log)
 }
 
-pub spec fn is_open_ask(row: Request?) -> Bool {
+// This is still true once its day has run out, when `status_at` says that it has closed.
+pub spec fn is_ask_saved_as_open(row: Request?) -> Bool {
   row is some(request) and request.status is :open and request.matter is :ask(_, _)
 }
 
