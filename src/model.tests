@@ -5,9 +5,10 @@ import random
 import server/scenarios { TestClient, kill, start, wait }
 import ./main { play }
 import ./moderation { changing_share, record_of }
+import ./other_reports { Tally }
 import ./people { invited }
 import ./posts { is_held, replying }
-import ./queue { Tally }
+import ./queue
 import ./requests { asking, reporting }
 import ./room { Standing }
 import ./state { Status }
@@ -241,13 +242,14 @@ fn compare_requests(
     :reports(post) = item.details else continue
     for report in post.reports {
       sender = names.find(report.reporter) else panic("not in the cast")
-      expect report.others == other_reports(sent, threads, sender, item.thread_id, item.number - 1)
+      expect report.others
+        == tally_of_others(sent, threads, sender, item.thread_id, item.number - 1)
     }
   }
 }
 
 // What the moderator is told about that person's reports of every post but this one.
-fn other_reports(
+fn tally_of_others(
   sent: [ModelRequest],
   threads: [ModelThread],
   sender: Int,

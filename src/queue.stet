@@ -6,16 +6,11 @@ import ../share/paging
 import ./access
 import ./account
 import ./moderation
+import ./other_reports { Tallies, Tally, tallies_match_reports }
 import ./posts
 import ./requests
 import ./room { Place }
-import ./state {
-  InThread, RequestKey, State, Status, Title, post_number_of, post_of, sender_id_of, shown_title,
-  thread_id_of,
-}
-
-// How many of a member's reports are in each state.
-pub data Tally { open: Int, kept: Int, removed: Int, withdrawn: Int }
+import ./state { InThread, RequestKey, State, Title, post_of, sender_id_of, shown_title }
 
 // `others` counts the reporter's reports of other posts, apart from the reader's own posts.
 pub data ShownReport { key reporter_id: Text, reporter: Text, reason: Text, others: Tally }
@@ -63,13 +58,13 @@ export query size(staff: Staff, db: State, now: Now) -> Int { open_items(db, sta
 export query page(staff: Staff, db: State, now: Now, wanted: Int) -> QueuePage {
   keys = oldest_first(db, open_items(db, staff, now))
   paging.Span { number, page_count, from, to } = paging.span_of_requests(keys.size, wanted)
-  tallies = tallies_for(db, staff, keys[from..to])
+  tallies = other_reports.tallies_for(db, staff, keys[from..to])
   items = keys[from..to].map(key => item(db, staff, now, tallies, key))
   QueuePage { number, page_count, items, reader_id: staff.id }
 }
 
 fn item(db: State, staff: Staff, now: Moment, tallies: Tallies, key: RequestKey) -> Item {
-  proved require are_true(tallies, db, staff)
+  proved require tallies_match_reports(tallies, db, staff)
   proved require if db.requests.row(key)?.matter is some(:report(_)) {
     db.posts.row(post_of(key))?.author_id != staff.id
   }
@@ -134,108 +129,19 @@ fn reported_post(
   thread_id: Str,
   number: Int,
 ) -> ReportedPost {
-  proved require are_true(tallies, db, staff)
+  proved require tallies_match_reports(tallies, db, staff)
   proved require db.posts.row((thread_id, number))?.author_id != staff.id
 
   post = access.post(db, User.of_staff(staff), thread_id, number)
   :written(words) = post.content else panic("taking a post down closes its reports")
   reports = oldest_first(db, db.open_reports(thread_id, number)).map(key => {
     :report(reason) = db.request(key).matter else panic("that index has only reports")
-    others = other_reports(db, staff, tallies, key)
+    others = other_reports.tally_without(db, staff, tallies, key)
     reporter_id = sender_id_of(key)
     ShownReport { reporter_id, reporter: account.name_of(db, reporter_id), reason, others }
   })
 
   ReportedPost { author: account.name_of(db, post.author_id), words, reports }
-}
-
-// ## A reporter's other reports
-
-// By member id. One member may be in every item, with years of reports, so a page counts theirs
-// just once.
-type Tallies = Map<Text, Tally>
-
-fn tallies_for(db: State, staff: Staff, items: [RequestKey]) -> Tallies {
-  claim are_true(result, db, staff)
-
-  var tallies = Tallies()
-  for key in items {
-    if db.request(key).matter is not :report(_) { continue }
-    for report in db.open_reports(thread_id_of(key), post_number_of(key)) {
-      id = sender_id_of(report)
-      if not tallies.has(id) { tallies[id] = tally_of(db, staff, id) }
-    }
-  }
-
-  tallies
-}
-
-fn tally_of(db: State, staff: Staff, member_id: Str) -> Tally {
-  claim counts(result, db, access.reports_by(db, staff, member_id))
-
-  reports = access.reports_by(db, staff, member_id)
-  var tally = Tally { open: 0, kept: 0, removed: 0, withdrawn: 0 }
-  for done, key in reports {
-    invariant counts(tally, db, reports[..done])
-
-    match db.request(key).status {
-      :open => tally.open += 1
-      :kept => tally.kept += 1
-      :removed => tally.removed += 1
-      :withdrawn => tally.withdrawn += 1
-      :room_given | :declined | :wait_ended => panic("only an ask closes that way")
-    }
-  }
-
-  tally
-}
-
-fn other_reports(db: State, staff: Staff, tallies: Tallies, report: RequestKey) -> Tally {
-  proved require are_true(tallies, db, staff)
-  proved require state.is_open_report(db.requests.row(report))
-  proved require db.posts.row(post_of(report)) is some(post) and post.author_id != staff.id
-  claim if access.reports_by(db, staff, sender_id_of(report)) returns reports {
-    counts(result, db, reports.filter(key => key != report))
-  }
-
-  all = tallies.get(sender_id_of(report)) else panic("each reporter on the page has a tally")
-  proof {
-    if access.reports_by(db, staff, sender_id_of(report)) returns reports {
-      leaving_one_out(db, reports, report)
-    }
-  }
-
-  Tally { ..all, open: all.open - 1 }  // This report is one of the open ones.
-}
-
-// `returns` is needed since a walk of an index can panic, and then nothing is sent.
-spec fn are_true(tallies: Tallies, db: State, staff: Staff) -> Bool {
-  every id, tally in tallies {
-    if access.reports_by(db, staff, id) returns reports { counts(tally, db, reports) }
-  }
-}
-
-spec fn counts(tally: Tally, db: State, reports: [RequestKey]) -> Bool {
-  tally.open == count_of(:open, db, reports)
-    and tally.kept == count_of(:kept, db, reports)
-    and tally.removed == count_of(:removed, db, reports)
-    and tally.withdrawn == count_of(:withdrawn, db, reports)
-}
-
-spec fn count_of(status: Status, db: State, reports: [RequestKey]) -> Int {
-  reports.count(key => db.requests.row(key)?.status == status)
-}
-
-// Taking a report out of a list lowers the count of its own state by one, and no other.
-proof fn leaving_one_out(db: State, reports: [RequestKey], report: RequestKey) {
-  require reports.all_distinct(key => key)
-  claim every status: Status {
-    count_of(status, db, reports.filter(key => key != report))
-      == count_of(status, db, reports)
-        - Int(reports.has(report) and db.requests.row(report)?.status == status)
-  }
-
-  if reports.size > 0 { leaving_one_out(db, reports[..reports.size - 1], report) }
 }
 
 // ## Answers to asks

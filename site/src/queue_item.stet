@@ -4,7 +4,8 @@ import icons { Icon }
 import locale
 import widgets/menus
 import widgets/relative_time { RelativeTime }
-import ../../src/queue { Item, ReportedPost, ShownAsk, Tally }
+import ../../src/other_reports { Tally }
+import ../../src/queue { Item, ReportedPost, ShownAsk }
 import ./links
 import ./post_body { PostBody }
 import ./post_card { confirm_takedown }
