@@ -6,6 +6,7 @@ import server/backend { Staff, Tx, User }
 import server/private_rows
 import server/store
 import ../share/pace { Turn, Wait }
+import ./durations
 import ./roles { Role }
 import ./state {
   InThread, LogEntry, Post, RequestKey, State, Status, Thread, post_of, sender_id_of,
@@ -94,8 +95,9 @@ pub fn check_turn(db: State, thread_id: Str, saved: Thread, member_id: Str, now:
 
   wait = wait_in(saved, db.last_ten(thread_id), member_id, now) else return
   posts = wait.posts_needed.with_noun("more post", "more posts")
+  left = durations.in_words(wait.until - now)
   fail calls.invalid(
-    "That wasn't posted, since your share of this thread is full. You can post after {posts} from others, or in {time_left(wait.until - now)}."
+    "That wasn't posted, since your share of this thread is full. You can post after {posts} from others, or in {left}."
   )
 }
 
@@ -103,25 +105,11 @@ pub fn check_daily_limit(db: State, member_id: Str, now: Moment) {
   claim fails == db.is_at_daily_limit(member_id, now)
 
   if not db.is_at_daily_limit(member_id, now) { return }
+  left = durations.in_words(durations.until_midnight(now))
   fail calls.invalid(
-    "That wasn't posted, since you've reached the limit of {state.max_posts_a_day.with_commas()} posts a day. It starts again in {time_left(until_midnight(now))}."
+    "That wasn't posted, since you've reached the limit of {state.max_posts_a_day.with_commas()} posts a day. It starts again in {left}."
   )
 }
-
-fn until_midnight(now: Moment) -> Duration { 24h - Duration.from_ms(now.ms().floor_mod(24h.ms())) }
-
-// The server doesn't know the member's time zone, so a refusal gives a length of time. That's
-// rounded up, so that it's always enough.
-fn time_left(left: Duration) -> Text {
-  total = left.ms().ceil_div(60_000)
-  hours = (total / 60).with_noun("hour", "hours")
-  minutes = (total % 60).with_noun("minute", "minutes")
-  if total < 60 { minutes } else if total % 60 == 0 { hours } else { "{hours} and {minutes}" }
-}
-
-expect time_left(1ms) == "1 minute"
-expect time_left(61m + 1s) == "1 hour and 2 minutes"
-expect time_left(24h - 1s) == "24 hours"
 
 // ## Requests
 
@@ -134,8 +122,9 @@ pub fn own_requests(db: State, user: User) -> List<RequestKey> {
 
 pub fn check_request_limit(db: State, member_id: Str, now: Moment) {
   if not db.is_out_of_requests(member_id, now) { return }
+  left = durations.in_words(durations.until_midnight(now))
   fail calls.invalid(
-    "That wasn't sent, since you've reached the limit of {state.max_requests_a_day} requests a day. It starts again in {time_left(until_midnight(now))}."
+    "That wasn't sent, since you've reached the limit of {state.max_requests_a_day} requests a day. It starts again in {left}."
   )
 }
 
