@@ -1,6 +1,40 @@
 // What every change has to follow where requests are concerned. rules.stet runs these.
 part of state
 
+fn keep_request_rules(before: State, after: State, edit tx: Tx) {
+  kept_sent_fairly = tx.keeps_rule(
+    "a request begins open, from someone who may send it",
+    requests_are_sent_fairly(before, after, tx),
+  )
+  proved require kept_sent_fairly
+
+  kept_request_limit = tx.keeps_rule(
+    "nobody makes over 20 requests in a day",
+    requests_are_within_limit(before, after),
+  )
+  proved require kept_request_limit
+
+  kept_closed_once = tx.keeps_rule(
+    "a request closes just once, and is never rewritten",
+    requests_close_once(before, after),
+  )
+  proved require kept_closed_once
+
+  kept_states_true = tx.keeps_rule(
+    "a request's state says what happened",
+    request_states_are_true(before, after, tx),
+  )
+  proved require kept_states_true
+
+  kept_reports_closed =
+    tx.keeps_rule("taking a post down closes its reports", takedowns_close_reports(before, after))
+  proved require kept_reports_closed
+
+  kept_asks_current =
+    tx.keeps_rule("an ask closes when its wait ends", open_asks_follow_waits(before, after, tx))
+  proved require kept_asks_current
+}
+
 fn requests_are_sent_fairly(before: State, after: State, tx: Tx) -> Bool {
   after.requests.all_changes(before.requests, (key, old_request, new_request) => {
     (none, some(request)) = (old_request, new_request) else return true

@@ -1,7 +1,10 @@
-// What the server saves. Rows are held in memory, and each change is synced to a log on disk before
-// the reply is sent. rules.stet and request_rules.stet have what every change has to follow, and
-// invariants.stet how the rows agree with one another.
+// What the server saves. Rows are held in memory, and each change is synced to disk before the
+// reply is sent. rules.stet has what every change has to follow, and invariants.stet how the rows
+// agree with one another.
 part invariants
+part log_rules
+part name_rules
+part post_rules
 part request_rules
 part rules
 
