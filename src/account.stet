@@ -10,7 +10,8 @@ import ./state { database, State }
 
 pub type UserName = state.UserName
 
-// A name is only missing if an older release withdrew the invitation of someone who's in a log.
+// A name is only missing if an older release withdrew the invitation of someone on a thread's
+// record.
 pub fn name_of(db: State, user_id: Str) -> Text {
   names.readable(db.names.get(user_id) else "a former member")
 }

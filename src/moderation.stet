@@ -1,5 +1,6 @@
-// What moderators decide about a thread, and the record of it that every member can read. The rules
-// hold the record to what was done, and the claims here hold that to what was asked for.
+// What moderators decide about a thread, and the record of it that every member can read, which the
+// code calls its log. The rules hold the record to what was done, and the claims here hold that to
+// what was asked for.
 import calls { Edit }
 import server/backend { Staff, Tx, User }
 import ../share/pace { Share }

@@ -32,7 +32,8 @@ pub NameIndexes is store.Indexes<Text, UserName> {
 }
 
 // Older data has titles, posts and reasons of only invisible characters, so a row has a looser type
-// than what a member may send.
+// than what a member may send. Each pair has its message twice, since a member is shown that of
+// whichever `where` their text fails, and Stet only takes a message that's written out in place.
 pub type SavedTitle = Text
   where not unicode.trim(it).is_empty() and it.char_count() <= 120,
     "Enter a title of up to 120 characters."
@@ -75,6 +76,9 @@ pub type Decision =
   | remove_post(number: Int, author_id: Text)
   | set_unlisted(Bool)
 
+// In the code, a thread's "log" is what README.md, NOTES.md and the screens call its record. The
+// name is in the saved data and in a call's address. It's neither the store's file nor the server's
+// output, which Stet's own messages and guides also call logs.
 pub data LogEntry { moderator_id: Text, at: Moment, decision: Decision }
 
 // This finds the entries that name a member.
@@ -209,6 +213,8 @@ pub type State {
   pub names: store.Table<Text, UserName, store.InMemory, NameIndexes> = store.Table(),
   pub threads: store.Table<Text, Thread, store.InMemory, ThreadIndexes> = store.Table(),  // by id
   pub posts: store.Table<InThread, Post, store.InMemory, PostIndexes> = store.Table(),
+
+  // Each thread's record of what moderators have done.
   pub log: store.Table<InThread, LogEntry, store.InMemory, LogIndexes> = store.Table(),
   pub requests: Requests = store.Table(),
 
