@@ -155,4 +155,5 @@ pub proof fn posts_needed_goes_by_authors(
   claim posts_to_push_out(one, member_id, share) == posts_to_push_out(other, member_id, share)
 }
 
+// The claims' own version of what `followed_by` keeps. Its plain 10 is a check on `window`.
 spec fn last_ten(turns: [Turn]) -> [Turn] { turns[max(0, turns.size - 10)..] }

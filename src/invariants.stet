@@ -113,6 +113,7 @@ fn State.has_valid_rows(self) -> Bool {
     and @posts.all().keys().all(key => is_in_place(self, key))
 }
 
+// This runs, and is proved to imply `is_valid_post`, which is only for claims.
 fn is_in_place(db: State, key: InThread) -> Bool {
   (id, number) = key
   db.threads.has(id)

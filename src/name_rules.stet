@@ -30,7 +30,8 @@ fn names_are_fixed(before: State, after: State, tx: Tx) -> Bool {
   })
 }
 
-// Only ADMIN_EMAIL makes someone an admin in the change in which they give their own name.
+// This is the rule's own version of `account.check_name_is_free`. Only ADMIN_EMAIL makes someone an
+// admin in the change in which they give their own name.
 fn new_names_are_free(before: State, after: State, tx: Tx) -> Bool {
   after.names.all_changes(before.names, (id, old_name, new_name) => {
     name = new_name else return true

@@ -39,6 +39,7 @@ fn posts_are_appended(before: State, after: State, tx: Tx) -> Bool {
   })
 }
 
+// This is the rule's own version of `access.check_turn`.
 fn posts_are_in_turn(before: State, after: State, tx: Tx) -> Bool {
   after.posts.all_changes(before.posts, ((thread_id, _), old_post, _) => {
     if old_post is not none { return true }

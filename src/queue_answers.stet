@@ -151,6 +151,7 @@ export mutation remove(
   posts.take_down(User.of_staff(staff), edit db, edit tx, thread_id, number, :remove)
 }
 
+// This says when `access.reports_to_answer` should succeed, so it mustn't call that.
 spec fn may_answer(db: State, tx: Tx, thread_id: Text, number: Int, reporter_ids: [Text]) -> Bool {
   db.posts.row((thread_id, number)) is some(post)
     and post.author_id != tx.user_id

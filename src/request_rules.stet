@@ -46,6 +46,7 @@ fn requests_are_sent_fairly(before: State, after: State, tx: Tx) -> Bool {
   })
 }
 
+// This is the rule's own version of what access.stet checks before a request is sent.
 fn may_send(db: State, key: RequestKey, matter: Matter, now: Moment) -> Bool {
   (thread_id, number, sender_id) = key
   post = db.posts.get((thread_id, number)) else return false
@@ -57,6 +58,7 @@ fn may_send(db: State, key: RequestKey, matter: Matter, now: Moment) -> Bool {
   }
 }
 
+// `requests.ask` finds the sender's latest post among the last ten, so this looks another way.
 fn has_posted_since(db: State, thread_id: Str, number: Int, sender_id: Str) -> Bool {
   claim result == any later in number + 1..=db.posts.count_under(thread_id) {
     db.posts.row((thread_id, later))?.author_id == sender_id
@@ -69,7 +71,8 @@ fn has_posted_since(db: State, thread_id: Str, number: Int, sender_id: Str) -> B
   false
 }
 
-// Returns the wait of a request's sender, in its thread.
+// Returns the wait of a request's sender, in its thread. The mutations use `access.wait_in`, so
+// this mustn't, or a slip there would change the rules too.
 fn wait_of(db: State, key: RequestKey, now: Moment) -> pace.Wait? {
   (thread_id, _, sender_id) = key
   thread = try db.threads.get(thread_id)

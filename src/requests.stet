@@ -41,6 +41,7 @@ export mutation ask(user: User, edit db: State, edit tx: Tx, thread_id: Text, no
   send(edit db, tx, thread_id, number, :ask(note, wait.until))
 }
 
+// This and the next say what `access.wait_to_ask_about` should find, so they mustn't call that.
 spec fn has_asked_since_posting(db: State, thread_id: Text, member_id: Text) -> Bool {
   any number in 1..=db.posts.count_under(thread_id) {
     db.requests.row((thread_id, number, member_id)) is not none
