@@ -19,17 +19,4 @@ header { display: flex; flex-wrap: wrap; align-items: center; gap: 0 .5rem }
 .gone { color: var(--muted-foreground); font-style: italic }
 .actions { display: flex; align-items: center; margin-inline-start: auto }
 .actions button { color: var(--muted-foreground) }
-
-.post .excerpt { grid-column: 2 }
-
-.excerpt {
-  padding: .3rem .6rem;
-  border-radius: 6px;
-  background: var(--secondary);
-  color: var(--muted-foreground);
-  font-size: .85rem;
-  text-decoration: none;
-  overflow: hidden;
-  text-overflow: ellipsis;
-  white-space: nowrap;
-}
+.post :global(.excerpt) { grid-column: 2 }

@@ -2,15 +2,16 @@
 import avatar { Avatar }
 import icons { Icon }
 import locale
-import widgets/dialog
 import widgets/relative_time { RelativeTime }
 import widgets/toasts
 import ../../src/access { Takedown }
-import ../../src/posts { Excerpt, ShownPost }
+import ../../src/posts { ShownPost }
 import ../../src/requests
+import ./excerpt_link { ExcerptLink }
 import ./links
 import ./post_body { PostBody }
 import ./request_dialog { RequestDialog }
+import ./takedown
 
 // Only those who are in the strip have a color.
 pub view PostCard(thread_id: Text, post: ShownPost, color: Int?, on.answer) {
@@ -81,34 +82,18 @@ view ReportDialog(thread_id: Text, number: Int, on.close) {
   </RequestDialog>
 }
 
-pub view ExcerptLink(thread_id: Text, excerpt: Excerpt) {
-  <a class="excerpt" href={links.to_post(thread_id, excerpt.number)}>
-    <strong>"To " <bdi>{excerpt.author}</bdi> ": "</strong>
-    if excerpt.words is some(words) { {words} } else { <em>"a post that was taken down"</em> }
-  </a>
-}
-
 view TakedownButton(thread_id: Text, number: Int, how: Takedown) {
-  live verb = if how is :withdraw { "Withdraw" } else { "Remove" }
+  live verb = takedown.verb_for(how)
 
   <button
     class="ghost small"
     aria-label="{@verb} post {number}"
     on.click={
-      if await confirm_takedown(@verb, number) {
+      if await takedown.confirm(how, number) {
         await Server.posts.take_down(thread_id, number, how)
       }
     }
   >
     <Icon name={icons.eraser}/><span class="wide-only">{@verb}</span>
   </button>
-}
-
-pub fn confirm_takedown(verb: Str, number: Int) -> Bool {
-  await dialog.confirm(
-    "{verb} post {number}?",
-    detail: "Its words can't be brought back, and it still counts as a turn.",
-    accept: verb,
-    is_destructive: true,
-  )
 }

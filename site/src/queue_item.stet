@@ -8,9 +8,9 @@ import ../../src/other_reports { Tally }
 import ../../src/queue { Item, ReportedPost, ShownAsk }
 import ./links
 import ./post_body { PostBody }
-import ./post_card { confirm_takedown }
-import ./standing { more_posts, next_whole_minute }
 import ./strip { Tiles }
+import ./takedown
+import ./wait_words { more_posts, next_whole_minute }
 
 pub view QueueItem(item: Item, reader_id: Text) {
   <article class="card stack item">
@@ -111,7 +111,7 @@ view Reports(item: Item, post: ReportedPost) {
       class="danger"
       aria-label="Remove {@which}"
       on.click={
-        if await confirm_takedown("Remove", item.number) {
+        if await takedown.confirm(:remove, item.number) {
           await Server.queue.remove(item.thread_id, item.number, @reporter_ids)
         }
       }

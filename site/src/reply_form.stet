@@ -6,8 +6,8 @@ import router
 import ../../src/posts { Reply }
 import ../../src/requests
 import ../../src/room { Room }
+import ./excerpt_link { ExcerptLink }
 import ./links
-import ./post_card { ExcerptLink }
 import ./request_dialog { RequestDialog }
 import ./standing { YourStanding }
 

@@ -5,7 +5,7 @@ import ../../share/pace
 import ../../src/room { Place, Room }
 import ./colors
 import ./links
-import ./standing { more_posts }
+import ./wait_words { more_posts }
 
 pub view Strip(thread_id: Text, room: Room, ...section) {
   live needed = if room.me.standing is :waiting(wait) { wait.posts_needed } else { 0 }

@@ -3,8 +3,8 @@ import widgets/relative_time { RelativeTime }
 import ../../src/threads { ListedThread }
 import ./colors
 import ./links
-import ./standing { more_posts }
 import ./strip { SmallStrip }
+import ./wait_words { more_posts }
 
 pub view ThreadRow(thread: ListedThread) {
   <li class="card">
