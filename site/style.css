@@ -18,8 +18,12 @@ textarea { min-height: 7rem }
 .brand { font-family: var(--font-heading); font-size: 1.2rem; white-space: nowrap }
 .account .wide-only { max-width: 12rem; overflow: hidden; text-overflow: ellipsis; white-space: nowrap }
 
-/* What members type wraps anywhere. A browser won't break a run of joined emoji, so each box that
-   can hold one also clips. These are Stet's own, and a dd is a draft from another tab. */
+/* Put this class on a box that shows what members type, so that it can't widen the page. Its text
+   wraps anywhere, and it also clips, since a browser won't break a run of joined emoji. A grid that
+   holds such text needs a minmax(0, 1fr) column too. */
+.member-text { min-width: 0; overflow-wrap: anywhere; overflow-x: clip }
+
+/* Stet draws these, so they can't be given that class. A dd is a draft from another tab. */
 [role=tooltip], [role=option], dd { overflow-wrap: anywhere; overflow-x: clip }
 
 /* The look grays a badge in the top bar, and the queue's has to be noticed from every screen. */

@@ -1,4 +1,4 @@
-.house-rules { --gap: .6rem; grid-template-columns: minmax(0, 1fr); font-size: .9rem; overflow-wrap: anywhere; overflow-x: clip }
+.house-rules { --gap: .6rem; grid-template-columns: minmax(0, 1fr); font-size: .9rem }
 
 .log {
   display: grid;

@@ -4,7 +4,7 @@ import ../../src/moderation { ShownEntry }
 import ../../src/room { Room }
 
 pub view HouseRules(room: Room, log: List<ShownEntry>) {
-  <section class="card stack house-rules">
+  <section class="card stack house-rules member-text">
     <h2>"In this thread"</h2>
     <p>
       "Anyone who has {room.share} of the last ten posts waits for others to speak, or for a day."

@@ -47,7 +47,7 @@ view ShareForm(thread_id: Text, share: Share) {
   >
     <h3>"Each person's share: {@chosen} of 10"</h3>
     <input type="range" aria-label="Share" min="1" max="10" value={edit @draft}/>
-    <p class="muted preview" role="status">
+    <p class="muted member-text" role="status">
       if @preview.value is some(names) {
         who = if names.is_empty() { "nobody" } else { locale.list(names) }
         "At this share, {who} would be waiting now."
@@ -63,7 +63,7 @@ view Exemptions(thread_id: Text, exempt: List<Voice>) {
     <p class="muted">"These people never wait in this thread."</p>
     for voice in exempt {
       <div class="row exempt">
-        <strong>{voice.name}</strong>
+        <strong class="member-text">{voice.name}</strong>
         <button
           class="small end"
           aria-label="End exemption for {voice.name}"

@@ -6,11 +6,9 @@
   padding: 1rem .5rem;
   border-bottom: 1px solid var(--border);
   outline: none;
-  overflow-x: clip;
 }
 
 header { display: flex; flex-wrap: wrap; align-items: center; gap: 0 .5rem }
-.author, .words { overflow-wrap: anywhere }
 .when { color: var(--muted-foreground); font-size: .85rem; text-decoration: none }
 .when :global(time) { pointer-events: none } /* Its title would be a second tooltip. */
 .words { grid-column: 2; display: grid; grid-template-columns: minmax(0, 1fr); gap: .6rem; font-size: 1rem; line-height: 1.55; white-space: pre-wrap }

@@ -17,7 +17,7 @@ import ./takedown
 pub view PostCard(thread_id: Text, post: ShownPost, color: Int?, on.answer) {
   var is_reporting = false
 
-  <article id="post-{post.number}" class="post" tabindex="-1">
+  <article id="post-{post.number}" class="post member-text" tabindex="-1">
     <Avatar name={post.author} class={if color is some(number) { "voice-{number}" }}/>
     <header>
       <strong class="author">{post.author}</strong>

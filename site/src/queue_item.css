@@ -1,4 +1,4 @@
-.item { grid-template-columns: minmax(0, 1fr); overflow-wrap: anywhere; overflow-x: clip }
+.item { grid-template-columns: minmax(0, 1fr) }
 h2 { font-size: 1.1rem }
 hgroup p { font-size: .85rem }
 

@@ -13,7 +13,7 @@ import ./takedown
 import ./wait_words { more_posts, next_whole_minute }
 
 pub view QueueItem(item: Item, reader_id: Text) {
-  <article class="card stack item">
+  <article class="card stack item member-text">
     match item.details {
       :ask(ask) => <Ask item={item} ask={ask} reader_id={reader_id}/>
       :reports(post) => <Reports item={item} post={post}/>

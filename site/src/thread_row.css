@@ -1,7 +1,7 @@
-li { position: relative; display: flex; flex-wrap: wrap; align-items: center; gap: .6rem 1.5rem; margin: 0; padding: 1rem 1.25rem; overflow-x: clip }
+li { position: relative; display: flex; flex-wrap: wrap; align-items: center; gap: .6rem 1.5rem; margin: 0; padding: 1rem 1.25rem }
 li:hover { border-color: var(--input) }
 
-.about { flex: 1 1 22rem; display: grid; gap: .2rem; grid-template-columns: minmax(0, 1fr); min-width: 0; overflow-wrap: anywhere }
+.about { flex: 1 1 22rem; display: grid; gap: .2rem; grid-template-columns: minmax(0, 1fr); min-width: 0 }
 .title { display: flex; flex-wrap: wrap; align-items: center; gap: .25rem .6rem }
 .latest { color: var(--muted-foreground); font-size: .85rem }
 

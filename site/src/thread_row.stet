@@ -7,7 +7,7 @@ import ./strip { SmallStrip }
 import ./wait_words { more_posts }
 
 pub view ThreadRow(thread: ListedThread) {
-  <li class="card">
+  <li class="card member-text">
     <div class="about">
       <div class="title">
         <h2><a href={place_to_open(thread)}>{thread.title}</a></h2>

@@ -10,7 +10,7 @@ main {
 }
 
 header { display: flex; flex-wrap: wrap; align-items: start; justify-content: space-between; gap: .75rem }
-hgroup { flex: 1 1 20rem; min-width: 0; overflow-wrap: anywhere; overflow-x: clip }
+hgroup { flex: 1 1 20rem }
 .conversation { display: flex; flex-direction: column; gap: 1rem; min-width: 0 }
 aside { display: grid; grid-template-columns: minmax(0, 1fr); align-content: start; gap: 1rem }
 aside :global(h2) { font-size: 1.05rem }

@@ -81,7 +81,7 @@ view ThreadScreen(id: Text, page: Int = 1) at "/threads/{id}" in Shell {
 }
 
 view ThreadHeading(heading: Heading) {
-  <hgroup>
+  <hgroup class="member-text">
     <h1>{heading.title}</h1>
     <p>
       "Started by " <bdi>{heading.starter}</bdi> " · "
