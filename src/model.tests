@@ -1,8 +1,9 @@
-// Plays long runs of random steps against both the server and a plain model of NOTES.md. The model
+// Plays long runs of random steps against both the server and a plain model of its rules. The model
 // shares no code with the server, and finds a wait's length by trying one more post at a time.
 import calls { Edit }
 import random
-import server/scenarios { TestClient, kill, start, wait }
+import server/scenarios { Reply, TestClient, kill, start, wait }
+import ../share/pace { Share }
 import ./main { play }
 import ./moderation { changing_share, record_of }
 import ./other_reports { Tally }
@@ -45,6 +46,36 @@ fn ModelThread.with_post(self, author: Int, hour: Int) -> ModelThread {
 fn ModelThread.posts_needed(self, person: Int, hour: Int) -> Int? {
   if not @holds(person, hour) { return none }
   1 + (@with_post(stranger, hour).posts_needed(person, hour) else 0)
+}
+
+// The moderator's decisions are on the record only if they change something.
+fn ModelThread.set_share(edit self, share: Int) {
+  if share != @share { @record.push("mo set the share to {share} of 10.") }
+  @share = share
+}
+
+fn ModelThread.add_exemption(edit self, person: Int) {
+  @exempt.add(person)
+  @record.push("mo exempted {names[person]} to answer questions.")
+}
+
+fn ModelThread.end_exemption(edit self, person: Int) {
+  @exempt.swap_remove(person)
+  @record.push("mo ended the exemption for {names[person]}.")
+}
+
+fn ModelThread.remove_post(edit self, at: Int) {
+  if not @posts[at].is_down {
+    @record.push("mo removed post {at + 1} by {names[@posts[at].author]}.")
+  }
+
+  @posts[at].is_down = true
+}
+
+fn ModelThread.set_unlisted(edit self, is_unlisted: Bool) {
+  if is_unlisted and not @is_unlisted { @record.push("mo unlisted the thread.") }
+  if @is_unlisted and not is_unlisted { @record.push("mo listed the thread again.") }
+  @is_unlisted = is_unlisted
 }
 
 fn shown_need(standing: Standing) -> Int? {
@@ -104,7 +135,7 @@ data ModelRequest {
   status: Status = :open,
 }
 
-// `if_freed` says whether the step was a moderator's, or else a post or time passing.
+// An ask whose sender is no longer held closes as `if_freed`.
 fn close_what_is_over(
   edit sent: List<ModelRequest>,
   threads: [ModelThread],
@@ -140,7 +171,7 @@ fn try_sending(
     post,
     sender: person,
     is_ask: reported is none,
-    day: (9 + hour) / 24,
+    day: (9 + hour) / 24,  // A scene starts just after 09:00 UTC.
   }
 
   is_allowed = (if request.is_ask {
@@ -156,52 +187,76 @@ fn try_sending(
   if is_allowed { sent.push(request) }
 }
 
+type Answer = set_share | exempt | decline | remove | keep
+
+const answers_to_ask: List<Answer> = [:set_share, :exempt, :decline]
+
+// Keep is the likelier, so that some posts are left to report.
+const answers_to_report: List<Answer> = [:remove, :keep, :keep]
+
+// This is the least share that would free them, unless they have all ten posts.
+fn ModelThread.share_to_offer(self, person: Int) -> Int {
+  min(10, @strip().count(post => post.author == person) + 1)
+}
+
 // The moderator answers one request, which may have closed long ago.
 fn try_answering(
   edit sent: List<ModelRequest>,
   cast: [(TestClient, Text)],
   edit thread: ModelThread,
   which: Int,
-  way: Int,
+  answer: Answer,
 ) {
-  ModelRequest { post, sender, is_ask, status, .. } = copy sent[which]
-  (id, number, sender_id) = (copy thread.id, post + 1, cast[sender].1)
-  share = min(10, thread.strip().count(it => it.author == sender) + 1)
-  mo = cast[moderator].0
-  reply = match (is_ask, way) {
-    (true, 0) =>
-      mo.post_call(Server.queue.set_share(id, number, sender_id, Edit.of(thread.share, share)))
-    (true, 1) => mo.post_call(Server.queue.exempt(id, number, sender_id))
-    (true, _) => mo.post_call(Server.queue.decline(id, number, sender_id))
-    (false, 0) => mo.post_call(Server.queue.remove(id, number, [sender_id]))
-    (false, _) => mo.post_call(Server.queue.keep(id, number, [sender_id]))
-  }
-
-  if not is_ask and thread.posts[post].author == moderator {
+  request = copy sent[which]
+  reply = send_answer(cast, thread, request, answer)
+  has_all_ten = thread.strip().count(post => post.author == request.sender) == 10
+  if not request.is_ask and thread.posts[request.post].author == moderator {
     expect reply.status() == 403
-  } else if status is not :open {
+  } else if request.status is not :open {
     expect reply.contains("That request is already closed.")
-  } else if is_ask and way == 0 and thread.strip().count(it => it.author == sender) == 10 {
+  } else if answer is :set_share and has_all_ten {
     expect reply.contains("That share wouldn't free them.")
   } else {
     expect reply.status() == 200
-    match (is_ask, way) {
-      (true, 0) => {
-        thread.share = share
-        thread.record.push("mo set the share to {share} of 10.")
-      }
-      (true, 1) => {
-        thread.exempt.add(sender)
-        thread.record.push("mo exempted {names[sender]} to answer questions.")
-      }
-      (true, _) => sent[which].status = :declined
-      (false, 0) => {
-        thread.posts[post].is_down = true
-        thread.record.push("mo removed post {number} by {names[thread.posts[post].author]}.")
-        close_reports(edit sent, id, post, :removed)
-      }
-      (false, _) => sent[which].status = :kept
+    model_answer(edit sent, edit thread, which, answer)
+  }
+}
+
+fn send_answer(
+  cast: [(TestClient, Text)],
+  thread: ModelThread,
+  request: ModelRequest,
+  answer: Answer,
+) -> Reply {
+  mo = cast[moderator].0
+  (id, number, sender_id) = (thread.id, request.post + 1, cast[request.sender].1)
+  change = Edit<Share>.of(thread.share, thread.share_to_offer(request.sender))
+  match answer {
+    :set_share => mo.post_call(Server.queue.set_share(id, number, sender_id, change))
+    :exempt => mo.post_call(Server.queue.exempt(id, number, sender_id))
+    :decline => mo.post_call(Server.queue.decline(id, number, sender_id))
+    :remove => mo.post_call(Server.queue.remove(id, number, [sender_id]))
+    :keep => mo.post_call(Server.queue.keep(id, number, [sender_id]))
+  }
+}
+
+// An ask that this frees is left for `close_what_is_over`.
+fn model_answer(
+  edit sent: List<ModelRequest>,
+  edit thread: ModelThread,
+  which: Int,
+  answer: Answer,
+) {
+  ModelRequest { post, sender, .. } = copy sent[which]
+  match answer {
+    :set_share => thread.set_share(thread.share_to_offer(sender))
+    :exempt => thread.add_exemption(sender)
+    :decline => sent[which].status = :declined
+    :remove => {
+      thread.remove_post(post)
+      close_reports(edit sent, thread.id, post, :removed)
     }
+    :keep => sent[which].status = :kept
   }
 }
 
@@ -273,107 +328,150 @@ fn tally_of_others(
   tally
 }
 
+// ## A run
+// Each round has a step in a thread, and then a step with requests. `weight` says how often one is
+// chosen, and `if_freed` what becomes of an ask whose wait it ends.
+
+table ThreadStep   | weight: F64 | if_freed: Status {
+  reply            | 55.0        | :wait_ended
+  take_down        | 8.0         | :wait_ended
+  pass_time        | 4.0         | :wait_ended
+  set_share        | 4.0         | :room_given
+  toggle_exemption | 4.0         | :room_given
+  set_unlisted     | 4.0         | :wait_ended
+  restart          | 1.0         | :wait_ended
+}
+
+table RequestStep | weight: F64 {
+  ask             | 3.0
+  report          | 2.0
+  answer          | 1.0
+  nothing         | 2.0
+}
+
+// Its methods take each step on both the server and the model. `which` is a place in `threads`.
+type Run {
+  cast: List<(TestClient, Text)>,
+  rng: random.Rng,
+  threads: List<ModelThread>,
+  sent: List<ModelRequest> = [],
+  hour: Int = 0,
+}
+
+fn Run.take_thread_step(edit self, which: Int, person: Int) {
+  step = ThreadStep.all[@rng.weighted(ThreadStep.all.map(it => it.weight)) else never]
+  match step {
+    :reply => @reply(which, person)
+    :take_down => @take_down(which)
+    :pass_time => {
+      wait(13h)
+      @hour += 13
+    }
+    :set_share => @set_share(which)
+    :toggle_exemption => @toggle_exemption(which, person)
+    :set_unlisted => @set_unlisted(which)
+    :restart => {
+      kill()
+      start([])
+    }
+  }
+
+  close_what_is_over(edit @sent, @threads, @hour, step.if_freed)
+}
+
+fn Run.reply(edit self, which: Int, person: Int) {
+  edit thread = @threads[which]
+  client = @cast[person].0
+  if thread.holds(person, @hour) {
+    expect is_held(client, thread.id)
+  } else {
+    thread.posts.push(ModelPost { author: person, hour: @hour })
+    expect client.send(replying(thread.id)) == thread.posts.size
+  }
+}
+
+// The post may already be down.
+fn Run.take_down(edit self, which: Int) {
+  edit thread = @threads[which]
+  at = @rng.below(thread.posts.size)
+  author = thread.posts[at].author
+  if author == moderator or @rng.chance(0.5) {
+    @cast[author].0.send(Server.posts.take_down(thread.id, at + 1, :withdraw))
+    thread.posts[at].is_down = true
+    close_reports(edit @sent, thread.id, at, :withdrawn)
+  } else {
+    @cast[moderator].0.send(Server.posts.take_down(thread.id, at + 1, :remove))
+    thread.remove_post(at)
+    close_reports(edit @sent, thread.id, at, :removed)
+  }
+}
+
+fn Run.set_share(edit self, which: Int) {
+  edit thread = @threads[which]
+  share = @rng.between(1, 10)
+  _ = @cast[moderator].0.send(changing_share(thread.id, thread.share, share))
+  thread.set_share(share)
+}
+
+fn Run.toggle_exemption(edit self, which: Int, person: Int) {
+  edit thread = @threads[which]
+  (mo, member_id) = (@cast[moderator].0, @cast[person].1)
+  if thread.exempt.has(person) {
+    mo.send(Server.moderation.end_exemption(thread.id, member_id))
+    thread.end_exemption(person)
+  } else {
+    mo.send(Server.moderation.exempt(thread.id, member_id))
+    thread.add_exemption(person)
+  }
+}
+
+fn Run.set_unlisted(edit self, which: Int) {
+  edit thread = @threads[which]
+  is_unlisted = @rng.chance(0.5)
+  @cast[moderator].0.send(Server.moderation.set_unlisted(thread.id, is_unlisted))
+  thread.set_unlisted(is_unlisted)
+}
+
+fn Run.take_request_step(edit self, which: Int, person: Int) {
+  match RequestStep.all[@rng.weighted(RequestStep.all.map(it => it.weight)) else never] {
+    :ask => try_sending(edit @sent, @cast[person].0, @threads[which], person, @hour, none)
+    :report => {
+      post = @rng.below(@threads[which].posts.size)
+      try_sending(edit @sent, @cast[person].0, @threads[which], person, @hour, post)
+    }
+    :answer => @answer_a_recent_request()
+    :nothing => {}
+  }
+}
+
+fn Run.answer_a_recent_request(edit self) {
+  if @sent.is_empty() { return }
+  answered = @sent.size - 1 - @rng.below(min(@sent.size, 4))
+  which = @threads.find_where(it => it.id == @sent[answered].thread_id) else never
+  choices = if @sent[answered].is_ask { answers_to_ask } else { answers_to_report }
+  answer = @rng.choice(choices) else never
+  try_answering(edit @sent, @cast, edit @threads[which], answered, answer)
+  close_what_is_over(edit @sent, @threads, @hour, :room_given)
+}
+
 test "the server agrees with a plain model of slow mode" (seed: u32) with scenarios {
   set_time_limit(5m)
   play(() => {
     cast = names.map(name => invited(name, if name == "mo" { :moderator } else { :member }))
-    (mo, _) = cast[moderator]
-    var rng = random.new(seed), hour = 0, sent = List<ModelRequest>()
-    var model = [1, 2].map(author => ModelThread {
+    threads = [1, 2].map(author => ModelThread {
       id: thread_by([cast[author].0]),
-      posts: [ModelPost { author, hour }],
+      posts: [ModelPost { author, hour: 0 }],
     })
 
+    var run = Run { cast, rng: random.new(seed), threads }
     for _ in 0..60 {
-      // One thread is busier, so that it gets well past ten posts.
-      which = if rng.below(4) == 0 { 1 } else { 0 }
-      edit thread = model[which]
-      person = rng.below(cast.size)
-      (client, member_id) = cast[person]
-      step = rng.below(20)
-      match step {
-        0 => {
-          share = 1 + rng.below(10)
-          _ = mo.send(changing_share(thread.id, thread.share, share))
-          if share != thread.share { thread.record.push("mo set the share to {share} of 10.") }
-          thread.share = share
-        }
-        1 if thread.exempt.has(person) => {
-          mo.send(Server.moderation.end_exemption(thread.id, member_id))
-          thread.exempt.swap_remove(person)
-          thread.record.push("mo ended the exemption for {names[person]}.")
-        }
-        1 => {
-          mo.send(Server.moderation.exempt(thread.id, member_id))
-          thread.exempt.add(person)
-          thread.record.push("mo exempted {names[person]} to answer questions.")
-        }
-        2 | 3 => {
-          at = rng.below(thread.posts.size)
-          author = thread.posts[at].author
-          if author == moderator or rng.below(2) == 0 {
-            cast[author].0.send(Server.posts.take_down(thread.id, at + 1, :withdraw))
-            close_reports(edit sent, thread.id, at, :withdrawn)
-          } else {
-            mo.send(Server.posts.take_down(thread.id, at + 1, :remove))
-            close_reports(edit sent, thread.id, at, :removed)
-            if not thread.posts[at].is_down {
-              thread.record.push("mo removed post {at + 1} by {names[author]}.")
-            }
-          }
-
-          thread.posts[at].is_down = true
-        }
-        4 => {
-          wait(13h)
-          hour += 13
-        }
-        5 if person == 0 => {
-          kill()
-          start([])
-        }
-        6 => {
-          is_unlisted = rng.below(2) == 0
-          mo.send(Server.moderation.set_unlisted(thread.id, is_unlisted))
-          match (thread.is_unlisted, is_unlisted) {
-            (false, true) => thread.record.push("mo unlisted the thread.")
-            (true, false) => thread.record.push("mo listed the thread again.")
-            else => {}
-          }
-
-          thread.is_unlisted = is_unlisted
-        }
-        else => if thread.holds(person, hour) {
-          expect is_held(client, thread.id)
-        } else {
-          thread.posts.push(ModelPost { author: person, hour })
-          expect client.send(replying(thread.id)) == thread.posts.size
-        }
-      }
-
-      compare(cast, person, thread, hour)
-      close_what_is_over(edit sent, model, hour, if step <= 1 { :room_given } else { :wait_ended })
-
-      match rng.below(8) {
-        0 | 1 | 2 => try_sending(edit sent, client, model[which], person, hour, none)
-        3 | 4 => try_sending(
-          edit sent,
-          client,
-          model[which],
-          person,
-          hour,
-          rng.below(model[which].posts.size),
-        )
-        5 if not sent.is_empty() => {
-          answered = sent.size - 1 - rng.below(min(sent.size, 4))
-          place = model.find_where(it => it.id == sent[answered].thread_id) else never
-          try_answering(edit sent, cast, edit model[place], answered, rng.below(3))
-          close_what_is_over(edit sent, model, hour, :room_given)
-        }
-        else => {}
-      }
-
-      compare_requests(cast, person, sent, model, hour)
+      // The first thread is busier, so that it gets well past ten posts.
+      which = if run.rng.chance(0.75) { 0 } else { 1 }
+      person = run.rng.below(cast.size)
+      run.take_thread_step(which, person)
+      compare(cast, person, run.threads[which], run.hour)
+      run.take_request_step(which, person)
+      compare_requests(cast, person, run.sent, run.threads, run.hour)
     }
   })
 }
