@@ -39,9 +39,9 @@ export query is_moderator(user: User) -> Bool { user.role >= Role.moderator.rank
 export query is_admin(user: User) -> Bool { user.role >= Role.admin.rank() }
 
 // The page calls this twice: the first call mails a code, and the second brings it. Without that, a
-// stranger could take someone's address, and be given their records by staff who go by it. The
-// function that's passed last runs in the transaction that adds the user. It can refuse them or
-// save rows.
+// stranger could take someone's address, and be exempted or given a role by staff who go by it. The
+// name is checked in the change that adds the account, so only the right code learns that it's
+// taken.
 export mutation join(
   edit session: Session,
   name: UserName,

@@ -2,7 +2,7 @@
 import server/scenarios
 import ./neighbors { neighbors }  // so that stet eval has it
 
-// Starts the server and runs a scene. Put any settings that the server needs here, as in "LIMIT=5".
+// Starts a forum that has one admin and can send mail, and runs a scene on it.
 pub fn play(scene: fn()) {
   settings: [Str] = [
     "ADMIN_EMAIL=admin@example.com",

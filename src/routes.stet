@@ -14,10 +14,10 @@ import ./room
 import ./state { database }
 import ./threads
 
-// To keep one user from filling the server, add `calls_per_tenant` (`stet doc OVERLOAD`).
 pub fn config() -> http.Config {
   http.Config {
-    logged_params: ["id"],  // The server prints each mutation's id, so it mustn't be a secret.
+    // The server prints any mutation's `id` argument, such as the account that's being disabled.
+    logged_params: ["id"],
   }
 }
 

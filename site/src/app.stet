@@ -1,5 +1,5 @@
-// The page. Each screen is a view with an address. To add one, write it in a file of its own and
-// import that file here.
+// The forum's page. Each screen is a view with an address, and is only served if its file is
+// imported here.
 import calls { CallError }
 import site
 import ./layout { Layout }
@@ -14,7 +14,7 @@ import ./thread_screen
 import ./threads_screen
 import ./welcome { Welcome }
 
-// The page's settings, which an ordinary app leaves as they are.
+// Stet looks for the page's settings here. The forum uses the defaults.
 const config = site.Config {}
 
 // This takes a screen's place if there's no such address, or if a query that the screen awaits is
