@@ -49,7 +49,7 @@ A request is an ask for room or a report of a post.
 - A wait starts once someone has their share, even if their next post would push one of their own out of the ten. It's only for that thread. Its day is 24 hours from their latest post there, and buys one post.
 - The share is a number of posts, including the opening one. It doesn't depend on how many posts or people a thread has had so far.
 - An exempt person's posts take up places in the ten, and so free others. They count against that person again if the exemption ends. A moderator may exempt themselves.
-- The time at which a wait ends is shown rounded up to the minute. The day runs from the time on the post, even if the server's clock has since been set back.
+- The time at which a wait ends is shown rounded up to the minute.
 - When the last ten posts have two or more authors and all of them are waiting, their notice is headed "Everyone here is waiting". An ask from that thread says so in the queue, for as long as it's true.
 - In the demonstration, each of the four people keeps one color of their own, on their button and their tiles.
 
@@ -63,7 +63,7 @@ A request is an ask for room or a report of a post.
 - A line that begins with ">" is a quote, and a web address is a link. "http://" or "https://" is plain text unless the address has a letter or a digit after that.
 - A reply can answer one earlier post, and then shows that post's start, without its quotes.
 - Someone who waits can draft a reply, which stays on their device. It's never posted for them. An unfinished thread stays there too, until it's started or canceled.
-- A post that's taken down still shows its author and time. Its thread and the title stay, even if that was the opening post. Its words may remain in the server's files and backups.
+- A post that's taken down still shows its author and time. Its thread and the title stay, even if that was the opening post.
 
 ### The record
 - A removal's entry has its date, the moderator, and the post's number and author, but none of its words.

@@ -1,8 +1,8 @@
 // The rules run after every change, whichever mutation, job or sign-up made it. If one is broken,
 // nothing is saved. Each `proved require` also has `stet prove` show that no mutation breaks it.
 //
-// The rules on names, posts, the log and requests each have a file, such as name_rules.stet. Where
-// a rule seems to copy a mutation's check, that's on purpose, so that one slip can't change both.
+// Most are in name_rules.stet, post_rules.stet, log_rules.stet and request_rules.stet. Where a rule
+// seems to copy a mutation's check, that's on purpose, so that one slip can't change both.
 part of state
 
 pub State is saved_state.Stored {

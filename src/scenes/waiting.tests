@@ -1,6 +1,6 @@
-import test_tabs { css }
+import test_tabs { css, open_tab }
 import server/scenarios { becomes_true, wait }
-import ../account { joined, signed_in }
+import ../account { joined, sign_in_by_form, signed_in }
 import ../main { play }
 import ../moderation { changing_share }
 import ../posts { replying }
@@ -120,5 +120,22 @@ test "at a share of one, a single post means waiting for all ten places to slide
     expect tab.count(css(".must-pass")) == 10
     expect bo.open_tab("/threads/{id}").texts(css(".standing strong"))
       == ["After this reply you'll wait for 10 more posts from others, or a day."]
+  })
+}
+
+test "the steps in README.md lead to a wait" {
+  play(() => {
+    tab = open_tab("/")
+    sign_in_by_form(tab, "admin", "a-password")
+    tab.click("Start a thread")
+    tab.type("Title", "Bike lanes")
+    tab.type("Opening post", "Do we need one?")
+    tab.click("Start thread")
+    post_reply(tab, "I think so.")
+    expect tab.texts(css(".standing strong"))
+      == ["After this reply you'll wait for 8 more posts from others, or a day."]
+    post_reply(tab, "And another thing.")
+    expect tab.is_visible("Time to let others speak") and tab.is_disabled("Post reply")
+    expect tab.texts(css(".ways strong")) == ["8 more posts from others", "Mar 2, 2027, 9:01 AM"]
   })
 }
